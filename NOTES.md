@@ -1,0 +1,30 @@
+# Notes
+
+## Open questions
+- **What should happen when hours go by before a customer answers?** The spec doesn't say. An hour that has begun isn't free, so the clock alone can leave an offer short. The offer then stays open, its negotiator is warned that it needs another hour, and nobody may make it shorter.
+- **May a customer take the last hour of an offer that's already short?** For now, yes: the first to confirm gets it. The other negotiator has been warned, and the customer who chose was promised any time that was still free.
+- **May the lawyer take back an hour that an offer can't do without?** For now, no, since the spec says that every open offer must have enough. The lawyer is told whom to ask.
+- **Is there just one lawyer?** There's one calendar. Everyone with the lawyer's role, such as an assistant, works on that one.
+
+## Rules that always hold
+An hour is *free* if it's posted, isn't booked and hasn't begun. Two open offers are *rivals* if they share a free hour. An offer is *covered* if it has more free hours than rivals, and otherwise it's *short*.
+
+1. A new offer is covered.
+2. Nothing that anyone does leaves a covered offer short, or a short one shorter.
+3. An hour has at most one call. If two negotiators confirm it, the first gets it.
+4. A call is booked only for a free hour that its customer was offered.
+5. An offer is booked or withdrawn once, and never reopens. A call may be canceled until it begins.
+6. Only the lawyer or an admin posts an hour or takes one back.
+7. Nobody makes an offer in someone else's name, and no negotiator changes another's.
+8. No negotiator learns who another's customer is.
+
+| Who | May see | May do |
+|-|-|-|
+| A visitor | Nothing | Sign in, once they've been invited |
+| A negotiator | The calendar, their own offers, and who made each other open offer or call, with its hours | Make offers, and change, confirm, withdraw or cancel their own |
+| The lawyer | Everything | Post hours and take them back, cancel any call, and invite or disable negotiators |
+| An admin | Everything | All of that, for anyone's offer, and give out roles |
+
+## Other rules
+- Hours begin on the hour in UTC, so they never overlap. Each person sees them in their device's time zone, which in India is at half past.
+- An hour can be posted up to 366 days ahead.
