@@ -5,11 +5,15 @@
 // So however the other customers choose, there's an hour left. board_proofs.stet shows that.
 part board_proofs
 
+import json { Json }
 import ./hour { Hour }
 
 // The hours that each open offer holds, by its id. An hour leaves the board when it's booked or
 // taken back. One that has begun stays, and just doesn't count.
 pub data Board { offers: Map<Text, Set<Hour>> = Map() }
+
+// Everyone who has signed in is sent the whole board, so it mustn't say who any customer is.
+pub Board is Json
 
 pub fn Board.holds(self, id: Str, hour: Hour) -> Bool {
   @offers.get(id) is some(hours) and hours.has(hour)

@@ -1,9 +1,11 @@
-import server/access_test { Customer }
+import server/access_test
 import server/scenarios { anonymous }
 import server/two_worlds
 import ./account { signed_in }
 import ./main { play }
 import ./people { invited }
+import ./team { offer, tuesday }
+import ./hours
 
 // This fails if a user can see or change what's another's, or use what's only for staff. It finds
 // each export by itself.
@@ -11,7 +13,7 @@ test "each route keeps users apart" with scenarios {
   set_time_limit(5m)
   access_test.run(play, set_up_users, [
     :shared("/_calls/reset/*"),
-    :shared("/_calls/hours/upcoming"),
+    :shared("/_calls/overview/calendar"),
   ])
 }
 
@@ -38,12 +40,14 @@ const only_for_admins = """
 
 // This is called for each of two users, on one server. If the test can't make an export work, it
 // prints a line to add here, and a release waits for that.
-fn set_up_users(name: Str) -> Customer {
+fn set_up_users(name: Str) -> access_test.Customer {
   (user, signed_out, admin) = (invited(name).0, invited("old-{name}").0, signed_in("admin"))
   expect signed_out.post("/_calls/sign_out", "").status() == 204
   ((clerk, _), (leaver, leaver_id)) =
     (invited("clerk-{name}", :lawyer), invited("left-{name}", :lawyer))
-  Customer {
+  _ = clerk.send(Server.hours.post(tuesday([9, 10, 11, 12, 13, 14])))
+  _ = offer(user, "{name} Ltd", [9, 10, 11, 12, 13, 14])
+  access_test.Customer {
     people: [user],
     staff: [copy admin, copy clerk],  // They may see every user's data.
     staff_only: ["/_calls/people/*", "/_calls/hours/post"],

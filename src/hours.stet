@@ -1,14 +1,10 @@
 // The lawyer posts the hours that are available for calls.
 import calls
-import server/backend { Now, Staff, User }
+import server/backend { Now, Staff }
 import ../share/hour { Hour }
 import ./state { Posting, State }
 
 const furthest_ahead = 24h * 366
-
-export query upcoming(_: User, db: State, now: Now) -> List<Hour> {
-  db.hours.all().after(now).keys()
-}
 
 // Returns how many of the hours are new. Any that were posted already stay as they are.
 export mutation post(staff: Staff, edit db: State, now: Now, hours: List<Hour>) -> Int {

@@ -2,6 +2,7 @@ import server/scenarios { anonymous }
 import ./main { play }
 import ./people { invited }
 import ./team { march, tuesday }
+import ./overview
 
 with scenarios
 
@@ -10,7 +11,7 @@ test "the lawyer posts hours, and one that's posted twice counts once" {
     (lee, _) = invited("Lee", :lawyer)
     expect lee.send(Server.hours.post(tuesday([10, 9, 10]))) == 2
     expect lee.send(Server.hours.post(tuesday([10, 11]))) == 1
-    expect lee.send(Server.hours.upcoming()) == tuesday([9, 10, 11])
+    expect lee.send(Server.overview.calendar()).posted.keys() == tuesday([9, 10, 11])
   })
 }
 
@@ -21,7 +22,7 @@ test "if one hour has begun or is over a year off, none is posted" {
       and e.message == "An hour that has already begun can't be posted."
     expect lee.send(Server.hours.post([march(2, 9), march(1, 10) + 24h * 366])) fails e
       and e.message == "Hours can be posted up to a year ahead."
-    expect lee.send(Server.hours.upcoming()).is_empty()
+    expect lee.send(Server.overview.calendar()).posted.is_empty()
   })
 }
 

@@ -1,8 +1,11 @@
 // What the server saves, and the rules that it follows. Rows are held in memory, and each change is
 // synced to a log on disk before the reply is sent.
 import server/members
+import server/private_rows { Private }
 import server/saved_state
 import server/store
+import ../share/board { Board }
+import ../share/customer { CustomerName, Note }
 import ../share/hour { Hour }
 import ./roles { Role }
 
@@ -12,10 +15,21 @@ pub type UserName = Text
 
 pub data Posting { posted_by: Text }
 
+// `offered` is all that the customer was offered, including the hours that have gone since.
+pub data Offer { negotiator_id: Text, offered: Set<Hour>, made_at: Moment }
+
+pub data SavedCustomer { name: CustomerName, note: Note, zone: Text? }
+
 pub type State {
   // By user id. Show these to others, and not email addresses.
   pub names: store.Table<Text, UserName> = store.Table(),
   pub hours: store.Table<Hour, Posting> = store.Table(),
+  pub offers: store.Table<Text, Offer> = store.Table(),
+  pub customers: store.Table<Text, Private<SavedCustomer>> = store.Table(),  // by the offer's id
+
+  // The guarantee is about all the open offers at once, so their hours are one value. It doesn't
+  // grow with the years, since an offer leaves it when it's closed.
+  pub board: Board = Board {},
 }
 
 pub State is store.Tables
@@ -41,7 +55,7 @@ pub State is saved_state.Stored {
   // This runs after every change, whichever mutation, job or sign-up made it. If a rule is broken,
   // nothing is saved.
   fn rules(before: State, after: State, edit tx: saved_state.Tx) {
-    State { names, hours } = after
+    State { names, hours, offers, customers: _, board } = after
     is_staff = tx.role >= Role.lawyer.rank()
 
     only_own_name = names.all_changes(before.names, (member_id, _, _) => member_id == tx.user_id)
@@ -51,5 +65,22 @@ pub State is saved_state.Stored {
     kept_hours =
       tx.keeps_rule("only staff post hours or take them back", has_same_hours or is_staff)
     proved require kept_hours
+
+    kept_guarantee = tx.keeps_rule(
+      "no change leaves an offer short, or a short one shorter",
+      board.hurts_nobody(before.board, tx.now),
+    )
+    proved require kept_guarantee
+
+    in_own_name =
+      offers.all_new_values(before.offers, offer => offer.negotiator_id, id => id == tx.user_id)
+    kept_names = tx.keeps_rule("nobody makes an offer in someone else's name", in_own_name)
+    proved require kept_names
+  }
+
+  fn invariants(_before: State, after: State, edit checks: saved_state.Checks) {
+    holds_posted_hours =
+      after.board.offers.all((_, held) => held.all(hour => after.hours.has(hour)))
+    checks.guard_rule("an open offer's hours are posted", holds_posted_hours)
   }
 }

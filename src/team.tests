@@ -1,9 +1,38 @@
 // What the scenes share. Each begins on Monday, March 1, 2027, just after 09:00 UTC.
 import time
+import server/scenarios { TestClient }
+import ../share/customer { Customer, CustomerName }
 import ../share/hour { Hour }
+import ./people { invited }
+import ./hours
+import ./offers
+import ./overview
 
 pub fn march(day: Int, hour: Int) -> Hour {
   (time.Date.of(2027, 3, day) else panic("March has no such day")).start_of_day() + 1h * hour
 }
 
 pub fn tuesday(hours: [Int]) -> List<Hour> { hours.map(hour => march(2, hour)) }
+
+pub data Team { lee: TestClient, ann: TestClient, bo: TestClient }
+
+// Lee is the lawyer, and has posted Tuesday from 9:00 until 15:00. Ann and Bo are negotiators.
+pub fn set_up_team() -> Team {
+  (lee, _) = invited("Lee", :lawyer)
+  _ = lee.send(Server.hours.post(tuesday([9, 10, 11, 12, 13, 14])))
+  Team { lee, ann: invited("Ann").0, bo: invited("Bo").0 }
+}
+
+// Offers a customer some of Tuesday's hours, and returns the offer's id.
+pub fn offer(negotiator: TestClient, name: CustomerName, hours: [Int]) -> Text {
+  negotiator.send(Server.offers.make(tuesday(hours), Customer { name }))
+}
+
+// Each open offer's free hours, as hours of the day, with the oldest offer first.
+pub fn open_offers(viewer: TestClient) -> List<List<Int>> {
+  calendar = viewer.send(Server.overview.calendar())
+  calendar.offers.map(summary => {
+    calendar.board.free_hours(summary.id, calendar.now)
+      .map(hour => Int(time.time_of_day(hour).hour))
+  })
+}

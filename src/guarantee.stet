@@ -1,0 +1,45 @@
+// Refuses a change that would break the guarantee, and says why. The sums are in share/board.stet.
+import calls
+import server/backend { User }
+import ../share/board { Board }
+import ../share/hour { Hour }
+import ./overview
+import ./state { State }
+
+pub fn check_free(db: State, hour: Hour, now: Moment) {
+  claim succeeds == (hour > now and db.hours.has(hour))
+
+  if hour <= now {
+    fail calls.invalid("An hour that you chose has already begun.")
+  }
+
+  if not db.hours.has(hour) {
+    fail calls.invalid("The lawyer isn't available at an hour that you chose.")
+  }
+}
+
+// Puts an offer on the board with just these hours, unless that would hurt it or another.
+pub fn set_hours(edit db: State, user: User, id: Str, hours: [Hour], now: Moment) {
+  proposed = db.board.with_offer(id, hours)
+  if proposed.hurts(id, db.board, now) { fail calls.invalid(shortfall(proposed, id, now)) }
+
+  hurt = proposed.hurt_offers(db.board, now)
+  if not hurt.is_empty() {
+    fail calls.invalid(
+      "That would leave {offers_in_words(db, user, hurt)} with too few hours. Choose other times."
+    )
+  }
+
+  db.board = proposed
+}
+
+fn shortfall(board: Board, id: Str, now: Moment) -> Text {
+  free = board.free_hours(id, now).size.with_noun("free hour", "free hours")
+  rivals = board.rivals(id, now).size.with_noun("rival", "rivals")
+  missing = (-board.spare(id, now)).with_noun("more hour", "more hours")
+  "This offer would have {free} and {rivals}, so it needs {missing}."
+}
+
+fn offers_in_words(db: State, user: User, ids: [Text]) -> Text {
+  Set.of(ids.map(id => overview.summary(db, user, id).in_words())).into_list().join(" and ")
+}

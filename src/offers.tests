@@ -1,0 +1,70 @@
+import tasks
+import server/scenarios
+import ./main { play }
+import ./team { Team, march, offer, open_offers, set_up_team, tuesday }
+import ./overview
+
+with scenarios
+
+test "two offers may have the same two hours, but a third may not" {
+  play(() => {
+    Team { ann, bo, .. } = set_up_team()
+    _ = offer(ann, "Acme", [9, 10])
+    _ = offer(bo, "Birch", [9, 10])
+    expect offer(bo, "Cobalt", [9, 10]) fails e
+      and e.message == "This offer would have 2 free hours and 2 rivals, so it needs 1 more hour."
+    expect open_offers(ann) == [[9, 10], [9, 10]]
+  })
+}
+
+test "an offer with plenty of hours is refused if it would leave another short" {
+  play(() => {
+    Team { ann, bo, .. } = set_up_team()
+    _ = offer(ann, "Acme", [9])
+    _ = offer(bo, "Birch", [10])
+    expect offer(bo, "Cobalt", [9, 10, 11, 12]) fails e
+      and e.message.starts_with("That would leave Ann's offer and your offer to Birch with too few")
+  })
+}
+
+test "naming an hour twice doesn't make it two hours" {
+  play(() => {
+    Team { ann, bo, .. } = set_up_team()
+    _ = offer(ann, "Acme", [9, 10])
+    expect offer(bo, "Birch", [9, 9]) fails e and e.message.contains("1 free hour and 1 rival")
+  })
+}
+
+test "an offer needs free hours, a real time zone and a negotiator" {
+  play(() => {
+    Team { lee, ann, .. } = set_up_team()
+    expect offer(ann, "Acme", []) fails e and e.message == "Choose at least one hour."
+    expect offer(ann, "Acme", [9, 20]) fails e and e.message.contains("isn't available")
+    expect ann.send(Server.offers.make([march(1, 9)], Customer { name: "Acme" })) fails e
+      and e.message.contains("already begun")
+    on_mars = Customer { name: "Acme", zone: "Mars/Olympus" }
+    expect ann.send(Server.offers.make(tuesday([9]), on_mars)) fails e
+      and e.message == "Choose a time zone from the list."
+    expect offer(lee, "Acme", [9]) fails e and e.kind is :forbidden
+  })
+}
+
+test "of five offers of the same three hours that are sent at once, three are made" {
+  play(() => {
+    Team { ann, bo, .. } = set_up_team()
+    making = Server.offers.make(tuesday([9, 10, 11]), Customer { name: "Acme" })
+    senders = [ann, bo]
+    replies = simulate(only: [], () => tasks.map_index(5, i => senders[i % 2].post_call(making)))
+    expect replies.count(reply => reply.status() == 200) == 3
+  })
+}
+
+test "a customer's name is shown to their negotiator and the lawyer, and not to a rival" {
+  play(() => {
+    Team { lee, ann, bo } = set_up_team()
+    _ = offer(ann, "Acme", [9])
+    seen =
+      [ann, lee, bo].map(viewer => viewer.send(Server.overview.calendar()).offers[0].in_words())
+    expect seen == ["your offer to Acme", "Ann's offer to Acme", "Ann's offer"]
+  })
+}
