@@ -29,3 +29,4 @@ An hour is *free* if it's posted, isn't booked and hasn't begun. Two open offers
 - Hours begin on the hour in UTC, so they never overlap. Each person sees them in their device's time zone, which in India is at half past.
 - An hour can be posted up to 366 days ahead.
 - An offer has at most 24 free hours.
+- A canceled call's hour is free again, but doesn't return to the offers that lost it, since that could leave them short.

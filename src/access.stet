@@ -1,14 +1,41 @@
 // Who may see and do what. Queries and mutations ask here, and don't test the user themselves.
+import calls
 import server/backend { User }
 import server/private_rows
 import ../share/customer { Customer }
 import ./roles { Role }
-import ./state { State }
+import ./state { Offer, State }
 
 // The lawyer and the admins are the staff, who keep the calendar and see every offer.
 pub fn is_staff(user: User) -> Bool { user.role >= Role.lawyer.rank() }
 
 pub fn may_make_offers(user: User) -> Bool { roles.with_rank(user.role) is :negotiator | :admin }
+
+pub type OfferAction = read | change | cancel
+
+// The first row that matches wins.
+table offer_rules(role: Role, action: OfferAction, is_own: Bool) -> Bool {
+  _       | _                | true => true
+  :admin  | _                | _    => true
+  :lawyer | :read or :cancel | _    => true
+  _       | _                | _    => false
+}
+
+pub fn may(user: User, action: OfferAction, saved: Offer) -> Bool {
+  offer_rules(roles.with_rank(user.role), action, is_own: saved.negotiator_id == user.id)
+}
+
+pub fn offer(db: State, user: User, id: Str, action: OfferAction) -> Offer {
+  saved = db.offers.get(id) else fail calls.not_found("There's no such offer.")
+  if not may(user, action, saved) { fail calls.forbidden("That's someone else's offer.") }
+  saved
+}
+
+pub fn open_offer_to_change(db: State, user: User, id: Str) -> Offer {
+  saved = offer(db, user, id, :change)
+  if saved.status is not :open { fail calls.invalid(saved.status.explanation()) }
+  saved
+}
 
 // This is the only way to read who an offer's customer is.
 pub fn customer(db: State, user: User, offer_id: Str) -> Customer? {

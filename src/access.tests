@@ -4,8 +4,11 @@ import server/two_worlds
 import ./account { signed_in }
 import ./main { play }
 import ./people { invited }
-import ./team { offer, tuesday }
+import ./team { Team, choose, set_up_team, tuesday }
 import ./hours
+import ./offers
+import ./overview
+import ./outcomes
 
 // This fails if a user can see or change what's another's, or use what's only for staff. It finds
 // each export by itself.
@@ -32,11 +35,33 @@ test "only staff can tell what a member's email address is" with scenarios {
   })
 }
 
+test "nothing that a rival reads or is refused tells them who the customer is" with scenarios {
+  set_time_limit(5m)
+  two_worlds.run(play, worlds => {
+    Team { ann, bo, .. } = set_up_team()
+    acme = Customer { name: "Acme", note: "Liability cap", zone: "Asia/Tokyo" }
+    _ = worlds.secretly_either(
+      owner: ann,
+      outsiders: [bo, anonymous()],
+      () => ann.post_call(Server.offers.make(tuesday([9]), acme)),
+      () => ann.post_call(Server.offers.make(tuesday([9]), Customer { name: "Zenith" })),
+    )
+
+    expect team.offer(bo, "Birch", [9, 10]) fails _
+    choose(ann, ann.send(Server.overview.calendar()).offers[0].id, 9)
+    expect team.offer(bo, "Birch", [9, 10]) fails _
+    expect bo.send(Server.hours.post(tuesday([9]))) fails _
+  })
+}
+
 // List what a lower role may use after `except`, so that a route that's added later is refused too.
 const only_for_admins = """
   /_calls/people/* except /_calls/people/list /_calls/people/invite /_calls/people/withdraw
   /_calls/people/set_disabled
   """
+
+// With this many hours, the test can make offer after offer without leaving one short.
+const whole_day = List.filled_by(23, hour => Int(hour))
 
 // This is called for each of two users, on one server. If the test can't make an export work, it
 // prints a line to add here, and a release waits for that.
@@ -45,8 +70,15 @@ fn set_up_users(name: Str) -> access_test.Customer {
   expect signed_out.post("/_calls/sign_out", "").status() == 204
   ((clerk, _), (leaver, leaver_id)) =
     (invited("clerk-{name}", :lawyer), invited("left-{name}", :lawyer))
-  _ = clerk.send(Server.hours.post(tuesday([9, 10, 11, 12, 13, 14])))
-  _ = offer(user, "{name} Ltd", [9, 10, 11, 12, 13, 14])
+  _ = clerk.send(Server.hours.post(tuesday(whole_day)))
+  _ = team.offer(user, "{name} Ltd", whole_day)
+  user.send(Server.outcomes.withdraw(team.offer(user, "{name} Inc", whole_day)))
+  in_paris = Customer { name: "{name} SA", zone: "Europe/Paris" }
+  call_hour = team.march(3, name.size)
+  _ = clerk.send(Server.hours.post([call_hour]))
+  booked = user.send(Server.offers.make(tuesday(whole_day) + [call_hour], in_paris))
+  user.send(Server.outcomes.confirm(booked, call_hour))
+
   access_test.Customer {
     people: [user],
     staff: [copy admin, copy clerk],  // They may see every user's data.

@@ -3,11 +3,12 @@ import calls
 import server/backend { User }
 import ../share/board { Board }
 import ../share/hour { Hour }
+import ./account
 import ./overview
 import ./state { State }
 
 pub fn check_free(db: State, hour: Hour, now: Moment) {
-  claim succeeds == (hour > now and db.hours.has(hour))
+  claim succeeds == (hour > now and db.hours.has(hour) and db.booking_at(hour) is none)
 
   if hour <= now {
     fail calls.invalid("An hour that you chose has already begun.")
@@ -15,6 +16,10 @@ pub fn check_free(db: State, hour: Hour, now: Moment) {
 
   if not db.hours.has(hour) {
     fail calls.invalid("The lawyer isn't available at an hour that you chose.")
+  }
+
+  if db.booking_at(hour) is some((_, offer)) {
+    fail calls.invalid("{account.name_of(db, offer.negotiator_id)} booked that hour first.")
   }
 }
 

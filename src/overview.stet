@@ -1,6 +1,6 @@
 // The query that most screens draw from.
 import server/backend { Now, User }
-import ../share/calendar { Calendar, OfferSummary }
+import ../share/calendar { BookedCall, Calendar, OfferSummary }
 import ../share/hour { hour_at }
 import ./access
 import ./account
@@ -10,10 +10,14 @@ import ./state { State }
 const days_shown_before = 8
 
 export query calendar(user: User, db: State, now: Now) -> Calendar {
-  since = now - 24h * days_shown_before
+  posted = db.hours.all().after(now - 24h * days_shown_before).keys()
   Calendar {
     now: hour_at(now),
-    posted: Set.of(db.hours.all().after(since).keys()),
+    posted: Set.of(posted),
+    calls: posted.filter_map(hour => {
+      (id, _) = try db.booking_at(hour)
+      some(BookedCall { hour, offer: summary(db, user, id) })
+    }),
     offers: db.board.offers.keys().sorted().map(id => summary(db, user, id)),
     board: db.board,
   }

@@ -5,6 +5,7 @@ import ./account
 import ./account_mail
 import ./hours
 import ./offers
+import ./outcomes
 import ./overview
 import ./people
 import ./reset
@@ -22,6 +23,7 @@ pub fn add(edit router: backend.Router) {
   account.add_routes(edit router)
   hours.add_routes(edit router)
   offers.add_routes(edit router)
+  outcomes.add_routes(edit router)
   overview.add_routes(edit router)
   people.add_routes(edit router)
   reset.add_routes(edit router)

@@ -7,6 +7,7 @@ import server/store
 import ../share/board { Board }
 import ../share/customer { CustomerName, Note }
 import ../share/hour { Hour }
+import ../share/status { Status }
 import ./roles { Role }
 
 // A form shows the message that follows each `where`.
@@ -16,7 +17,22 @@ pub type UserName = Text
 pub data Posting { posted_by: Text }
 
 // `offered` is all that the customer was offered, including the hours that have gone since.
-pub data Offer { negotiator_id: Text, offered: Set<Hour>, made_at: Moment }
+pub data Offer {
+  negotiator_id: Text,
+  offered: Set<Hour>,
+  made_at: Moment,
+  status: Status = :open,
+  decided_by: Text? = none,  // Whoever gave it that status.
+}
+
+pub data OfferIndexes { booked_hour: store.Index<Hour> }
+
+pub OfferIndexes is store.Indexes<Text, Offer> {
+  // The key is unique, so the store itself refuses a second call at one hour.
+  fn add_keys(edit self, _id: Text, offer: Offer) {
+    if offer.status is :booked(hour) { @booked_hour.add_unique(hour) }
+  }
+}
 
 pub data SavedCustomer { name: CustomerName, note: Note, zone: Text? }
 
@@ -24,7 +40,7 @@ pub type State {
   // By user id. Show these to others, and not email addresses.
   pub names: store.Table<Text, UserName> = store.Table(),
   pub hours: store.Table<Hour, Posting> = store.Table(),
-  pub offers: store.Table<Text, Offer> = store.Table(),
+  pub offers: store.Table<Text, Offer, store.InMemory, OfferIndexes> = store.Table(),
   pub customers: store.Table<Text, Private<SavedCustomer>> = store.Table(),  // by the offer's id
 
   // The guarantee is about all the open offers at once, so their hours are one value. It doesn't
@@ -33,6 +49,11 @@ pub type State {
 }
 
 pub State is store.Tables
+
+// The offer whose call is at this hour, and its id.
+pub fn State.booking_at(self, hour: Hour) -> (Text, Offer)? {
+  @offers.find(it => it.booked_hour, hour)
+}
 
 pub const database = saved_state.Database<State>.new()
 
@@ -55,7 +76,7 @@ pub State is saved_state.Stored {
   // This runs after every change, whichever mutation, job or sign-up made it. If a rule is broken,
   // nothing is saved.
   fn rules(before: State, after: State, edit tx: saved_state.Tx) {
-    State { names, hours, offers, customers: _, board } = after
+    State { names, hours, offers, customers, board } = after
     is_staff = tx.role >= Role.lawyer.rank()
 
     only_own_name = names.all_changes(before.names, (member_id, _, _) => member_id == tx.user_id)
@@ -76,11 +97,50 @@ pub State is saved_state.Stored {
       offers.all_new_values(before.offers, offer => offer.negotiator_id, id => id == tx.user_id)
     kept_names = tx.keeps_rule("nobody makes an offer in someone else's name", in_own_name)
     proved require kept_names
+
+    only_own_offers = offers.all_old_rows(before.offers, offer => offer.negotiator_id == tx.user_id)
+      and customers.all_old_rows(before.customers, row => row.owner == tx.user_id)
+    tx.guard_rule("no negotiator changes another's offer", only_own_offers or is_staff)
+
+    moves_forward = offers.all_changes(before.offers, (id, old_offer, new_offer) => {
+      match (old_offer?.status, new_offer?.status) {
+        (none, some(:open)) | (some(:open), some(:withdrawn)) => true
+        (some(:open), some(:booked(hour))) => hour > tx.now and before.board.holds(id, hour)
+        (some(:booked(hour)), some(:canceled(_))) => hour > tx.now
+        (old_status, new_status) => old_status == new_status
+      }
+    })
+
+    kept_order = tx.keeps_rule(
+      "an offer ends once, and is only booked at a free hour of its own",
+      moves_forward,
+    )
+    proved require kept_order
   }
 
-  fn invariants(_before: State, after: State, edit checks: saved_state.Checks) {
-    holds_posted_hours =
-      after.board.offers.all((_, held) => held.all(hour => after.hours.has(hour)))
-    checks.guard_rule("an open offer's hours are posted", holds_posted_hours)
+  fn invariants(before: State, after: State, edit checks: saved_state.Checks) {
+    State { hours, offers, board, .. } = after
+
+    holds_free_hours = board.offers.all((_, held) => {
+      held.all(hour => hours.has(hour) and after.booking_at(hour) is none)
+    })
+
+    checks.guard_rule("an open offer's hours are posted and aren't booked", holds_free_hours)
+
+    has_open_offers = board.offers.all((id, _) => offers.get(id)?.status == :open)
+      and offers.all_changes(
+        before.offers,
+        (id, _, offer) => offer?.status != :open or board.offers.has(id),
+      )
+      and before.board.offers.all(
+        (id, _) => offers.get(id)?.status != :open or board.offers.has(id)
+      )
+    checks.guard_rule("the board has every open offer, and no other", has_open_offers)
+
+    keeps_booked_hours = hours.all_changes(before.hours, (hour, _, posting) => {
+      posting is not none or after.booking_at(hour) is none
+    })
+
+    checks.guard_rule("an hour that has a call stays posted", keeps_booked_hours)
   }
 }

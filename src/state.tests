@@ -16,10 +16,20 @@ fn force_offer(edit current: State, id: Str, negotiator_id: Str, hours: [Int]) {
   current.board = current.board.with_offer(id, offered)
 }
 
-// Returns whether the rules let `user_id` make this edit to the sample.
-fn is_allowed(user_id: Str, role: Int = 0, make_edit: fn(edit State)) -> Bool {
-  before = sample_state()
-  var after = copy before, tx = saved_state.fake_tx(user_id, Moment.epoch(), role)
+fn force_status(edit current: State, id: Str, status: Status) {
+  _ = current.offers.update(id, offer => { offer.status = status })
+  current.board = current.board.without_offer(id)
+}
+
+// Returns whether the rules let `user_id` make this edit.
+fn is_allowed(
+  user_id: Str,
+  role: Int = 0,
+  before: State = sample_state(),
+  now: Moment = Moment.epoch(),
+  make_edit: fn(edit State),
+) -> Bool {
+  var after = copy before, tx = saved_state.fake_tx(user_id, now, role)
   make_edit(edit after)
   saved_state.run_rules(before, after, edit tx)
   tx.broken_rule is none  // It's an Error, whose text() is the rule's message, or else its name.
@@ -47,4 +57,43 @@ test "no change leaves an offer short" {
 test "nobody makes an offer in someone else's name, or of an hour that isn't posted" {
   expect not is_allowed("bo", current => force_offer(edit current, "birch", "ann", [10]))
   expect not is_allowed("bo", current => force_offer(edit current, "birch", "bo", [11]))
+}
+
+test "no negotiator changes another's offer" {
+  expect is_allowed("ann", current => force_status(edit current, "acme", :withdrawn))
+  expect not is_allowed("bo", current => force_status(edit current, "acme", :withdrawn))
+}
+
+test "an offer is only booked at a free hour of its own" {
+  (nine, ten) = (march(2, 9), march(2, 10))
+  expect is_allowed("ann", current => force_status(edit current, "acme", :booked(nine)))
+  expect not is_allowed("ann", current => force_status(edit current, "acme", :booked(ten)))
+  expect not is_allowed(
+    "ann",
+    now: nine,
+    current => force_status(edit current, "acme", :booked(nine)),
+  )
+}
+
+test "a call can only be canceled, until it begins, and its hour stays posted" {
+  nine = march(2, 9)
+  var booked = sample_state()
+  force_status(edit booked, "acme", :booked(nine))
+  expect is_allowed("ann", before: booked, it => force_status(edit it, "acme", :canceled(nine)))
+  expect not is_allowed(
+    "ann",
+    before: booked,
+    now: nine,
+    it => force_status(edit it, "acme", :canceled(nine)),
+  )
+  expect not is_allowed("ann", before: booked, it => force_status(edit it, "acme", :withdrawn))
+  expect not is_allowed("ann", before: booked, it => force_offer(edit it, "acme", "ann", [10]))
+  expect not is_allowed("lee", Role.lawyer.rank(), before: booked, it => it.hours.remove(nine))
+}
+
+test "the board has every open offer, and no other" {
+  expect not is_allowed("ann", current => { current.board = Board {} })
+  expect not is_allowed("ann", current => {
+    current.board = current.board.with_offer("nobody's", tuesday([10]))
+  })
 }

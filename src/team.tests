@@ -7,6 +7,7 @@ import ./people { invited }
 import ./hours
 import ./offers
 import ./overview
+import ./outcomes
 
 pub fn march(day: Int, hour: Int) -> Hour {
   (time.Date.of(2027, 3, day) else panic("March has no such day")).start_of_day() + 1h * hour
@@ -28,11 +29,22 @@ pub fn offer(negotiator: TestClient, name: CustomerName, hours: [Int]) -> Text {
   negotiator.send(Server.offers.make(tuesday(hours), Customer { name }))
 }
 
+pub fn choose(negotiator: TestClient, offer_id: Str, hour: Int) {
+  negotiator.send(Server.outcomes.confirm(offer_id, march(2, hour)))
+}
+
 // Each open offer's free hours, as hours of the day, with the oldest offer first.
 pub fn open_offers(viewer: TestClient) -> List<List<Int>> {
   calendar = viewer.send(Server.overview.calendar())
   calendar.offers.map(summary => {
-    calendar.board.free_hours(summary.id, calendar.now)
-      .map(hour => Int(time.time_of_day(hour).hour))
+    calendar.board.free_hours(summary.id, calendar.now).map(of_the_day)
   })
 }
+
+// Each call's hour of the day, and its offer's id.
+pub fn booked_calls(viewer: TestClient) -> List<(Int, Text)> {
+  viewer.send(Server.overview.calendar()).calls
+    .map(call => (of_the_day(call.hour), copy call.offer.id))
+}
+
+fn of_the_day(hour: Hour) -> Int { time.time_of_day(hour).hour }

@@ -1,0 +1,37 @@
+// How an offer ends. Its status only moves forward, so these don't need to know what the page had
+// shown: a call from a screen that's out of date finds the wrong status, and is refused.
+import calls
+import server/backend { Tx, User }
+import ../share/board
+import ../share/hour { Hour }
+import ./access
+import ./guarantee
+import ./state { Offer, State }
+
+// Books the hour that the customer chose.
+export mutation confirm(user: User, edit db: State, edit tx: Tx, id: Text, hour: Hour) {
+  offer = access.open_offer_to_change(db, user, id)
+  guarantee.check_free(db, hour, tx.now)
+  if not db.board.holds(id, hour) { fail calls.invalid("That hour isn't part of this offer.") }
+
+  // There's no need to ask whether the other offers can spare it.
+  proof board.booking_hurts_nobody(db.board, id, hour, tx.now)
+  db.board = db.board.after_booking(id, hour)
+  db.offers.put(id, Offer { ..offer, status: :booked(hour), decided_by: tx.user_id })
+}
+
+export mutation withdraw(user: User, edit db: State, edit tx: Tx, id: Text) {
+  offer = access.open_offer_to_change(db, user, id)
+  proof board.withdrawing_hurts_nobody(db.board, id, tx.now)
+  db.board = db.board.without_offer(id)
+  db.offers.put(id, Offer { ..offer, status: :withdrawn, decided_by: tx.user_id })
+}
+
+// The call's hour is free again. It doesn't go back to the offers that lost it, since it could make
+// rivals of them all and so leave them short.
+export mutation cancel(user: User, edit db: State, edit tx: Tx, id: Text) {
+  offer = access.offer(db, user, id, :cancel)
+  :booked(hour) = offer.status else fail calls.invalid(offer.status.explanation())
+  if hour <= tx.now { fail calls.invalid("That call has already begun.") }
+  db.offers.put(id, Offer { ..offer, status: :canceled(hour), decided_by: tx.user_id })
+}
