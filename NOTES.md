@@ -30,3 +30,4 @@ An hour is *free* if it's posted, isn't booked and hasn't begun. Two open offers
 - An hour can be posted up to 366 days ahead.
 - An offer has at most 24 free hours.
 - A canceled call's hour is free again, but doesn't return to the offers that lost it, since that could leave them short.
+- The lawyer can't take back an hour that has a call, or any offer's last free hour. Posting an hour again doesn't put it back in an offer.

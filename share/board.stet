@@ -8,6 +8,9 @@ part board_proofs
 import json { Json }
 import ./hour { Hour }
 
+// An offer is a few hours. The limit keeps one from tying up the calendar, or slowing the server.
+pub const max_offer_hours = 24
+
 // The hours that each open offer holds, by its id. An hour leaves the board when it's booked or
 // taken back. One that has begun stays, and just doesn't count.
 pub data Board { offers: Map<Text, Set<Hour>> = Map() }
@@ -64,6 +67,15 @@ pub fn Board.hurt_offers(self, before: Board, now: Moment) -> List<Text> {
   claim result.is_empty() == @hurts_nobody(before, now)
 
   @offers.keys().filter(id => @hurts(id, before, now))
+}
+
+// The offers that stop the lawyer from taking this hour back. A short offer would be no shorter
+// without its last hour, since its rivals would go too, but its customer would have nothing.
+pub fn Board.offers_needing(self, hour: Hour, now: Moment) -> List<Text> {
+  claim if result.is_empty() { @without_hour(hour).hurts_nobody(self, now) }
+
+  after = @without_hour(hour)
+  @offers.keys().filter(id => after.hurts(id, self, now) or @free_hours(id, now) == [hour])
 }
 
 // ## Changes

@@ -1,7 +1,7 @@
 // Refuses a change that would break the guarantee, and says why. The sums are in share/board.stet.
 import calls
 import server/backend { User }
-import ../share/board { Board }
+import ../share/board { Board, max_offer_hours }
 import ../share/hour { Hour }
 import ./account
 import ./overview
@@ -26,6 +26,12 @@ pub fn check_free(db: State, hour: Hour, now: Moment) {
 // Puts an offer on the board with just these hours, unless that would hurt it or another.
 pub fn set_hours(edit db: State, user: User, id: Str, hours: [Hour], now: Moment) {
   proposed = db.board.with_offer(id, hours)
+  count = proposed.free_hours(id, now).size
+  if count == 0 { fail calls.invalid("Choose at least one hour.") }
+  if count > max_offer_hours {
+    fail calls.invalid("An offer can have up to {max_offer_hours} hours.")
+  }
+
   if proposed.hurts(id, db.board, now) { fail calls.invalid(shortfall(proposed, id, now)) }
 
   hurt = proposed.hurt_offers(db.board, now)
@@ -36,6 +42,18 @@ pub fn set_hours(edit db: State, user: User, id: Str, hours: [Hour], now: Moment
   }
 
   db.board = proposed
+}
+
+// Takes an hour out of every offer, unless one of them needs it.
+pub fn release_hour(edit db: State, user: User, hour: Hour, now: Moment) {
+  needing = db.board.offers_needing(hour, now)
+  if not needing.is_empty() {
+    fail calls.invalid(
+      "That would leave {offers_in_words(db, user, needing)} with too few hours. Ask for another to be added first."
+    )
+  }
+
+  db.board = db.board.without_hour(hour)
 }
 
 fn shortfall(board: Board, id: Str, now: Moment) -> Text {

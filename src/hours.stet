@@ -1,7 +1,8 @@
 // The lawyer posts the hours that are available for calls.
 import calls
-import server/backend { Now, Staff }
+import server/backend { Now, Staff, User }
 import ../share/hour { Hour }
+import ./guarantee
 import ./state { Posting, State }
 
 const furthest_ahead = 24h * 366
@@ -26,4 +27,14 @@ export mutation post(staff: Staff, edit db: State, now: Now, hours: List<Hour>) 
   }
 
   db.hours.size() - posted_before
+}
+
+export mutation take_back(staff: Staff, edit db: State, now: Now, hour: Hour) {
+  if hour <= now { fail calls.invalid("That hour has already begun.") }
+  if db.booking_at(hour) is not none {
+    fail calls.invalid("That hour has a call. Cancel the call first.")
+  }
+
+  guarantee.release_hour(edit db, User.of_staff(staff), hour, now)
+  db.hours.remove(hour)
 }

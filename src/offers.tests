@@ -1,8 +1,10 @@
 import tasks
-import server/scenarios
+import server/scenarios { wait }
+import ./account { signed_in }
 import ./main { play }
-import ./team { Team, march, offer, open_offers, set_up_team, tuesday }
+import ./team { Team, choose, march, offer, open_offers, set_up_team, tuesday }
 import ./overview
+import ./hours
 
 with scenarios
 
@@ -66,5 +68,72 @@ test "a customer's name is shown to their negotiator and the lawyer, and not to 
     seen =
       [ann, lee, bo].map(viewer => viewer.send(Server.overview.calendar()).offers[0].in_words())
     expect seen == ["your offer to Acme", "Ann's offer to Acme", "Ann's offer"]
+  })
+}
+
+test "adding an hour makes room for a rival, and then it can't be dropped" {
+  play(() => {
+    Team { ann, bo, .. } = set_up_team()
+    acme = offer(ann, "Acme", [9])
+    ann.send(Server.offers.change_hours(acme, tuesday([10, 11]), []))
+    _ = offer(bo, "Birch", [9, 12])
+    ann.send(Server.offers.change_hours(acme, [], tuesday([11])))
+    expect ann.send(Server.offers.change_hours(acme, [], tuesday([10]))) fails e
+      and e.message.contains("needs 1 more hour")
+    expect open_offers(ann) == [[9, 10], [9, 12]]
+  })
+}
+
+test "an added hour has to be free, and mustn't leave another offer short" {
+  play(() => {
+    Team { ann, bo, .. } = set_up_team()
+    (acme, birch) = (offer(ann, "Acme", [9]), offer(bo, "Birch", [10]))
+    adding = Server.offers.change_hours(acme, tuesday([10]), [])
+    expect ann.send(adding) fails e and e.message.contains("Bo's offer with too few")
+    choose(bo, birch, 10)
+    expect ann.send(adding) fails e and e.message == "Bo booked that hour first."
+  })
+}
+
+test "an offer that the clock leaves short gets no new rivals until it's mended" {
+  play(() => {
+    Team { ann, bo, .. } = set_up_team()
+    (acme, _) = (offer(ann, "Acme", [9, 10]), offer(bo, "Birch", [10, 11, 12]))
+    wait(24h)
+    expect open_offers(ann) == [[10], [10, 11, 12]]
+    expect offer(bo, "Cobalt", [10, 13, 14]) fails e
+      and e.message.contains("leave Ann's offer with")
+    ann.send(Server.offers.change_hours(acme, tuesday([13, 14]), []))
+    _ = offer(bo, "Cobalt", [10, 13, 14])
+  })
+}
+
+test "an offer can have 24 hours, and no more" {
+  play(() => {
+    Team { lee, ann, .. } = set_up_team()
+    wednesday: List<Hour> = List.filled_by(24, hour => march(3, hour))
+    _ = lee.send(Server.hours.post(wednesday))
+    acme = ann.send(Server.offers.make(wednesday, Customer { name: "Acme" }))
+    expect ann.send(Server.offers.change_hours(acme, tuesday([9]), [])) fails e
+      and e.message == "An offer can have up to 24 hours."
+  })
+}
+
+test "neither a rival nor the lawyer can change an offer, and an admin's edit doesn't take it over" {
+  play(() => {
+    Team { lee, ann, bo } = set_up_team()
+    acme = offer(ann, "Acme", [9])
+    renaming = Server.offers.edit_customer(
+      acme,
+      Edit.of(Customer { name: "Acme" }, Customer { name: "Apex" }),
+    )
+    for other in [lee, bo] {
+      expect other.send(renaming) fails e and e.kind is :forbidden
+      expect other.send(Server.offers.change_hours(acme, tuesday([10]), [])) fails e
+        and e.kind is :forbidden
+    }
+
+    _ = signed_in("admin").send(renaming)
+    expect ann.send(Server.overview.calendar()).offers[0].in_words() == "your offer to Apex"
   })
 }
