@@ -21,3 +21,20 @@ pub fn OfferSummary.in_words(self) -> Text {
   owner = if @is_mine { "your" } else { "{@negotiator}'s" }
   if @customer is some(customer) { "{owner} offer to {customer.name}" } else { "{owner} offer" }
 }
+
+pub fn Calendar.call_at(self, hour: Hour) -> OfferSummary? {
+  @calls.first_where(call => call.hour == hour)?.offer
+}
+
+pub fn Calendar.is_free(self, hour: Hour) -> Bool {
+  hour > @now and @posted.has(hour) and @call_at(hour) is none
+}
+
+pub fn Calendar.free_hours(self) -> List<Hour> {
+  @posted.keys().filter(hour => @is_free(hour)).sorted()
+}
+
+// The open offers whose customers could choose this hour.
+pub fn Calendar.offers_at(self, hour: Hour) -> List<OfferSummary> {
+  @offers.filter(offer => hour > @now and @board.holds(offer.id, hour))
+}

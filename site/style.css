@@ -1,9 +1,16 @@
 @import "stet/look";
 
-/* The build works out the page's colors from this one. `stet doc PAGE-PARTS.look` has the other settings, and the classes. */
-@palette { color: #0f766e }
+@palette { color: #3446a8; gray: cool }
+
+:root { --font-heading: "Iowan Old Style", Charter, "Palatino Linotype", Georgia, serif }
+
+.with-aside { display: grid; gap: 2rem; align-items: start; grid-template-columns: minmax(0, 1fr) }
+@media (min-width: 62rem) { .with-aside { grid-template-columns: minmax(0, 1fr) 21.5rem } }
+h1, h2, h3 { overflow-wrap: anywhere }
 
 .sign-in { width: 100%; max-width: 24rem; margin-inline: auto }
+main > .sign-in { margin-block-start: 12vh }
+.sign-in > svg { width: 2.25rem; height: 2.25rem; color: var(--primary-text) }
 .signed-out { visibility: hidden }
 .sign-in-again { width: 26rem; border: 0; background: none; box-shadow: none }
 .sign-in-again[open] { display: grid; gap: 1rem }

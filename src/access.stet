@@ -9,6 +9,7 @@ import ./state { Offer, State }
 // The lawyer and the admins are the staff, who keep the calendar and see every offer.
 pub fn is_staff(user: User) -> Bool { user.role >= Role.lawyer.rank() }
 
+pub fn is_admin(user: User) -> Bool { user.role >= Role.admin.rank() }
 pub fn may_make_offers(user: User) -> Bool { roles.with_rank(user.role) is :negotiator | :admin }
 
 pub type OfferAction = read | change | cancel

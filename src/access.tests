@@ -77,13 +77,18 @@ fn set_up_users(name: Str) -> access_test.Customer {
   call_hour = team.march(3, name.size)
   _ = clerk.send(Server.hours.post([call_hour]))
   booked = user.send(Server.offers.make(tuesday(whole_day) + [call_hour], in_paris))
+  _ = user.send(Server.offers.edit_customer(booked, calls.Edit.of(in_paris, Customer {
+    ..in_paris,
+    note: "{name}'s terms",
+  })))
+
   user.send(Server.outcomes.confirm(booked, call_hour))
 
   access_test.Customer {
     people: [user],
     staff: [copy admin, copy clerk],  // They may see every user's data.
     staff_only: ["/_calls/people/*", "/_calls/hours/*"],
-    refused: [(signed_out, "/_calls/account/my_name"), (clerk, only_for_admins)],
+    refused: [(signed_out, "/_calls/account/me"), (clerk, only_for_admins)],
     leavers: [(leaver, admin.new_call(Server.people.set_disabled(leaver_id, true)))],
   }
 }

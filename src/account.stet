@@ -1,17 +1,22 @@
 // Signing in, and a user's own account. People join by invitation, in people.stet.
 import server/backend { Password, Session, User }
 import ./access
-import ./roles { Role }
 import ./state { database, State }
 
 pub type UserName = state.UserName
 
 pub fn name_of(db: State, user_id: Str) -> Text { db.names.get(user_id) else "" }
 
-export query my_name(user: User, db: State) -> Text { name_of(db, user.id) }
+pub data Me { name: Text, is_staff: Bool, is_admin: Bool, may_make_offers: Bool }
 
-export query is_staff(user: User) -> Bool { access.is_staff(user) }
-export query is_admin(user: User) -> Bool { user.role >= Role.admin.rank() }
+export query me(user: User, db: State) -> Me {
+  Me {
+    name: name_of(db, user.id),
+    is_staff: access.is_staff(user),
+    is_admin: access.is_admin(user),
+    may_make_offers: access.may_make_offers(user),
+  }
+}
 
 export mutation sign_in(edit session: Session, email: Text, password: Password) by anyone {
   safe to repeat

@@ -1,9 +1,11 @@
 // What the scenes share. Each begins on Monday, March 1, 2027, just after 09:00 UTC.
+import test_tabs { BrowserTab, open_blank_tab }
 import time
 import server/scenarios { TestClient }
 import ../share/customer { Customer, CustomerName }
 import ../share/hour { Hour }
 import ./people { invited }
+import ./account { sign_in_by_form }
 import ./hours
 import ./offers
 import ./overview
@@ -22,6 +24,15 @@ pub fn set_up_team() -> Team {
   (lee, _) = invited("Lee", :lawyer)
   _ = lee.send(Server.hours.post(tuesday([9, 10, 11, 12, 13, 14])))
   Team { lee, ann: invited("Ann").0, bo: invited("Bo").0 }
+}
+
+// Signs someone in on a device that's in this time zone.
+pub fn tab_in_zone(name: Str, zone: Str) -> BrowserTab {
+  tab = open_blank_tab()
+  tab.set_time_zone(zone)
+  tab.visit("/")
+  sign_in_by_form(tab, name.lower_ascii(), "a-password")
+  tab
 }
 
 // Offers a customer some of Tuesday's hours, and returns the offer's id.

@@ -1,10 +1,17 @@
 // Signing in, which loads the page afresh at the same address.
+import icons { Icon }
 import ../../src/account
 import ./layout { Field }
 
 pub view SignInForm() {
   <div class="card stack sign-in">
-    <h1>"Welcome"</h1>
+    <Icon name={icons.calendar_clock}/>
+    <hgroup>
+      <h1>"Times to Offer"</h1>
+      <p>
+        "Offer every customer a choice of the lawyer's hours, and still have one left for each."
+      </p>
+    </hgroup>
     <form on.submit={await Server.account.sign_in(form)}>
       <Field label="Email" name="email" type="email" required autocomplete="username"/>
       <Field
@@ -18,6 +25,7 @@ pub view SignInForm() {
       // This loads a new page, so that SignInAgain doesn't stay over it.
       <a href="/forgot-password" rel="external">"Forgot your password?"</a>
     </form>
+    <small class="muted">"New here? Ask the lawyer or an admin to invite you."</small>
   </div>
 }
 

@@ -1,0 +1,16 @@
+// Hours and days as the reader sees them, in their device's time zone.
+import locale
+import time { Date }
+
+pub fn local_day(moment: Moment) -> Date { time.date(wall_clock(moment)) }
+pub fn local_hour(moment: Moment) -> Int { time.time_of_day(wall_clock(moment)).hour }
+
+fn wall_clock(moment: Moment) -> Moment { moment + (locale.utc_offset(moment) else 0s) }
+
+// As in "Tue, Mar 2".
+pub fn day_text(day: Date) -> Text {
+  "{locale.date(day, :short_weekday)}, {locale.date(day, :month_and_day)}"
+}
+
+// As in "Tue, Mar 2, 9:00 AM".
+pub fn hour_text(hour: Moment) -> Text { "{day_text(local_day(hour))}, {locale.moment_time(hour)}" }

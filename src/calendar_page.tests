@@ -1,0 +1,73 @@
+import test_tabs { css }
+import server/scenarios { becomes_true }
+import ./hours
+import ./main { play }
+import ./team { Team, choose, march, offer, set_up_team, tab_in_zone }
+
+with scenarios, test_tabs
+
+test "each hour says how many offers have it, or whose call it is" {
+  play(() => {
+    Team { lee, ann, bo } = set_up_team()
+    _ = (offer(ann, "Acme", [9, 10, 11]), offer(bo, "Birch", [10, 11, 12]))
+    choose(ann, offer(ann, "Cobalt", [12, 13]), 12)
+    (lees, bos) = (lee.open_tab("/"), bo.open_tab("/"))
+    expect lees.texts(css(".tile strong"))
+      == ["1 offer", "2 offers", "2 offers", "Cobalt", "Free", "Free"]
+    expect bos.texts(css(".booked strong, .booked small")) == ["Booked", "Ann"]
+    expect bos.is_visible("5 free hours for contract calls")
+  })
+}
+
+test "an hour that the lawyer clicks is posted, and shows on a negotiator's screen" {
+  play(() => {
+    Team { lee, ann, .. } = set_up_team()
+    (lees, anns) = (lee.open_tab("/"), ann.open_tab("/"))
+    expect anns.count(css("button.unposted")) == 0
+    lees.click("Post Wed, Mar 3, 4:00 PM")
+    expect becomes_true(5s, () => anns.is_visible("Wed, Mar 3, 4:00 PM: Free"))
+  })
+}
+
+test "the week grows to fit an early hour on a Saturday, and the next one is as usual" {
+  play(() => {
+    Team { lee, .. } = set_up_team()
+    _ = lee.send(Server.hours.post([march(6, 7)]))
+    tab = lee.open_tab("/")
+    expect tab.texts(css("thead th")) == ["Mon 1", "Tue 2", "Wed 3", "Thu 4", "Fri 5", "Sat 6"]
+    expect tab.texts(css("tbody th"))[0] == "7:00 AM" and tab.is_disabled("Previous week")
+    tab.click("Next week")
+    expect tab.texts(css("thead th")) == ["Mon 8", "Tue 9", "Wed 10", "Thu 11", "Fri 12"]
+    expect tab.texts(css("tbody th"))[0] == "9:00 AM"
+  })
+}
+
+test "an hour is in the column and row of the reader's own time zone" {
+  play(() => {
+    _ = set_up_team()
+    tab = tab_in_zone("Ann", "Pacific/Honolulu")
+    expect tab.attribute(css("tr:last-child td:nth-of-type(1) button"), "aria-label")
+      == "Mon, Mar 1, 11:00 PM: Free"
+    expect tab.attribute(css("tr:first-child td:nth-of-type(2) button"), "aria-label")
+      == "Tue, Mar 2, 12:00 AM: Free"
+  })
+}
+
+test "in India, the hours are at half past" {
+  play(() => {
+    _ = set_up_team()
+    tab = tab_in_zone("Ann", "Asia/Kolkata")
+    expect tab.is_visible("Tue, Mar 2, 2:30 PM: Free")
+    expect tab.texts(css("tbody th"))[0] == "9:30 AM"
+  })
+}
+
+test "a day at either end of time doesn't break the calendar" {
+  play(() => {
+    tab = set_up_team().lee.open_tab("/?day=0000-01-01")
+    expect tab.is_visible("Week of Mar 1, 2027")
+    tab.visit("/?day=9999-12-31")
+    tab.click("Next week")
+    expect tab.is_visible("Week of Dec 27, 9999")
+  })
+}
