@@ -38,3 +38,7 @@ pub fn Calendar.free_hours(self) -> List<Hour> {
 pub fn Calendar.offers_at(self, hour: Hour) -> List<OfferSummary> {
   @offers.filter(offer => hour > @now and @board.holds(offer.id, hour))
 }
+
+pub fn Calendar.offers_with(self, ids: [Text]) -> List<OfferSummary> {
+  @offers.filter(offer => ids.has(offer.id))
+}

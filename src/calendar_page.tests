@@ -3,6 +3,7 @@ import server/scenarios { becomes_true }
 import ./hours
 import ./main { play }
 import ./team { Team, choose, march, offer, set_up_team, tab_in_zone }
+import ./overview
 
 with scenarios, test_tabs
 
@@ -69,5 +70,51 @@ test "a day at either end of time doesn't break the calendar" {
     tab.visit("/?day=9999-12-31")
     tab.click("Next week")
     expect tab.is_visible("Week of Dec 27, 9999")
+  })
+}
+
+test "the lawyer posts a pattern of hours, which skips what has begun or is posted already" {
+  play(() => {
+    tab = set_up_team().lee.open_tab("/")
+    tab.click("Post hours")
+    tab.type("Last day", "2027-03-08")
+    tab.click("Wed")
+    tab.click("Post them")
+
+    // Monday has two hours left, and Thursday, Friday and the next Monday have three each.
+    expect tab.is_visible("Posted 11 new hours.")
+      and tab.is_visible("17 free hours for contract calls")
+    expect tab.is_visible("Fri, Mar 5, 11:00 AM: Free")
+      and tab.is_visible("Post Fri, Mar 5, 12:00 PM")
+  })
+}
+
+test "a pattern keeps to the lawyer's clock when daylight saving begins" {
+  play(() => {
+    Team { lee, .. } = set_up_team()
+    tab = tab_in_zone("Lee", "America/New_York")
+    tab.click("Post hours")
+    tab.type("First day", "2027-03-12")
+    tab.type("Last day", "2027-03-15")
+    tab.type("Until", "9")
+    tab.click("Post them")
+    expect tab.is_visible("Choose a time that's after the start.")
+    tab.type("Until", "10")
+    tab.click("Post them")
+    expect lee.send(Server.overview.calendar()).free_hours()[6..] == [march(12, 14), march(15, 13)]
+  })
+}
+
+test "the lawyer takes back a spare hour, and is told who needs another" {
+  play(() => {
+    Team { lee, ann, .. } = set_up_team()
+    _ = offer(ann, "Acme", [9, 10])
+    tab = lee.open_tab("/")
+    tab.click("Tue, Mar 2, 9:00 AM: 1 offer")
+    tab.click("Take this hour back")
+    expect tab.is_visible("Post Tue, Mar 2, 9:00 AM")
+    tab.click("Tue, Mar 2, 10:00 AM: 1 offer")
+    expect tab.has_text(css("dialog"), "It's needed by Ann's offer to Acme.")
+    expect tab.is_disabled("Take this hour back")
   })
 }

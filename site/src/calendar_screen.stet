@@ -1,9 +1,13 @@
 // The first screen, which has the lawyer's week.
+import icons { Icon }
 import time { Date }
+import ../../share/hour { Hour }
 import ../../src/account
 import ../../src/hours
 import ../../src/overview
+import ./hour_dialog { HourDialog }
 import ./layout { Shell }
+import ./post_hours { PostHoursDialog }
 import ./tiles { EmptyTile, PostTile, Tile }
 import ./week { opening_day }
 import ./week_grid { WeekGrid }
@@ -14,6 +18,8 @@ view CalendarScreen(edit day: Date? = none) at "/" in Shell {
 
   // This is a var so that the week stays put when someone else books its last free hour.
   var first_day = opening_day(@calendar)
+  var opened: Hour? = none
+  var is_posting = false
 
   <title>"Calendar"</title>
   <main class="flow">
@@ -24,13 +30,18 @@ view CalendarScreen(edit day: Date? = none) at "/" in Shell {
           "{@calendar.free_hours().size.with_noun("free hour", "free hours")} for contract calls"
         </p>
       </hgroup>
+      if @me.is_staff {
+        <button class.primary={not @me.may_make_offers} on.click={@is_posting = true}>
+          <Icon name={icons.calendar_plus}/>"Post hours"
+        </button>
+      }
     </header>
     <div class="with-aside">
       <div>
         <WeekGrid calendar={@calendar} day={@day else @first_day} on.move={@day = value}>
           view cell(hour) {
             if @calendar.posted.has(hour) {
-              <Tile calendar={@calendar} hour={hour}/>
+              <Tile calendar={@calendar} hour={hour} on.click={@opened = hour}/>
             } else if @me.is_staff and hour > @calendar.now {
               <PostTile hour={hour} on.click={_ = await Server.hours.post([hour])}/>
             } else {
@@ -40,5 +51,11 @@ view CalendarScreen(edit day: Date? = none) at "/" in Shell {
         </WeekGrid>
       </div>
     </div>
+    if @opened is some(hour) {
+      <HourDialog calendar={@calendar} hour={hour} me={@me} on.close={@opened = none}/>
+    }
+    if @is_posting {
+      <PostHoursDialog now={@calendar.now} on.close={@is_posting = false}/>
+    }
   </main>
 }

@@ -3,7 +3,8 @@ import locale
 import time { Date }
 
 pub fn local_day(moment: Moment) -> Date { time.date(wall_clock(moment)) }
-pub fn local_hour(moment: Moment) -> Int { time.time_of_day(wall_clock(moment)).hour }
+pub fn local_time(moment: Moment) -> time.TimeOfDay { time.time_of_day(wall_clock(moment)) }
+pub fn local_hour(moment: Moment) -> Int { local_time(moment).hour }
 
 fn wall_clock(moment: Moment) -> Moment { moment + (locale.utc_offset(moment) else 0s) }
 
