@@ -31,3 +31,4 @@ An hour is *free* if it's posted, isn't booked and hasn't begun. Two open offers
 - An offer has at most 24 free hours.
 - A canceled call's hour is free again, but doesn't return to the offers that lost it, since that could leave them short.
 - The lawyer can't take back an hour that has a call, or any offer's last free hour. Posting an hour again doesn't put it back in an offer.
+- An offer is flagged from a day before the clock would leave it short.

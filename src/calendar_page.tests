@@ -1,5 +1,5 @@
 import test_tabs { css }
-import server/scenarios { becomes_true }
+import server/scenarios { becomes_true, wait }
 import ./hours
 import ./main { play }
 import ./team { Team, choose, march, offer, set_up_team, tab_in_zone }
@@ -116,5 +116,40 @@ test "the lawyer takes back a spare hour, and is told who needs another" {
     tab.click("Tue, Mar 2, 10:00 AM: 1 offer")
     expect tab.has_text(css("dialog"), "It's needed by Ann's offer to Acme.")
     expect tab.is_disabled("Take this hour back")
+  })
+}
+
+test "a negotiator sees their own offers' rivals and remaining choices, as others book" {
+  play(() => {
+    Team { ann, bo, .. } = set_up_team()
+    tab = ann.open_tab("/")
+    expect tab.is_visible("No customer is choosing a time right now.")
+    _ = offer(ann, "Acme", [9, 10, 11, 12, 13])
+    (birch, _) = (offer(bo, "Birch", [9, 10]), offer(bo, "Cobalt", [13, 14]))
+    expect becomes_true(5s, () => tab.texts(css(".counts")) == ["5 free hours, 2 rivals"])
+    expect tab.count(css(".at-risk")) == 2 and tab.count(css(".safe")) == 3
+
+    choose(bo, birch, 10)
+    expect becomes_true(5s, () => tab.texts(css(".counts")) == ["4 free hours, 1 rival"])
+    expect tab.texts(css(".offer-card li"))
+      == ["9:00 AM", "11:00 AM", "12:00 PM", "1:00 PM"].map(time => "Tue, Mar 2, {time}")
+    tab.hover(css(".offer-card"))
+    expect tab.count(css("[data-lit]")) == 4
+  })
+}
+
+test "an offer is flagged a day before the clock leaves it short, and goes first once it has" {
+  play(() => {
+    Team { lee, ann, bo } = set_up_team()
+    _ = (offer(bo, "Birch", [10, 11, 12]), offer(ann, "Acme", [9, 10]))
+    today = lee.open_tab("/")
+    expect today.texts(css("h3, .badge")) == ["Birch", "Covered", "Acme", "Add an hour soon"]
+    today.close()
+
+    wait(24h)
+    tomorrow = lee.open_tab("/")
+    expect tomorrow.texts(css("h3, .badge"))
+      == ["Acme", "Needs another hour", "Birch", "Add an hour soon"]
+    expect tomorrow.count(css(".missing")) == 1
   })
 }

@@ -7,6 +7,7 @@ import ../../src/hours
 import ../../src/overview
 import ./hour_dialog { HourDialog }
 import ./layout { Shell }
+import ./open_offers { OpenOffers }
 import ./post_hours { PostHoursDialog }
 import ./tiles { EmptyTile, PostTile, Tile }
 import ./week { opening_day }
@@ -20,6 +21,7 @@ view CalendarScreen(edit day: Date? = none) at "/" in Shell {
   var first_day = opening_day(@calendar)
   var opened: Hour? = none
   var is_posting = false
+  var pointed_offer: Text? = none
 
   <title>"Calendar"</title>
   <main class="flow">
@@ -41,7 +43,12 @@ view CalendarScreen(edit day: Date? = none) at "/" in Shell {
         <WeekGrid calendar={@calendar} day={@day else @first_day} on.move={@day = value}>
           view cell(hour) {
             if @calendar.posted.has(hour) {
-              <Tile calendar={@calendar} hour={hour} on.click={@opened = hour}/>
+              <Tile
+                calendar={@calendar}
+                hour={hour}
+                data-lit={if @pointed_offer is some(id) and @calendar.board.holds(id, hour) { "" }}
+                on.click={@opened = hour}
+              />
             } else if @me.is_staff and hour > @calendar.now {
               <PostTile hour={hour} on.click={_ = await Server.hours.post([hour])}/>
             } else {
@@ -50,6 +57,11 @@ view CalendarScreen(edit day: Date? = none) at "/" in Shell {
           }
         </WeekGrid>
       </div>
+      <OpenOffers
+        calendar={@calendar}
+        title={if @me.is_staff { "Open offers" } else { "Your open offers" }}
+        on.point={@pointed_offer = value}
+      />
     </div>
     if @opened is some(hour) {
       <HourDialog calendar={@calendar} hour={hour} me={@me} on.close={@opened = none}/>

@@ -5,7 +5,7 @@
   background: var(--success-soft); color: var(--success); text-align: start; line-height: 1.25;
   transition: opacity 120ms, box-shadow 120ms;
 }
-button.tile:enabled:hover { box-shadow: 0 0 0 2px var(--ring) }
+button.tile:enabled:hover, .tile[data-lit]:not(.past) { box-shadow: 0 0 0 2px var(--ring) }
 .tile :is(strong, small) { overflow: hidden; text-overflow: ellipsis; white-space: nowrap; color: inherit }
 .tile strong { font-size: 0.8125rem; font-weight: 600 }
 .tile small { font-size: 0.75rem; opacity: 0.85 }
