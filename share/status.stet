@@ -1,7 +1,9 @@
+import json { Json }
 import ./hour { Hour }
 
 // An offer is booked or withdrawn once, and a booked call may then be canceled.
 pub type Status = open | booked(Hour) | withdrawn | canceled(Hour)
+pub Status is Json
 
 // Tells someone whose screen was out of date why they were refused.
 pub table Status.explanation(self) -> Str {

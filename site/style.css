@@ -7,6 +7,7 @@
 .with-aside { display: grid; gap: 2rem; align-items: start; grid-template-columns: minmax(0, 1fr) }
 @media (min-width: 62rem) { .with-aside { grid-template-columns: minmax(0, 1fr) 21.5rem } }
 .pair { display: grid; grid-template-columns: 1fr 1fr; gap: 1rem; align-items: start }
+.note { white-space: pre-wrap; overflow-wrap: anywhere }
 h1, h2, h3 { overflow-wrap: anywhere }
 
 .sign-in { width: 100%; max-width: 24rem; margin-inline: auto }

@@ -1,7 +1,10 @@
-// The query that most screens draw from.
+// The queries that the screens draw from.
+import calls
 import server/backend { Now, User }
 import ../share/calendar { BookedCall, Calendar, OfferSummary }
-import ../share/hour { hour_at }
+import ../share/customer { Customer }
+import ../share/hour { Hour, hour_at }
+import ../share/status { Status }
 import ./access
 import ./account
 import ./state { State }
@@ -24,11 +27,38 @@ export query calendar(user: User, db: State, now: Now) -> Calendar {
 }
 
 pub fn summary(db: State, user: User, id: Str) -> OfferSummary {
-  offer = db.offers.get(id) else panic("an offer is never removed")
+  saved = db.offers.get(id) else panic("an offer is never removed")
   OfferSummary {
     id,
-    negotiator: account.name_of(db, offer.negotiator_id),
-    is_mine: offer.negotiator_id == user.id,
+    negotiator: account.name_of(db, saved.negotiator_id),
+    is_mine: saved.negotiator_id == user.id,
     customer: access.customer(db, user, id),
+  }
+}
+
+pub data OfferDetail {
+  id: Text,
+  negotiator: Text,
+  customer: Customer,
+  made_at: Moment,
+  offered: List<Hour>,
+  status: Status,
+  decided_by: Text?,
+  may_change: Bool,
+  may_cancel: Bool,
+}
+
+export query offer(user: User, db: State, id: Text) -> OfferDetail {
+  saved = access.offer(db, user, id, :read)
+  OfferDetail {
+    id,
+    negotiator: account.name_of(db, saved.negotiator_id),
+    customer: access.customer(db, user, id) else fail calls.not_found(),
+    made_at: saved.made_at,
+    offered: saved.offered.keys().sorted(),
+    status: saved.status,
+    decided_by: saved.decided_by.map(decider => account.name_of(db, decider)),
+    may_change: access.may(user, :change, saved),
+    may_cancel: access.may(user, :cancel, saved),
   }
 }

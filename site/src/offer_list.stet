@@ -13,7 +13,11 @@ pub view OfferList(offers: [OfferSummary]) {
       <li>
         <Avatar name={offer.negotiator}/>
         <div>
-          if offer.customer is some(customer) { {customer.name} } else { "A colleague's customer" }
+          if offer.customer is some(customer) {
+            <a href="/offers/{offer.id}">{customer.name}</a>
+          } else {
+            "A colleague's customer"
+          }
           <small>{offer.negotiator}</small>
         </div>
       </li>

@@ -1,6 +1,10 @@
 aside { --gap: 0.75rem }
 h2 { font-size: 1.125rem; line-height: 2rem }
 h3 { margin: 0; font-size: 0.9375rem }
+h3 a { color: inherit; text-decoration: none }
+
+/* The link covers its whole card. */
+h3 a::after { content: ""; position: absolute; inset: 0 }
 
 .offer-card { position: relative; display: grid; gap: 0.625rem; padding: 0.875rem 1rem }
 .offer-card.short { border-color: var(--destructive) }

@@ -32,7 +32,7 @@ view OfferCard(offer: OfferSummary, standing: Standing, ...article) {
   <article class="card offer-card" class.short={standing.spare < 0} ...>
     <div class="top">
       <div>
-        <h3>{offer.customer?.name else ""}</h3>
+        <h3><a href="/offers/{offer.id}">{offer.customer?.name else ""}</a></h3>
         if not offer.is_mine { <small class="muted">{offer.negotiator}</small> }
       </div>
       <StandingBadge standing={standing}/>

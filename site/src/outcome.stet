@@ -1,0 +1,51 @@
+// How an offer ended.
+import widgets/dialog
+import ../../share/hour { Hour }
+import ../../src/outcomes
+import ../../src/overview { OfferDetail }
+import ./times { hour_text }
+
+pub view Outcome(offer: OfferDetail, now: Hour) {
+  live decider = offer.decided_by else ""
+
+  <div class="card stack outcome">
+    match offer.status {
+      :open => {}
+      :booked(hour) => {
+        <p class="status success">"Booked by {@decider}"</p>
+        <h2>{hour_text(hour)}</h2>
+        if hour > now {
+          <div class="row">
+            if offer.may_cancel { <CancelButton offer={offer}/> }
+          </div>
+        }
+      }
+      :canceled(hour) => {
+        <p class="status danger">"Canceled by {@decider}"</p>
+        <h2><s>{hour_text(hour)}</s></h2>
+      }
+      :withdrawn => {
+        <p class="status">"Withdrawn by {@decider}"</p>
+        <h2>"No call was booked"</h2>
+      }
+    }
+  </div>
+}
+
+view CancelButton(offer: OfferDetail) {
+  <button
+    class="ghost"
+    on.click={
+      is_sure = await dialog.confirm(
+        "Cancel the call with {offer.customer.name}?",
+        detail: "Its hour will be free for anyone to offer.",
+        accept: "Cancel it",
+        decline: "Keep it",
+        is_destructive: true,
+      )
+      if is_sure { await Server.outcomes.cancel(offer.id) }
+    }
+  >
+    "Cancel the call"
+  </button>
+}

@@ -1,0 +1,101 @@
+import test_tabs { css }
+import server/scenarios { becomes_true, wait }
+import ./hours
+import ./main { play }
+import ./outcomes
+import ./team { Team, booked_calls, choose, march, offer, open_offers, set_up_team }
+
+with scenarios, test_tabs
+
+test "a negotiator confirms the customer's choice, whatever the network does" {
+  play(() => {
+    Team { ann, bo, .. } = set_up_team()
+    (acme, _) = (offer(ann, "Acme", [9, 10, 11]), offer(bo, "Birch", [11, 12]))
+    tab = ann.open_tab("/")
+    tab.click("Acme")
+    expect tab.texts(css(".choices small"))
+      == ["In no other offer", "In no other offer", "Also in Bo's offer"]
+    expect tab.has_text(css(".cover"), "haven't chosen by Tue, Mar 2, 10:00 AM")
+    expect tab.texts(css(".cover li small")) == ["Bo"]
+
+    tab.click("Confirm Tue, Mar 2, 10:00 AM")
+    tab.set_network(each(:ok, :lost_request(1), :lost_reply(1)))
+    tab.click("Book it")
+    wait(45s)
+    expect tab.texts(css(".outcome p, .outcome h2")) == ["Booked by Ann", "Tue, Mar 2, 10:00 AM"]
+    expect booked_calls(ann) == [(10, acme)]
+  })
+}
+
+test "the second to confirm an hour is told who got it, and what's left" {
+  play(() => {
+    Team { ann, bo, .. } = set_up_team()
+    (acme, birch) = (offer(ann, "Acme", [9, 10]), offer(bo, "Birch", [9, 10]))
+    tab = bo.open_tab("/offers/{birch}")
+    tab.click("Confirm Tue, Mar 2, 9:00 AM")
+    tab.set_network(:late_request(2s))
+    tab.click("Book it")
+    choose(ann, acme, 9)
+    expect becomes_true(10s, () => tab.is_visible("Ann booked that hour first."))
+    expect tab.texts(css(".choices small")) == ["Booked by Ann", "In no other offer"]
+    expect tab.texts(css(".choices strong")) == ["Tue, Mar 2, 10:00 AM"]
+  })
+}
+
+test "an offer says how it lost each hour" {
+  play(() => {
+    Team { lee, ann, bo } = set_up_team()
+    (acme, birch) = (offer(ann, "Acme", [9, 10, 11, 12]), offer(bo, "Birch", [11, 13]))
+    lee.send(Server.hours.take_back(march(2, 10)))
+    choose(bo, birch, 11)
+    bo.send(Server.outcomes.cancel(birch))
+    wait(24h)
+    expect ann.open_tab("/offers/{acme}").texts(css(".choices small")) == [
+      "This hour has gone by",
+      "Taken back by the lawyer",
+      "Free again, but no longer in this offer",
+      "In no other offer",
+    ]
+  })
+}
+
+test "a short offer asks for another hour, and a rival is warned before taking its last" {
+  play(() => {
+    Team { ann, bo, .. } = set_up_team()
+    (acme, birch) = (offer(ann, "Acme", [9, 10]), offer(bo, "Birch", [10, 11]))
+    wait(24h)
+    expect ann.open_tab("/offers/{acme}").has_text(css(".cover"), "Add another hour, or withdraw")
+    tab = bo.open_tab("/offers/{birch}")
+    tab.click("Confirm Tue, Mar 2, 10:00 AM")
+    expect tab.has_text(css("dialog"), "This is the last hour of Ann's offer")
+  })
+}
+
+test "withdrawing asks first" {
+  play(() => {
+    Team { ann, .. } = set_up_team()
+    tab = ann.open_tab("/offers/{offer(ann, "Acme", [9])}")
+    tab.click("Withdraw")
+    tab.click("Keep it")
+    expect open_offers(ann) == [[9]]
+    tab.click("Withdraw")
+    tab.click("Withdraw it")
+    expect tab.is_visible("Withdrawn by Ann") and open_offers(ann).is_empty()
+  })
+}
+
+test "the lawyer can read an offer and cancel its call, and a rival can't open it" {
+  play(() => {
+    Team { lee, ann, bo } = set_up_team()
+    acme = offer(ann, "Acme", [9])
+    expect bo.open_tab("/offers/{acme}").is_visible("That's someone else's offer.")
+    tab = lee.open_tab("/offers/{acme}")
+    expect tab.is_visible("Their choices") and tab.count(css("main button")) == 0
+
+    choose(ann, acme, 9)
+    wait(5s)
+    tab.click("Cancel the call")
+    tab.click("Cancel it")
+    expect tab.is_visible("Canceled by Lee")
+  })
+}
