@@ -8,6 +8,7 @@
 @media (min-width: 62rem) { .with-aside { grid-template-columns: minmax(0, 1fr) 21.5rem } }
 .pair { display: grid; grid-template-columns: 1fr 1fr; gap: 1rem; align-items: start }
 .note { white-space: pre-wrap; overflow-wrap: anywhere }
+.picked { --gap: 0.375rem }
 h1, h2, h3 { overflow-wrap: anywhere }
 
 .sign-in { width: 100%; max-width: 24rem; margin-inline: auto }

@@ -7,6 +7,7 @@ import ./account_screen
 import ./calendar_screen
 import ./offer_screen
 import ./people_screen
+import ./picking_screens
 import ./reset_screens
 import ./sign_in { SignInForm }
 

@@ -37,6 +37,9 @@ view CalendarScreen(edit day: Date? = none) at "/" in Shell {
           <Icon name={icons.calendar_plus}/>"Post hours"
         </button>
       }
+      if @me.may_make_offers {
+        <a class="button primary" href="/new-offer"><Icon name={icons.plus}/>"New offer"</a>
+      }
     </header>
     <div class="with-aside">
       <div>

@@ -12,7 +12,10 @@ button.tile:enabled:hover, .tile[data-lit]:not(.past) { box-shadow: 0 0 0 2px va
 
 .offered { background: var(--selected); color: var(--primary-text) }
 .booked { background: light-dark(#2c3448, #454e66); color: #fff }
-.past { opacity: 0.5 }
+.tile[data-spoken-for] { background: var(--warning-soft); color: var(--warning) }
+.tile[aria-pressed="true"] { background: var(--primary); color: var(--primary-foreground) }
+.tile[aria-pressed="true"][data-spoken-for] { background: var(--destructive-fill); color: var(--destructive-foreground) }
+.past, .tile:disabled { opacity: 0.5 }
 .past:not(.booked) { background: var(--secondary); color: var(--muted-foreground) }
 
 .tile.unposted { align-items: center; justify-content: center; border-color: transparent; background: var(--muted); color: var(--input) }

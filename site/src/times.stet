@@ -15,3 +15,6 @@ pub fn day_text(day: Date) -> Text {
 
 // As in "Tue, Mar 2, 9:00 AM".
 pub fn hour_text(hour: Moment) -> Text { "{day_text(local_day(hour))}, {locale.moment_time(hour)}" }
+
+pub fn zone_text(name: Str) -> Text { name.replace("_", " ") }
+pub fn own_zone() -> Text { locale.zone_name() else "UTC" }

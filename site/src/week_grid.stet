@@ -4,7 +4,7 @@ import locale
 import time { Date }
 import ../../share/calendar { Calendar }
 import ../../share/hour { Hour }
-import ./times { local_day }
+import ./times { local_day, own_zone, zone_text }
 import ./week { Week }
 
 // Shows the week that `day` is in, or this week if that one is over.
@@ -64,8 +64,6 @@ view WeekBar(monday: Date, today: Date, on.move: Date) {
     if monday > today {
       <button type="button" class="ghost small" on.click={on.move(today)}>"This week"</button>
     }
-    <small class="muted end wide-only">
-      "Times in {(locale.zone_name() else "UTC").replace("_", " ")}"
-    </small>
+    <small class="muted end wide-only">"Times in {zone_text(own_zone())}"</small>
   </div>
 }

@@ -1,0 +1,69 @@
+import test_tabs { css }
+import server/scenarios { becomes_true, wait }
+import ./main { play }
+import ./team { Team, choose, offer, open_offers, set_up_team }
+
+with scenarios, test_tabs
+
+test "a new offer asks for another hour until it has more than its rivals, and is made once" {
+  play(() => {
+    Team { ann, bo, .. } = set_up_team()
+    _ = (offer(bo, "Birch", [9, 10, 11]), offer(bo, "Cobalt", [9, 10, 11]))
+    tab = ann.open_tab("/")
+    tab.click("New offer")
+    tab.type("Customer", "Acme")
+    tab.click("Tue, Mar 2, 9:00 AM: 2 offers")
+    expect tab.has_text(css(".verdict"), "Add 2 more hours.")
+    tab.click("Tue, Mar 2, 10:00 AM: 2 offers")
+    expect tab.has_text(css(".verdict"), "Add another hour.") and tab.is_disabled("Make the offer")
+    tab.click("Tue, Mar 2, 1:00 PM: Free")
+    expect tab.texts(css(".counts")) == ["3 free hours, 2 rivals"]
+
+    tab.set_network(each(:ok, :lost_reply(1)))
+    tab.click("Make the offer")
+    wait(45s)
+    expect tab.texts(css("h1")) == ["Acme"] and open_offers(ann)[2..] == [[9, 10, 13]]
+    tab.visit("/new-offer")
+    expect tab.value("Customer") == ""
+  })
+}
+
+test "an hour that a rival can't share is marked, and can't be offered" {
+  play(() => {
+    Team { ann, bo, .. } = set_up_team()
+    _ = offer(bo, "Birch", [9])
+    tab = ann.open_tab("/new-offer")
+    tab.click("Tue, Mar 2, 9:00 AM: Spoken for")
+    tab.click("Tue, Mar 2, 10:00 AM: Free")
+    expect tab.has_text(css(".verdict"), "That would leave Bo's offer with too few hours.")
+    expect tab.is_disabled("Make the offer")
+    tab.click("Remove Tue, Mar 2, 9:00 AM")
+    expect tab.is_enabled("Make the offer")
+  })
+}
+
+test "an hour that's booked while an offer is being put together drops out of it" {
+  play(() => {
+    Team { ann, bo, .. } = set_up_team()
+    tab = ann.open_tab("/new-offer")
+    tab.click("Tue, Mar 2, 9:00 AM: Free")
+    tab.click("Tue, Mar 2, 10:00 AM: Free")
+    choose(bo, offer(bo, "Birch", [9]), 9)
+    expect becomes_true(5s, () => tab.texts(css(".picked button")) == ["Tue, Mar 2, 10:00 AM"])
+    expect tab.is_visible("Tue, Mar 2, 9:00 AM is no longer free, so it's been left out.")
+  })
+}
+
+test "an offer that a rival's overtakes is refused, and what was typed stays" {
+  play(() => {
+    Team { ann, bo, .. } = set_up_team()
+    tab = ann.open_tab("/new-offer")
+    tab.click("Tue, Mar 2, 9:00 AM: Free")
+    tab.type("Customer", "Acme")
+    tab.set_network(:late_request(2s))
+    tab.click("Make the offer")
+    _ = offer(bo, "Birch", [9, 10])
+    expect becomes_true(10s, () => tab.has_text(css("form"), "so it needs 1 more hour"))
+    expect tab.value("Customer") == "Acme" and open_offers(ann) == [[9, 10]]
+  })
+}
