@@ -1,7 +1,9 @@
 import test_tabs { css }
 import server/scenarios { becomes_true, wait }
+import ../share/customer { Customer }
 import ./main { play }
 import ./team { Team, choose, offer, open_offers, set_up_team }
+import ./overview
 
 with scenarios, test_tabs
 
@@ -65,5 +67,45 @@ test "an offer that a rival's overtakes is refused, and what was typed stays" {
     _ = offer(bo, "Birch", [9, 10])
     expect becomes_true(10s, () => tab.has_text(css("form"), "so it needs 1 more hour"))
     expect tab.value("Customer") == "Acme" and open_offers(ann) == [[9, 10]]
+  })
+}
+
+test "a negotiator mends an offer that the clock has left short" {
+  play(() => {
+    Team { ann, bo, .. } = set_up_team()
+    (acme, _) = (offer(ann, "Acme", [9, 10]), offer(bo, "Birch", [10, 11]))
+    wait(24h)
+    tab = ann.open_tab("/offers/{acme}")
+    tab.click("Change hours")
+    expect tab.has_text(css(".verdict"), "Add another hour.")
+
+    // Bo's offer has nothing to spare, but it's a rival already.
+    tab.click("Tue, Mar 2, 11:00 AM: 1 offer")
+    tab.click("Tue, Mar 2, 2:00 PM: Free")
+    tab.click("Tue, Mar 2, 10:00 AM: Picked")
+    tab.click("Save these hours")
+    expect tab.address() == "/offers/{acme}" and open_offers(ann) == [[11, 14], [10, 11]]
+    expect tab.texts(css(".choices small"))
+      == ["This hour has gone by", "Also in Bo's offer", "In no other offer"]
+  })
+}
+
+test "a customer's details can be corrected, and carry over to a new offer" {
+  play(() => {
+    Team { ann, .. } = set_up_team()
+    tab = ann.open_tab("/offers/{offer(ann, "Acme", [9])}")
+    tab.click("Edit details")
+    tab.type("Customer", "Apex")
+    tab.type("Their time zone", "new york")
+    tab.click("America/New York")
+    tab.type("Note for the lawyer", "Liability cap")
+    tab.click("Save")
+    tab.click("Withdraw")
+    tab.click("Withdraw it")
+    tab.click("Offer new times")
+    tab.click("Tue, Mar 2, 10:00 AM: Free")
+    tab.click("Make the offer")
+    expect ann.send(Server.overview.calendar()).offers[0].customer
+      == Customer { name: "Apex", note: "Liability cap", zone: "America/New_York" }
   })
 }

@@ -5,12 +5,14 @@ import ../../src/outcomes
 import ../../src/overview { OfferDetail }
 import ./choices { Choices }
 import ./cover { Cover }
+import ./customer_dialog { CustomerDialog }
 import ./layout { Shell }
 import ./outcome { Outcome }
 
 view OfferScreen(id: Text) at "/offers/{id}" in Shell {
   live offer = await Server.overview.offer(id)
   live calendar = await Server.overview.calendar()
+  var is_editing = false
 
   <title>{@offer.customer.name}</title>
   <main class="flow">
@@ -19,7 +21,19 @@ view OfferScreen(id: Text) at "/offers/{id}" in Shell {
         <h1>{@offer.customer.name}</h1>
         <p>"Offered by {@offer.negotiator} on {locale.moment_date(@offer.made_at)}"</p>
       </hgroup>
-      if @offer.may_change and @offer.status is :open { <WithdrawButton offer={@offer}/> }
+      if @offer.may_change {
+        <button class="ghost" on.click={@is_editing = true}>"Edit details"</button>
+      }
+      if @offer.may_change and @offer.status is :open {
+        <WithdrawButton offer={@offer}/>
+        <a
+          class="button"
+          class.primary={@calendar.board.spare(id, @calendar.now) < 0}
+          href="/offers/{id}/hours"
+        >
+          "Change hours"
+        </a>
+      }
     </header>
     <div class="with-aside">
       <div class="stack">
@@ -39,6 +53,9 @@ view OfferScreen(id: Text) at "/offers/{id}" in Shell {
         }
       </aside>
     </div>
+    if @is_editing {
+      <CustomerDialog offer={@offer} on.close={@is_editing = false}/>
+    }
   </main>
 }
 

@@ -29,6 +29,11 @@ pub view Outcome(offer: OfferDetail, now: Hour) {
         <h2>"No call was booked"</h2>
       }
     }
+    if offer.may_change and offer.status is :withdrawn | :canceled(_) {
+      <div class="row">
+        <a class="button primary" href="/offers/{offer.id}/again">"Offer new times"</a>
+      </div>
+    }
   </div>
 }
 

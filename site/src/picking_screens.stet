@@ -1,6 +1,7 @@
 // The screens on which a negotiator picks hours.
 import editing { Draft }
 import router
+import ../../share/calendar { Calendar }
 import ../../share/customer { Customer }
 import ../../src/offers
 import ../../src/overview
@@ -11,9 +12,25 @@ import ./proposal { Picks, Proposal }
 
 view NewOfferScreen() at "/new-offer" in Shell {
   live calendar = await Server.overview.calendar()
+
+  <NewOffer calendar={@calendar}/>
+}
+
+// Starts a new offer to the customer of one that has ended.
+view OfferAgainScreen(id: Text) at "/offers/{id}/again" in Shell {
+  live earlier = await Server.overview.offer(id)
+  live calendar = await Server.overview.calendar()
+
+  <NewOffer calendar={@calendar} known={@earlier.customer}/>
+}
+
+view NewOffer(calendar: Calendar, known: Customer? = none) {
   var picks = Picks {}
-  var draft = Draft<Customer>.blank()
-  live proposed = Proposal(@calendar, "new", @picks)
+  var draft = Draft<Customer>.blank().preset((edit blank) => {
+    if known is some(customer) { blank.set(customer) }
+  })
+
+  live proposed = Proposal(calendar, "new", @picks)
 
   <title>"New offer"</title>
   <main class="flow">
@@ -21,7 +38,7 @@ view NewOfferScreen() at "/new-offer" in Shell {
       <h1>"New offer"</h1>
       <p>"Other negotiators will see its hours, but not who it's for."</p>
     </hgroup>
-    <HourPicker calendar={@calendar} proposed={@proposed} picks={edit @picks}>
+    <HourPicker calendar={calendar} proposed={@proposed} picks={edit @picks}>
       <form
         edits={edit @draft}
         key="new"
@@ -32,6 +49,37 @@ view NewOfferScreen() at "/new-offer" in Shell {
       >
         <CustomerFields customer={edit @draft}/>
         <button class="primary" disabled={not @proposed.can_be_saved()}>"Make the offer"</button>
+      </form>
+    </HourPicker>
+  </main>
+}
+
+view ChangeHoursScreen(id: Text) at "/offers/{id}/hours" in Shell {
+  live offer = await Server.overview.offer(id)
+  live calendar = await Server.overview.calendar()
+  var picks = Picks {}
+  live proposed = Proposal(@calendar, id, @picks)
+
+  <title>"Change the hours"</title>
+  <main class="flow">
+    <hgroup>
+      <h1>"Hours for {@offer.customer.name}"</h1>
+      <p>"Tell the customer about any that you add or remove."</p>
+    </hgroup>
+    <HourPicker calendar={@calendar} proposed={@proposed} picks={edit @picks}>
+      <form
+        on.submit={
+          added = @picks.added.keys().filter(hour => @calendar.is_free(hour))
+          await Server.offers.change_hours(id, added, @picks.dropped.keys())
+          router.return_to("/offers/{id}")
+        }
+      >
+        <footer>
+          <button type="button" on.click={router.return_to("/offers/{id}")}>"Cancel"</button>
+          <button class="primary" disabled={not @proposed.can_be_saved()}>
+            "Save these hours"
+          </button>
+        </footer>
       </form>
     </HourPicker>
   </main>

@@ -7,11 +7,13 @@ import ../../share/hour { Hour }
 pub data Picks { added: Set<Hour> = Set(), dropped: Set<Hour> = Set() }
 
 pub fn Picks.choose(edit self, hour: Hour) {
-  if not @dropped.swap_remove(hour) { @added.add(hour) }
+  @dropped.swap_remove(hour)
+  @added.add(hour)
 }
 
 pub fn Picks.leave_out(edit self, hour: Hour) {
-  if not @added.swap_remove(hour) { @dropped.add(hour) }
+  @added.swap_remove(hour)
+  @dropped.add(hour)
 }
 
 pub data Proposal { id: Text, now: Hour, hours: List<Hour>, before: Board, after: Board }
