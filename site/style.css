@@ -9,6 +9,9 @@
 .pair { display: grid; grid-template-columns: 1fr 1fr; gap: 1rem; align-items: start }
 .note { white-space: pre-wrap; overflow-wrap: anywhere }
 .picked { --gap: 0.375rem }
+.card.stack { --gap: 0.875rem }
+.choices > li { align-items: center; gap: 0.75rem }
+label [role="combobox"] { width: 100% }
 h1, h2, h3 { overflow-wrap: anywhere }
 
 .sign-in { width: 100%; max-width: 24rem; margin-inline: auto }

@@ -7,6 +7,7 @@ h3 a { color: inherit; text-decoration: none }
 h3 a::after { content: ""; position: absolute; inset: 0 }
 
 .offer-card { position: relative; display: grid; gap: 0.625rem; padding: 0.875rem 1rem }
+.offer-card > :global(*) { margin: 0 }
 .offer-card.short { border-color: var(--destructive) }
 .offer-card:hover { box-shadow: 0 0 0 2px var(--ring) }
 .top { display: flex; align-items: start; justify-content: space-between; gap: 0.5rem }
