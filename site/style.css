@@ -8,6 +8,7 @@
 @media (min-width: 62rem) { .with-aside { grid-template-columns: minmax(0, 1fr) 21.5rem } }
 .pair { display: grid; grid-template-columns: 1fr 1fr; gap: 1rem; align-items: start }
 .note { white-space: pre-wrap; overflow-wrap: anywhere }
+.quoted { padding: 0.875rem 1rem; border-radius: 0.5rem; background: var(--muted) }
 .picked { --gap: 0.375rem }
 .card.stack { --gap: 0.875rem }
 .choices > li { align-items: center; gap: 0.75rem }

@@ -1,9 +1,11 @@
 import test_tabs { css }
 import server/scenarios { becomes_true, wait }
+import ../share/customer { Customer }
 import ./hours
 import ./main { play }
 import ./outcomes
-import ./team { Team, booked_calls, choose, march, offer, open_offers, set_up_team }
+import ./team { Team, booked_calls, choose, march, offer, open_offers, set_up_team, tuesday }
+import ./offers
 
 with scenarios, test_tabs
 
@@ -97,5 +99,38 @@ test "the lawyer can read an offer and cancel its call, and a rival can't open i
     tab.click("Cancel the call")
     tab.click("Cancel it")
     expect tab.is_visible("Canceled by Lee")
+  })
+}
+
+test "the message for the customer has just the hours that remain, in their time zone" {
+  play(() => {
+    Team { ann, bo, .. } = set_up_team()
+    in_hawaii = Customer { name: "Acme", zone: "Pacific/Honolulu" }
+    acme = ann.send(Server.offers.make(tuesday([9, 10, 11]), in_hawaii))
+    choose(bo, offer(bo, "Birch", [10, 12]), 10)
+    tab = ann.open_tab("/offers/{acme}")
+    expect tab.is_visible("Tue, Mar 2, 9:00 AM (Mon 11:00 PM for them)")
+    tab.click("Copy the message")
+    expect tab.copied() == """
+      Our lawyer can join a one-hour call at one of these times (Pacific/Honolulu time):
+
+      • Monday, March 1, 2027 at 11:00 PM
+      • Tuesday, March 2, 2027 at 1:00 AM
+
+      Let me know what suits you, and I'll confirm it.
+      """
+  })
+}
+
+test "a booked call can be downloaded for another calendar" {
+  play(() => {
+    Team { lee, ann, .. } = set_up_team()
+    acme = offer(ann, "Acme", [9, 10])
+    choose(ann, acme, 10)
+    tab = lee.open_tab("/offers/{acme}")
+    tab.click("Add to my calendar")
+    expect tab.downloads()[0].body.contains(
+      "DTSTART:20270302T100000Z\r\nDTEND:20270302T110000Z\r\nSUMMARY:Contract call with Acme\r\n"
+    )
   })
 }

@@ -104,6 +104,7 @@ test "a customer's details can be corrected, and carry over to a new offer" {
     tab.click("Withdraw it")
     tab.click("Offer new times")
     tab.click("Tue, Mar 2, 10:00 AM: Free")
+    expect tab.texts(css(".picked .muted")) == ["Tue 5:00 AM for them"]
     tab.click("Make the offer")
     expect ann.send(Server.overview.calendar()).offers[0].customer
       == Customer { name: "Apex", note: "Liability cap", zone: "America/New_York" }

@@ -6,7 +6,7 @@ import ../../share/hour { Hour }
 import ../../src/outcomes
 import ../../src/overview { OfferDetail }
 import ./offer_list { in_words }
-import ./times { hour_text }
+import ./times { hour_text, their_time }
 
 pub view Choices(offer: OfferDetail, calendar: Calendar) {
   <div class="card stack">
@@ -54,7 +54,10 @@ view Choice(offer: OfferDetail, calendar: Calendar, hour: Hour) {
     } else {
       <Icon name={icons.calendar_check} class="success"/>
       <div>
-        <strong>{hour_text(hour)}</strong>
+        <span>
+          <strong>{hour_text(hour)}</strong>
+          if offer.customer.zone is some(zone) { " ({their_time(hour, zone)})" }
+        </span>
         <small>
           if @rivals.is_empty() { "In no other offer" } else { "Also in {in_words(@rivals)}" }
         </small>

@@ -8,12 +8,18 @@ import ./offer_list { in_words }
 import ./proposal { Picks, Proposal }
 import ./standing { Meter, Standing }
 import ./tiles { EmptyTile, Tile }
-import ./times { hour_text, local_day }
+import ./times { hour_text, local_day, their_time }
 import ./week { opening_day }
 import ./week_grid { WeekGrid }
 
-// `children` is the form that saves the picks.
-pub view HourPicker(calendar: Calendar, proposed: Proposal, edit picks: Picks, children: view()) {
+// `zone` is the customer's, and `children` is the form that saves the picks.
+pub view HourPicker(
+  calendar: Calendar,
+  proposed: Proposal,
+  edit picks: Picks,
+  zone: Text?,
+  children: view(),
+) {
   var day: Date = proposed.hours.first().map(hour => local_day(hour)) else opening_day(calendar)
 
   <div class="with-aside">
@@ -40,7 +46,9 @@ pub view HourPicker(calendar: Calendar, proposed: Proposal, edit picks: Picks, c
               aria-label="Remove {hour_text(hour)}"
               on.click={@picks.leave_out(hour)}
             >
-              {hour_text(hour)}<Icon name={icons.x}/>
+              {hour_text(hour)}
+              if zone is some(name) { <span class="muted">" {their_time(hour, name)}"</span> }
+              <Icon name={icons.x}/>
             </button>
           }
         </div>

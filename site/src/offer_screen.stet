@@ -7,11 +7,13 @@ import ./choices { Choices }
 import ./cover { Cover }
 import ./customer_dialog { CustomerDialog }
 import ./layout { Shell }
+import ./message { MessageCard }
 import ./outcome { Outcome }
 
 view OfferScreen(id: Text) at "/offers/{id}" in Shell {
   live offer = await Server.overview.offer(id)
   live calendar = await Server.overview.calendar()
+  live free = @calendar.board.free_hours(id, @calendar.now)
   var is_editing = false
 
   <title>{@offer.customer.name}</title>
@@ -39,6 +41,9 @@ view OfferScreen(id: Text) at "/offers/{id}" in Shell {
       <div class="stack">
         if @offer.status is :open {
           <Choices offer={@offer} calendar={@calendar}/>
+          if @offer.may_change and not @free.is_empty() {
+            <MessageCard hours={@free} zone={@offer.customer.zone}/>
+          }
         } else {
           <Outcome offer={@offer} now={@calendar.now}/>
         }

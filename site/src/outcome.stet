@@ -1,12 +1,19 @@
 // How an offer ended.
+import browser
 import widgets/dialog
 import ../../share/hour { Hour }
 import ../../src/outcomes
 import ../../src/overview { OfferDetail }
+import ./calendar_file
 import ./times { hour_text }
 
 pub view Outcome(offer: OfferDetail, now: Hour) {
   live decider = offer.decided_by else ""
+
+  fn download(hour: Hour) {
+    text = calendar_file.for_call(offer.id, offer.customer, hour, Clock.now())
+    Files.download(File([text], "contract-call.ics"))
+  }
 
   <div class="card stack outcome">
     match offer.status {
@@ -16,6 +23,7 @@ pub view Outcome(offer: OfferDetail, now: Hour) {
         <h2>{hour_text(hour)}</h2>
         if hour > now {
           <div class="row">
+            <button on.click={download(hour)}>"Add to my calendar"</button>
             if offer.may_cancel { <CancelButton offer={offer}/> }
           </div>
         }

@@ -38,7 +38,12 @@ view NewOffer(calendar: Calendar, known: Customer? = none) {
       <h1>"New offer"</h1>
       <p>"Other negotiators will see its hours, but not who it's for."</p>
     </hgroup>
-    <HourPicker calendar={calendar} proposed={@proposed} picks={edit @picks}>
+    <HourPicker
+      zone={@draft.zone.value() else none}
+      calendar={calendar}
+      proposed={@proposed}
+      picks={edit @picks}
+    >
       <form
         edits={edit @draft}
         key="new"
@@ -66,7 +71,12 @@ view ChangeHoursScreen(id: Text) at "/offers/{id}/hours" in Shell {
       <h1>"Hours for {@offer.customer.name}"</h1>
       <p>"Tell the customer about any that you add or remove."</p>
     </hgroup>
-    <HourPicker calendar={@calendar} proposed={@proposed} picks={edit @picks}>
+    <HourPicker
+      zone={@offer.customer.zone}
+      calendar={@calendar}
+      proposed={@proposed}
+      picks={edit @picks}
+    >
       <form
         on.submit={
           added = @picks.added.keys().filter(hour => @calendar.is_free(hour))

@@ -18,3 +18,8 @@ pub fn hour_text(hour: Moment) -> Text { "{day_text(local_day(hour))}, {locale.m
 
 pub fn zone_text(name: Str) -> Text { name.replace("_", " ") }
 pub fn own_zone() -> Text { locale.zone_name() else "UTC" }
+
+// As in "Wed 1:00 AM for them", for a customer in this zone.
+pub fn their_time(hour: Moment, zone: Str) -> Text {
+  "{locale.moment_date(hour, :short_weekday, zone)} {locale.moment_time(hour, zone: zone)} for them"
+}

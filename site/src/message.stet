@@ -1,0 +1,44 @@
+// Words that a negotiator can paste into an email, with the hours in the customer's time zone.
+import icons { Icon }
+import locale
+import widgets/toasts
+import ../../share/hour { Hour }
+import ./times { own_zone, zone_text }
+
+pub view MessageCard(hours: [Hour], zone: Text?) {
+  live text = invitation(hours, zone else own_zone())
+
+  action copy_text() {
+    skip if running
+
+    if await Clipboard.write(@text) {
+      toasts.show("Copied.", kind: :success)
+    } else {
+      toasts.show("This browser wouldn't copy it. Select the message instead.", kind: :warning)
+    }
+  }
+
+  <div class="card stack">
+    <div class="row">
+      <h2>"What to tell the customer"</h2>
+      <button class="end" aria-label="Copy the message" on.click={copy_text()}>
+        <Icon name={icons.clipboard_copy}/>"Copy"
+      </button>
+    </div>
+    <p class="note quoted">{@text}</p>
+  </div>
+}
+
+fn invitation(hours: [Hour], zone: Str) -> Text {
+  lines = hours.map(
+    hour => "• {locale.moment_date(hour, :full, zone)} at {locale.moment_time(hour, zone: zone)}"
+  )
+  which = if hours.size == 1 { "this time" } else { "one of these times" }
+  """
+    Our lawyer can join a one-hour call at {which} ({zone_text(zone)} time):
+
+    {lines.join("\n")}
+
+    Let me know what suits you, and I'll confirm it.
+    """
+}
