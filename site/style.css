@@ -9,6 +9,7 @@
 .pair { display: grid; grid-template-columns: 1fr 1fr; gap: 1rem; align-items: start }
 .note { white-space: pre-wrap; overflow-wrap: anywhere }
 .quoted { padding: 0.875rem 1rem; border-radius: 0.5rem; background: var(--muted) }
+.agenda strong { flex: none; width: 4.5rem }
 .picked { --gap: 0.375rem }
 .card.stack { --gap: 0.875rem }
 .choices > li { align-items: center; gap: 0.75rem }

@@ -3,6 +3,7 @@ import server/backend
 import server/http
 import ./account
 import ./account_mail
+import ./history
 import ./hours
 import ./offers
 import ./outcomes
@@ -22,6 +23,7 @@ pub fn config() -> http.Config {
 // A file's add_routes serves its queries and mutations.
 pub fn add(edit router: backend.Router) {
   account.add_routes(edit router)
+  history.add_routes(edit router)
   hours.add_routes(edit router)
   offers.add_routes(edit router)
   outcomes.add_routes(edit router)

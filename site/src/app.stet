@@ -5,6 +5,8 @@ import site
 import ./layout { Layout }
 import ./account_screen
 import ./calendar_screen
+import ./calls_screen
+import ./history_screen
 import ./offer_screen
 import ./people_screen
 import ./picking_screens

@@ -41,6 +41,12 @@ pub view Shell(children: view()) in Layout {
         <a href="/" aria-current={if @section == "" { "page" }}>
           <Icon name={icons.calendar_days}/>"Calendar"
         </a>
+        <a href="/offers" aria-current={if @section == "offers" { "page" }}>
+          <Icon name={icons.send}/>"Offers"
+        </a>
+        <a href="/calls" aria-current={if @section == "calls" { "page" }}>
+          <Icon name={icons.phone}/>"Calls"
+        </a>
         if @me.is_staff {
           <a href="/people" aria-current={if @section == "people" { "page" }}>
             <Icon name={icons.users}/>"People"

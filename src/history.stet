@@ -1,0 +1,51 @@
+// Every offer that someone may see, however it ended.
+import fields
+import server/backend { User }
+import ../share/hour { Hour }
+import ../share/status { Status }
+import ./access
+import ./account
+import ./state { State }
+
+pub type Stage = open | booked | withdrawn | canceled
+
+pub data ListedOffer {
+  id: Text,
+  customer: Text,
+  negotiator: Text,
+  stage: Stage,
+  call: Hour?,
+  made_at: Moment,
+}
+
+pub ListedOffer is fields.Fields
+
+export query list(user: User, db: State) -> List<ListedOffer> {
+  var listed = List<ListedOffer>()
+  for row in db.offers.all() {
+    (id, offer) = (row.key(), row.value())
+    customer = access.customer(db, user, id) else continue
+    (stage, call) = stage_and_call(offer.status)
+    negotiator = account.name_of(db, offer.negotiator_id)
+    listed.push(ListedOffer {
+      id,
+      customer: customer.name,
+      negotiator,
+      stage,
+      call,
+      made_at: offer.made_at,
+    })
+  }
+
+  listed
+}
+
+// A table sorts and filters by these separately.
+fn stage_and_call(status: Status) -> (Stage, Hour?) {
+  match status {
+    :open => (:open, none)
+    :booked(hour) => (:booked, hour)
+    :withdrawn => (:withdrawn, none)
+    :canceled(hour) => (:canceled, hour)
+  }
+}
