@@ -6,6 +6,7 @@ import ../share/board
 import ../share/hour { Hour }
 import ./access
 import ./guarantee
+import ./notices
 import ./state { Offer, State }
 
 // Books the hour that the customer chose.
@@ -18,6 +19,7 @@ export mutation confirm(user: User, edit db: State, edit tx: Tx, id: Text, hour:
   proof board.booking_hurts_nobody(db.board, id, hour, tx.now)
   db.board = db.board.after_booking(id, hour)
   db.offers.put(id, Offer { ..offer, status: :booked(hour), decided_by: tx.user_id })
+  notices.tell(edit tx, attendees(db, offer, hour), id, :booked)
 }
 
 export mutation withdraw(user: User, edit db: State, edit tx: Tx, id: Text) {
@@ -25,6 +27,7 @@ export mutation withdraw(user: User, edit db: State, edit tx: Tx, id: Text) {
   proof board.withdrawing_hurts_nobody(db.board, id, tx.now)
   db.board = db.board.without_offer(id)
   db.offers.put(id, Offer { ..offer, status: :withdrawn, decided_by: tx.user_id })
+  notices.tell(edit tx, [offer.negotiator_id], id, :withdrawn)
 }
 
 // The call's hour is free again. It doesn't go back to the offers that lost it, since it could make
@@ -34,4 +37,10 @@ export mutation cancel(user: User, edit db: State, edit tx: Tx, id: Text) {
   :booked(hour) = offer.status else fail calls.invalid(offer.status.explanation())
   if hour <= tx.now { fail calls.invalid("That call has already begun.") }
   db.offers.put(id, Offer { ..offer, status: :canceled(hour), decided_by: tx.user_id })
+  notices.tell(edit tx, attendees(db, offer, hour), id, :canceled)
+}
+
+fn attendees(db: State, offer: Offer, hour: Hour) -> List<Text> {
+  posting = db.hours.get(hour) else panic("an hour that has a call stays posted")
+  [offer.negotiator_id, posting.posted_by]
 }

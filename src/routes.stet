@@ -5,6 +5,7 @@ import ./account
 import ./account_mail
 import ./history
 import ./hours
+import ./notices
 import ./offers
 import ./outcomes
 import ./overview
@@ -32,6 +33,7 @@ pub fn add(edit router: backend.Router) {
   reset.add_routes(edit router)
   zones.add_routes(edit router)
   backend.add_sign_out(edit router, database)
+  notices.add_jobs(edit router)
   router.background(() => account_mail.send_links(database))
 }
 

@@ -46,6 +46,9 @@ pub type State {
   // The guarantee is about all the open offers at once, so their hours are one value. It doesn't
   // grow with the years, since an offer leaves it when it's closed.
   pub board: Board = Board {},
+
+  // When the offers were last checked for having fallen short.
+  pub warned_at: Moment = Moment.epoch(),
 }
 
 pub State is store.Tables
@@ -76,7 +79,7 @@ pub State is saved_state.Stored {
   // This runs after every change, whichever mutation, job or sign-up made it. If a rule is broken,
   // nothing is saved.
   fn rules(before: State, after: State, edit tx: saved_state.Tx) {
-    State { names, hours, offers, customers, board } = after
+    State { names, hours, offers, customers, board, warned_at: _ } = after
     is_staff = tx.role >= Role.lawyer.rank()
 
     only_own_name = names.all_changes(before.names, (member_id, _, _) => member_id == tx.user_id)

@@ -1,0 +1,74 @@
+// Mails people what they might not notice in time. A mail has a link to its offer, and never the
+// customer's name, which stays behind the sign-in.
+import error
+import json { Json }
+import smtp
+import server/backend
+import server/jobs
+import server/mail
+import server/saved_state { Tx }
+import ./mail_settings
+import ./state { State, database }
+
+pub table News | subject: Str {
+  short        | "Your offer needs another hour"
+  booked       | "A contract call has been booked"
+  withdrawn    | "Your offer has been withdrawn"
+  canceled     | "A contract call has been canceled"
+}
+
+data Notice { user_id: Text, offer_id: Text, news: News }
+Notice is Json { is_saved = true }
+
+data Notices {}
+
+Notices is jobs.Queue {
+  name = "notices"
+  Value = Notice
+}
+
+pub fn add_jobs(edit router: backend.Router) {
+  router.background(() => Notices {}.run_calls(database, :one_peer, send))
+  router.background(() => jobs.every(database, "warn of short offers", 1h, warn_of_short_offers))
+}
+
+// Nobody is told of what they did themselves.
+pub fn tell(edit tx: Tx, user_ids: [Text], offer_id: Str, news: News) {
+  for user_id in Set.of(user_ids) {
+    if user_id != tx.user_id {
+      Notices {}.add(edit tx, user_id, Notice { user_id, offer_id, news })
+    }
+  }
+}
+
+// Only the clock can leave an offer short, and only as an hour begins.
+fn warn_of_short_offers(edit db: State, edit tx: Tx) {
+  for id, _ in db.board.offers {
+    if db.board.spare(id, tx.now) < 0 and db.board.spare(id, db.warned_at) >= 0 {
+      offer = db.offers.get(id) else panic("the board has only saved offers")
+      tell(edit tx, [offer.negotiator_id], id, :short)
+    }
+  }
+
+  db.warned_at = tx.now
+}
+
+// If this fails, it's called again later.
+fn send(job: jobs.Job<Notice>) {
+  Notice { user_id, offer_id, news } = job.value
+  member = database.members().get(user_id) else return
+  if member.disabled { return }
+
+  address = smtp.Address.parse_international(member.name)
+    else fail jobs.give_up(error.other("that address can't be mailed"))
+  mailer = mail_settings.mailer()
+  link: Href = "{mail_settings.site_url()}/offers/{offer_id}"
+  message = smtp.Mail {
+    sender: smtp.Mailbox { name: "Times to Offer", address: mailer.sender },
+    to: [smtp.Mailbox { name: "", address }],
+    subject: news.subject,
+    text: "{news.subject}:\n\n{link}\n",
+  }
+
+  jobs.require_sent(mail.try_send_smtp(mailer.relay, job.idempotency_key, message))
+}

@@ -1,0 +1,59 @@
+import server/scenarios { Checkpoint, checkpoint, kill, last_as_reply, start, wait }
+import ./account { address_of, signed_in }
+import ./main { play }
+import ./offers
+import ./outcomes
+import ./team { Team, choose, offer, set_up_team, tuesday }
+
+with scenarios
+
+fn first_lines(since: Checkpoint, name: Str) -> List<Text> {
+  since.outgoing_calls("MAIL {address_of(name)}")
+    .map(sent => Text(last_as_reply([sent]).body.lines()[0]))
+}
+
+test "a negotiator is mailed once each time that the clock leaves their offer short" {
+  play(() => {
+    Team { ann, bo, .. } = set_up_team()
+    (acme, _) = (offer(ann, "Acme", [9]), offer(bo, "Birch", [14]))
+    since = checkpoint()
+    wait(23h)
+    expect first_lines(since, "Ann").is_empty()
+    wait(2h + 1m)
+    expect first_lines(since, "Ann") == ["Your offer needs another hour:"]
+    expect last_as_reply(since.outgoing_calls("MAIL ann@example.com"))
+      .contains("https://app.example/offers/{acme}")
+
+    ann.send(Server.offers.change_hours(acme, tuesday([11]), []))
+    wait(2h)
+    expect first_lines(since, "Ann").size == 2 and first_lines(since, "Bo").is_empty()
+  })
+}
+
+test "an offer that fell short while the server was down is still noticed" {
+  play(() => {
+    _ = offer(set_up_team().ann, "Acme", [9])
+    since = checkpoint()
+    wait(2h)
+    kill()
+    wait(26h)
+    start([])
+    wait(1m)
+    expect first_lines(since, "Ann") == ["Your offer needs another hour:"]
+  })
+}
+
+test "the lawyer and the negotiator each hear what someone else has done" {
+  play(() => {
+    Team { lee, ann, bo } = set_up_team()
+    (acme, birch) = (offer(ann, "Acme", [9]), offer(bo, "Birch", [10]))
+    since = checkpoint()
+    choose(ann, acme, 9)
+    lee.send(Server.outcomes.cancel(acme))
+    signed_in("admin").send(Server.outcomes.withdraw(birch))
+    wait(1m)
+    expect first_lines(since, "Lee") == ["A contract call has been booked:"]
+    expect first_lines(since, "Ann") == ["A contract call has been canceled:"]
+    expect first_lines(since, "Bo") == ["Your offer has been withdrawn:"]
+  })
+}
