@@ -8,7 +8,10 @@
 @media (min-width: 62rem) { .with-aside { grid-template-columns: minmax(0, 1fr) 21.5rem } }
 .pair { display: grid; grid-template-columns: 1fr 1fr; gap: 1rem; align-items: start }
 .note { white-space: pre-wrap; overflow-wrap: anywhere }
-.quoted { padding: 0.875rem 1rem; border-radius: 0.5rem; background: var(--muted) }
+.outcome h2 { font-size: 1.75rem }
+.weekdays { display: grid; grid-template-columns: repeat(7, 1fr) }
+.weekdays label { display: flex; flex-direction: column; align-items: center; gap: 0.25rem; width: auto }
+.quoted { max-width: none; padding: 0.875rem 1rem; border-radius: 0.5rem; background: var(--muted) }
 .agenda strong { flex: none; width: 4.5rem }
 .picked { --gap: 0.375rem }
 .card.stack { --gap: 0.875rem }

@@ -66,7 +66,7 @@ test "a short offer asks for another hour, and a rival is warned before taking i
     Team { ann, bo, .. } = set_up_team()
     (acme, birch) = (offer(ann, "Acme", [9, 10]), offer(bo, "Birch", [10, 11]))
     wait(24h)
-    expect ann.open_tab("/offers/{acme}").has_text(css(".cover"), "Add another hour, or withdraw")
+    expect ann.open_tab("/offers/{acme}").has_text(css(".alert"), "Add another hour, or withdraw")
     tab = bo.open_tab("/offers/{birch}")
     tab.click("Confirm Tue, Mar 2, 10:00 AM")
     expect tab.has_text(css("dialog"), "This is the last hour of Ann's offer")

@@ -12,11 +12,7 @@ pub view Cover(id: Str, calendar: Calendar) {
       <h2>"The guarantee"</h2><span class="end"><StandingBadge standing={@current}/></span>
     </div>
     <Meter standing={@current}/>
-    if @current.spare < 0 {
-      <p class="alert danger">
-        "Hours have gone by, so this customer is no longer sure of a call. Add {@current.missing_hours()}, or withdraw the offer."
-      </p>
-    } else if @current.short_from is some(hour) {
+    if @current.spare >= 0 and @current.short_from is some(hour) {
       <p>
         "Whatever the others choose, an hour will be left for this customer. If they haven't chosen by {hour_text(hour)}, the offer will need another hour."
       </p>
@@ -26,4 +22,14 @@ pub view Cover(id: Str, calendar: Calendar) {
       <OfferList offers={calendar.offers_with(@current.rivals)}/>
     }
   </div>
+}
+
+pub view ShortWarning(id: Str, calendar: Calendar) {
+  live current = Standing(calendar.board, id, calendar.now)
+
+  if @current.spare < 0 {
+    <div class="alert danger">
+      "Hours have gone by, so this customer is no longer sure of a call. Add {@current.missing_hours()}, or withdraw the offer."
+    </div>
+  }
 }

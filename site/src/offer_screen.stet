@@ -4,7 +4,7 @@ import widgets/dialog
 import ../../src/outcomes
 import ../../src/overview { OfferDetail }
 import ./choices { Choices }
-import ./cover { Cover }
+import ./cover { Cover, ShortWarning }
 import ./customer_dialog { CustomerDialog }
 import ./layout { Shell }
 import ./message { MessageCard }
@@ -40,6 +40,7 @@ view OfferScreen(id: Text) at "/offers/{id}" in Shell {
     <div class="with-aside">
       <div class="stack">
         if @offer.status is :open {
+          <ShortWarning id={id} calendar={@calendar}/>
           <Choices offer={@offer} calendar={@calendar}/>
           if @offer.may_change and not @free.is_empty() {
             <MessageCard hours={@free} zone={@offer.customer.zone}/>

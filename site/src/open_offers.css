@@ -14,3 +14,6 @@ h3 a::after { content: ""; position: absolute; inset: 0 }
 
 ul { display: flex; flex-wrap: wrap; gap: 0.25rem; margin: 0; padding: 0; list-style: none }
 li { margin: 0; padding: 0.125rem 0.4375rem; border-radius: 0.375rem; background: var(--secondary); font-size: 0.75rem }
+
+/* In one column, a warning mustn't be out of sight below the calendar. */
+@media (width < 62rem) { aside:has(.short) { order: -1 } }

@@ -5,7 +5,7 @@ import ../../share/hour { Hour }
 import ../../src/outcomes
 import ../../src/overview { OfferDetail }
 import ./calendar_file
-import ./times { hour_text }
+import ./times { hour_text, their_time }
 
 pub view Outcome(offer: OfferDetail, now: Hour) {
   live decider = offer.decided_by else ""
@@ -21,6 +21,9 @@ pub view Outcome(offer: OfferDetail, now: Hour) {
       :booked(hour) => {
         <p class="status success">"Booked by {@decider}"</p>
         <h2>{hour_text(hour)}</h2>
+        if offer.customer.zone is some(zone) {
+          <p class="muted">"That's {their_time(hour, zone)}."</p>
+        }
         if hour > now {
           <div class="row">
             <button on.click={download(hour)}>"Add to my calendar"</button>

@@ -57,7 +57,7 @@ pub view PostHoursDialog(now: Hour, on.close) {
       </div>
       <fieldset>
         <legend>"On these days"</legend>
-        <div class="row">
+        <div class="weekdays">
           for weekday in 1..=7 {
             <label>
               <input type="checkbox" name="weekdays" value="{weekday}" checked={weekday <= 5}/>

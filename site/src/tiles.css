@@ -15,8 +15,8 @@ button.tile:enabled:hover, .tile[data-lit]:not(.past) { box-shadow: 0 0 0 2px va
 .tile[data-spoken-for] { background: var(--warning-soft); color: var(--warning) }
 .tile[aria-pressed="true"] { background: var(--primary); color: var(--primary-foreground) }
 .tile[aria-pressed="true"][data-spoken-for] { background: var(--destructive-fill); color: var(--destructive-foreground) }
-.past, .tile:disabled { opacity: 0.5 }
-.past:not(.booked) { background: var(--secondary); color: var(--muted-foreground) }
+.booked:is(.past, :disabled) { opacity: 0.7 }
+.past:not(.booked) { opacity: 1; background: var(--secondary); color: var(--muted-foreground) }
 
 .tile.unposted { align-items: center; justify-content: center; border-color: transparent; background: var(--muted); color: var(--input) }
 .tile.unposted.past { background: repeating-linear-gradient(135deg, var(--accent) 0 1px, transparent 1px 7px) }
@@ -28,5 +28,7 @@ button.tile:enabled:hover, .tile[data-lit]:not(.past) { box-shadow: 0 0 0 2px va
   .tile { height: 3.25rem; padding: 0.25rem }
   .tile strong { font-size: 0.6875rem }
   .tile small { font-size: 0.625rem }
-  .faces :global(.avatar + .avatar) { margin-inline-start: -0.625rem }
+  .tile[data-spoken-for] strong { white-space: normal }
+  [data-spoken-for] .faces { display: none }
+  .faces :global(.avatar) { width: 1.125rem; height: 1.125rem }
 }
