@@ -33,3 +33,4 @@ An hour is *free* if it's posted, isn't booked and hasn't begun. Two open offers
 - The lawyer can't take back an hour that has a call, or any offer's last free hour. Posting an hour again doesn't put it back in an offer.
 - An offer is flagged from a day before the clock would leave it short.
 - A negotiator is mailed when their offer falls short, or someone else books, withdraws or cancels it. Whoever posted an hour is mailed when a call is booked or canceled there. No mail names a customer.
+- Taking back many hours at once skips those that are offered or booked.

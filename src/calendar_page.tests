@@ -153,3 +153,19 @@ test "an offer is flagged a day before the clock leaves it short, and goes first
     expect tomorrow.count(css(".missing")) == 1
   })
 }
+
+test "the lawyer clears a day, apart from what customers have been offered or have booked" {
+  play(() => {
+    Team { lee, ann, .. } = set_up_team()
+    _ = offer(ann, "Acme", [9, 10])
+    choose(ann, offer(ann, "Birch", [11]), 11)
+    tab = lee.open_tab("/")
+    tab.click("Take hours back")
+    tab.type("Last day", "2027-03-02")
+    tab.type("Until", "14")
+    tab.click("Take them back")
+    expect tab.is_visible("Took back 2 hours.")
+    expect tab.is_visible("Kept 3 that customers have been offered or have booked.")
+    expect tab.texts(css(".tile strong")) == ["1 offer", "1 offer", "Birch", "Free"]
+  })
+}

@@ -38,3 +38,22 @@ export mutation take_back(staff: Staff, edit db: State, now: Now, hour: Hour) {
   guarantee.release_hour(edit db, User.of_staff(staff), hour, now)
   db.hours.remove(hour)
 }
+
+pub data Cleared { taken_back: Int = 0, kept: Int = 0 }
+
+// Takes back many hours at once, as for a holiday. Those that a customer has been offered or has
+// booked are kept, since each of them needs a look.
+export mutation clear(_: Staff, edit db: State, now: Now, hours: List<Hour>) -> Cleared {
+  var cleared = Cleared {}
+  for hour in Set.of(hours) {
+    if hour <= now or not db.hours.has(hour) { continue }
+    if db.booking_at(hour) is not none or db.board.offers.any((_, held) => held.has(hour)) {
+      cleared.kept += 1
+    } else {
+      db.hours.remove(hour)
+      cleared.taken_back += 1
+    }
+  }
+
+  cleared
+}

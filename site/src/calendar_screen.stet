@@ -8,7 +8,7 @@ import ../../src/overview
 import ./hour_dialog { HourDialog }
 import ./layout { Shell }
 import ./open_offers { OpenOffers }
-import ./post_hours { PostHoursDialog }
+import ./pattern_dialog { PatternDialog, Purpose }
 import ./tiles { EmptyTile, PostTile, Tile }
 import ./week { opening_day }
 import ./week_grid { WeekGrid }
@@ -20,7 +20,7 @@ view CalendarScreen(edit day: Date? = none) at "/" in Shell {
   // This is a var so that the week stays put when someone else books its last free hour.
   var first_day = opening_day(@calendar)
   var opened: Hour? = none
-  var is_posting = false
+  var pattern_purpose: Purpose? = none
   var pointed_offer: Text? = none
 
   <title>"Calendar"</title>
@@ -33,7 +33,8 @@ view CalendarScreen(edit day: Date? = none) at "/" in Shell {
         </p>
       </hgroup>
       if @me.is_staff {
-        <button class.primary={not @me.may_make_offers} on.click={@is_posting = true}>
+        <button class="ghost" on.click={@pattern_purpose = :clear}>"Take hours back"</button>
+        <button class.primary={not @me.may_make_offers} on.click={@pattern_purpose = :post}>
           <Icon name={icons.calendar_plus}/>"Post hours"
         </button>
       }
@@ -69,8 +70,8 @@ view CalendarScreen(edit day: Date? = none) at "/" in Shell {
     if @opened is some(hour) {
       <HourDialog calendar={@calendar} hour={hour} me={@me} on.close={@opened = none}/>
     }
-    if @is_posting {
-      <PostHoursDialog now={@calendar.now} on.close={@is_posting = false}/>
+    if @pattern_purpose is some(purpose) {
+      <PatternDialog purpose={purpose} now={@calendar.now} on.close={@pattern_purpose = none}/>
     }
   </main>
 }

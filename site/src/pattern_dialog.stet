@@ -1,4 +1,4 @@
-// The lawyer's form for posting the same hours on many days.
+// The lawyer's form for posting the same hours on many days, or taking them back.
 import calls
 import locale
 import time { Date, TimeOfDay }
@@ -28,30 +28,33 @@ fn Pattern.hours_after(self, now: Hour) -> List<Hour> {
   })
 }
 
-pub view PostHoursDialog(now: Hour, on.close) {
-  live today = local_day(now)
+pub table Purpose | question: Str                | button: Str {
+  post            | "When can you take calls?"   | "Post them"
+  clear           | "When can't you take calls?" | "Take them back"
+}
 
-  action post(pattern: Pattern) {
+pub view PatternDialog(purpose: Purpose, now: Hour, on.close) {
+  live today = local_day(now)
+  live last_day = if purpose is :post { @today.plus_days(13) else @today } else { @today }
+
+  action send(pattern: Pattern) {
     skip if running
 
     pattern.check()
-    count = await Server.hours.post(pattern.hours_after(now))
-    toasts.show("Posted {count.with_noun("new hour", "new hours")}.", kind: :success)
+    match purpose {
+      :post => await post(pattern.hours_after(now))
+      :clear => await clear(pattern.hours_after(now))
+    }
+
     await on.close()
   }
 
-  <dialog.Dialog aria-label="Post hours for calls" on.close={on.close()}>
-    <form on.submit={post(form)}>
-      <h2>"When can you take calls?"</h2>
+  <dialog.Dialog aria-label={purpose.question} on.close={on.close()}>
+    <form on.submit={send(form)}>
+      <h2>{purpose.question}</h2>
       <div class="pair">
         <Field label="First day" name="first_day" type="date" value="{@today}" required/>
-        <Field
-          label="Last day"
-          name="last_day"
-          type="date"
-          value="{@today.plus_days(13) else @today}"
-          required
-        />
+        <Field label="Last day" name="last_day" type="date" value="{@last_day}" required/>
         <div><label>"From" <HourSelect now={now} name="starts" value="9"/></label></div>
         <div><label>"Until" <HourSelect now={now} name="ends" value="12"/></label></div>
       </div>
@@ -68,10 +71,27 @@ pub view PostHoursDialog(now: Hour, on.close) {
       </fieldset>
       <footer>
         <button type="button" on.click={on.close()}>"Cancel"</button>
-        <button class="primary">"Post them"</button>
+        <button class="primary">{purpose.button}</button>
       </footer>
     </form>
   </dialog.Dialog>
+}
+
+fn post(wanted: List<Hour>) {
+  count = await Server.hours.post(wanted)
+  toasts.show("Posted {count.with_noun("new hour", "new hours")}.", kind: :success)
+}
+
+fn clear(unwanted: List<Hour>) {
+  cleared = await Server.hours.clear(unwanted)
+  toasts.show("Took back {cleared.taken_back.with_noun("hour", "hours")}.", kind: :success)
+  if cleared.kept > 0 {
+    toasts.show(
+      "Kept {cleared.kept} that customers have been offered or have booked.",
+      kind: :warning,
+      duration: 0s,
+    )
+  }
 }
 
 // `now` shows how many minutes past the reader's hours begin.
