@@ -83,6 +83,10 @@ pub fn Board.offers_needing(self, hour: Hour, now: Moment) -> List<Text> {
 
 // Adds an offer, or replaces its hours.
 pub fn Board.with_offer(self, id: Str, hours: [Hour]) -> Board {
+  claim every other: Text, hour: Hour {
+    result.holds(other, hour) == if other == id { hours.has(hour) } else { @holds(other, hour) }
+  }
+
   var offers = copy @offers
   offers[id] = Set.of(hours)
   Board { offers }

@@ -27,6 +27,11 @@ pub fn may(user: User, action: OfferAction, saved: Offer) -> Bool {
 }
 
 pub fn offer(db: State, user: User, id: Str, action: OfferAction) -> Offer {
+  // A negotiator gets their own offers, and nobody else's.
+  claim if user.role == Role.negotiator.rank() {
+    succeeds == (db.offers.row(id)?.negotiator_id == user.id)
+  }
+
   saved = db.offers.get(id) else fail calls.not_found("There's no such offer.")
   if not may(user, action, saved) { fail calls.forbidden("That's someone else's offer.") }
   saved

@@ -49,6 +49,8 @@ test "nothing that a rival reads or is refused tells them who the customer is" w
     )
 
     expect team.offer(bo, "Birch", [9, 10]) fails _
+    birch = team.offer(bo, "Birch", [10, 11])
+    expect bo.send(Server.offers.change_hours(birch, tuesday([9]), [])) fails _
     choose(ann, ann.send(Server.overview.calendar()).offers[0].id, 9)
     expect team.offer(bo, "Birch", [9, 10]) fails _
     expect bo.send(Server.hours.post(tuesday([9]))) fails _

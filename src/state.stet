@@ -103,6 +103,7 @@ pub State is saved_state.Stored {
 
     only_own_offers = offers.all_old_rows(before.offers, offer => offer.negotiator_id == tx.user_id)
       and customers.all_old_rows(before.customers, row => row.owner == tx.user_id)
+      and after.leaves_others_hours(before, tx.user_id)
     tx.guard_rule("no negotiator changes another's offer", only_own_offers or is_staff)
 
     moves_forward = offers.all_changes(before.offers, (id, old_offer, new_offer) => {
@@ -146,4 +147,12 @@ pub State is saved_state.Stored {
 
     checks.guard_rule("an hour that has a call stays posted", keeps_booked_hours)
   }
+}
+
+// Whether everyone else's offers have the hours that they had, apart from one that's now booked.
+fn State.leaves_others_hours(self, before: State, user_id: Str) -> Bool {
+  before.board.offers.all((id, held) => {
+    @offers.get(id)?.negotiator_id == user_id
+      or @board.offers.get(id) == held.filter(hour => @booking_at(hour) is none)
+  })
 }

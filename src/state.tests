@@ -62,6 +62,10 @@ test "nobody makes an offer in someone else's name, or of an hour that isn't pos
 test "no negotiator changes another's offer" {
   expect is_allowed("ann", current => force_status(edit current, "acme", :withdrawn))
   expect not is_allowed("bo", current => force_status(edit current, "acme", :withdrawn))
+
+  moved = Board {}.with_offer("acme", tuesday([10]))
+  expect is_allowed("ann", current => { current.board = moved })
+  expect not is_allowed("bo", current => { current.board = moved })
 }
 
 test "an offer is only booked at a free hour of its own" {
