@@ -169,3 +169,14 @@ test "the lawyer clears a day, apart from what customers have been offered or ha
     expect tab.texts(css(".tile strong")) == ["1 offer", "1 offer", "Birch", "Free"]
   })
 }
+
+test "an hour that's under way is neither free nor on offer" {
+  play(() => {
+    Team { ann, .. } = set_up_team()
+    _ = offer(ann, "Acme", [9, 10])
+    wait(24h)
+    tab = ann.open_tab("/")
+    expect tab.is_visible("5 free hours for contract calls")
+    expect tab.is_visible("Tue, Mar 2, 9:00 AM: Passed") and tab.count(css(".faces .avatar")) == 1
+  })
+}
