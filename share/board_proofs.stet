@@ -20,7 +20,6 @@ pub proof fn withdrawing_hurts_nobody(board: Board, id: Text, now: Moment) {
   prove every other in after.offers.keys() {
     after.spare(other, now) >= board.spare(other, now)
   } by {
-    pigeonhole(board.free_hours(other, now), it => it, after.free_hours(other, now))
     pigeonhole(after.rivals(other, now), it => it, board.rivals(other, now))
   }
 }
