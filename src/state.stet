@@ -110,7 +110,7 @@ pub State is saved_state.Stored {
       match (old_offer?.status, new_offer?.status) {
         (none, some(:open)) | (some(:open), some(:withdrawn)) => true
         (some(:open), some(:booked(hour))) => hour > tx.now and before.board.holds(id, hour)
-        (some(:booked(hour)), some(:canceled(_))) => hour > tx.now
+        (some(:booked(hour)), some(:canceled(freed))) => freed == hour and hour > tx.now
         (old_status, new_status) => old_status == new_status
       }
     })

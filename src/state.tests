@@ -95,6 +95,44 @@ test "a call can only be canceled, until it begins, and its hour stays posted" {
   expect not is_allowed("lee", Role.lawyer.rank(), before: booked, it => it.hours.remove(nine))
 }
 
+test "a status takes only these steps, so a call is canceled at the hour that it was booked for" {
+  (nine, ten) = (march(2, 9), march(2, 10))
+  statuses: List<Status> = [
+    :open,
+    :withdrawn,
+    :booked(nine),
+    :booked(ten),
+    :canceled(nine),
+    :canceled(ten),
+  ]
+  steps: List<(Status, Status)> = [
+    (:open, :withdrawn),
+    (:open, :booked(nine)),
+    (:open, :booked(ten)),
+    (:booked(nine), :canceled(nine)),
+    (:booked(ten), :canceled(ten)),
+  ]
+
+  for old_status in statuses {
+    var before = sample_state()
+    remake_acme(edit before, old_status)
+    for new_status in statuses {
+      is_step = old_status == new_status or steps.has((old_status, new_status))
+      expect is_allowed("ann", before: before, it => remake_acme(edit it, new_status)) == is_step
+    }
+
+    expect not is_allowed("ann", before: before, current => {
+      current.offers.remove("acme")
+      current.board = Board {}
+    })
+  }
+}
+
+fn remake_acme(edit current: State, status: Status) {
+  force_offer(edit current, "acme", "ann", [9, 10])
+  if status is not :open { force_status(edit current, "acme", status) }
+}
+
 test "the board has every open offer, and no other" {
   expect not is_allowed("ann", current => { current.board = Board {} })
   expect not is_allowed("ann", current => {
