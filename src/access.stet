@@ -32,6 +32,17 @@ pub fn offer(db: State, user: User, id: Str, action: OfferAction) -> Offer {
     succeeds == (db.offers.row(id)?.negotiator_id == user.id)
   }
 
+  // The lawyer may read anyone's, or cancel its call. They may change only one that they made
+  // themselves, before they had that role.
+  claim if user.role == Role.lawyer.rank() {
+    succeeds
+      == (db.offers.row(id) is some(row)
+        and (action is :read | :cancel or row.negotiator_id == user.id))
+  }
+
+  claim if user.role == Role.admin.rank() { succeeds == (db.offers.row(id) is not none) }
+  claim if succeeds { identical(db.offers.row(id), some(result)) }
+
   saved = db.offers.get(id) else fail calls.not_found("There's no such offer.")
   if not may(user, action, saved) { fail calls.forbidden("That's someone else's offer.") }
   saved

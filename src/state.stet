@@ -53,10 +53,23 @@ pub type State {
 
 pub State is store.Tables
 
+pub spec fn State.has_call(self, id: Text, hour: Hour) -> Bool {
+  @offers.row(id)?.status == :booked(hour)
+}
+
+pub spec fn State.is_booked(self, hour: Hour) -> Bool {
+  any id: Text { @has_call(id, hour) }
+}
+
 // The offer whose call is at this hour, and its id.
 pub fn State.booking_at(self, hour: Hour) -> (Text, Offer)? {
+  claim (result is none) == (not @is_booked(hour))
+  claim if result is some((id, _)) { @has_call(id, hour) }
+
   @offers.find(it => it.booked_hour, hour)
 }
+
+fn State.is_available(self, hour: Hour) -> Bool { @hours.has(hour) and @booking_at(hour) is none }
 
 pub const database = saved_state.Database<State>.new()
 
@@ -81,6 +94,7 @@ pub State is saved_state.Stored {
   fn rules(before: State, after: State, edit tx: saved_state.Tx) {
     State { names, hours, offers, customers, board, warned_at: _ } = after
     is_staff = tx.role >= Role.lawyer.rank()
+    is_admin = tx.role >= Role.admin.rank()
 
     only_own_name = names.all_changes(before.names, (member_id, _, _) => member_id == tx.user_id)
     tx.guard_rule("only staff can set someone else's name", only_own_name or is_staff)
@@ -96,15 +110,40 @@ pub State is saved_state.Stored {
     )
     proved require kept_guarantee
 
-    in_own_name =
-      offers.all_new_values(before.offers, offer => offer.negotiator_id, id => id == tx.user_id)
-    kept_names = tx.keeps_rule("nobody makes an offer in someone else's name", in_own_name)
+    in_own_name = offers.all_changes(before.offers, (_, old_offer, new_offer) => {
+      new_offer?.negotiator_id == (old_offer?.negotiator_id else tx.user_id)
+    })
+
+    kept_names =
+      tx.keeps_rule("nobody makes an offer in someone else's name, or takes one over", in_own_name)
     proved require kept_names
 
-    only_own_offers = offers.all_old_rows(before.offers, offer => offer.negotiator_id == tx.user_id)
-      and customers.all_old_rows(before.customers, row => row.owner == tx.user_id)
-      and after.leaves_others_hours(before, tx.user_id)
-    tx.guard_rule("no negotiator changes another's offer", only_own_offers or is_staff)
+    only_own_offers = offers.all_changes(before.offers, (_, old_offer, new_offer) => {
+      offer = old_offer else return true
+      offer.negotiator_id == tx.user_id or (is_staff and offer.is_just_canceled_in(new_offer))
+    })
+
+    kept_offers = tx.keeps_rule(
+      "only its negotiator or an admin changes an offer, though the lawyer may cancel its call",
+      only_own_offers or is_admin,
+    )
+    proved require kept_offers
+
+    only_own_customers = customers.all_changes(before.customers, (id, _, _) => {
+      offers.get(id)?.negotiator_id == tx.user_id
+    })
+
+    kept_customers = tx.keeps_rule(
+      "only its negotiator or an admin changes an offer's customer",
+      only_own_customers or is_admin,
+    )
+    proved require kept_customers
+
+    kept_held = tx.keeps_rule(
+      "only its negotiator or an admin chooses an offer's hours",
+      after.leaves_others_hours(before, tx.user_id) or is_admin,
+    )
+    proved require kept_held
 
     moves_forward = offers.all_changes(before.offers, (id, old_offer, new_offer) => {
       match (old_offer?.status, new_offer?.status) {
@@ -123,12 +162,9 @@ pub State is saved_state.Stored {
   }
 
   fn invariants(before: State, after: State, edit checks: saved_state.Checks) {
-    State { hours, offers, board, .. } = after
+    State { hours, offers, customers, board, .. } = after
 
-    holds_free_hours = board.offers.all((_, held) => {
-      held.all(hour => hours.has(hour) and after.booking_at(hour) is none)
-    })
-
+    holds_free_hours = board.offers.all((_, held) => held.all(hour => after.is_available(hour)))
     checks.guard_rule("an open offer's hours are posted and aren't booked", holds_free_hours)
 
     has_open_offers = board.offers.all((id, _) => offers.get(id)?.status == :open)
@@ -146,13 +182,35 @@ pub State is saved_state.Stored {
     })
 
     checks.guard_rule("an hour that has a call stays posted", keeps_booked_hours)
+
+    // It's a customer's owner who may read them.
+    owners_match = customers.all_changes(before.customers, (id, _, _) => after.owners_match(id))
+      and offers.all_changes(
+        before.offers,
+        (id, old_offer, new_offer) => old_offer?.negotiator_id == new_offer?.negotiator_id
+          or after.owners_match(id),
+      )
+    kept_owners = checks.keeps_rule("an offer's customer belongs to its negotiator", owners_match)
+    proved require kept_owners
   }
 }
 
-// Whether everyone else's offers have the hours that they had, apart from one that's now booked.
+fn State.owners_match(self, id: Str) -> Bool {
+  @customers.get(id)?.owner == @offers.get(id)?.negotiator_id
+}
+
+// Whether everyone else's offers have the hours that they had, apart from one that's now booked
+// or taken back.
 fn State.leaves_others_hours(self, before: State, user_id: Str) -> Bool {
   before.board.offers.all((id, held) => {
-    @offers.get(id)?.negotiator_id == user_id
-      or @board.offers.get(id) == held.filter(hour => @booking_at(hour) is none)
+    if @offers.get(id)?.negotiator_id == user_id { return true }
+    left = @board.offers.get(id) else return false
+    left.all(hour => held.has(hour)) and held.all(hour => left.has(hour) or not @is_available(hour))
   })
+}
+
+// Whether `edited` is this offer with its call canceled, and nothing else changed.
+fn Offer.is_just_canceled_in(self, edited: Offer?) -> Bool {
+  @status is :booked(hour)
+    and edited == Offer { ..self, status: :canceled(hour), decided_by: edited?.decided_by }
 }

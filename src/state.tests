@@ -14,11 +14,20 @@ fn force_offer(edit current: State, id: Str, negotiator_id: Str, hours: [Int]) {
   offered = tuesday(hours)
   current.offers.put(id, Offer { negotiator_id, offered: Set.of(offered), made_at: Moment.epoch() })
   current.board = current.board.with_offer(id, offered)
+  force_customer(edit current, id, negotiator_id, "Acme")
+}
+
+fn force_customer(edit current: State, id: Str, owner: Str, name: CustomerName) {
+  current.customers.put(id, Private(owner, SavedCustomer { name, note: "", zone: none }))
 }
 
 fn force_status(edit current: State, id: Str, status: Status) {
   _ = current.offers.update(id, offer => { offer.status = status })
   current.board = current.board.without_offer(id)
+}
+
+fn add_offered(edit current: State, id: Str, hour: Hour) {
+  _ = current.offers.update(id, offer => { offer.offered.add(hour) })
 }
 
 // Returns whether the rules let `user_id` make this edit.
@@ -59,13 +68,74 @@ test "nobody makes an offer in someone else's name, or of an hour that isn't pos
   expect not is_allowed("bo", current => force_offer(edit current, "birch", "bo", [11]))
 }
 
-test "no negotiator changes another's offer" {
-  expect is_allowed("ann", current => force_status(edit current, "acme", :withdrawn))
-  expect not is_allowed("bo", current => force_status(edit current, "acme", :withdrawn))
+test "not even an admin takes over an offer, or its customer" {
+  admin = Role.admin.rank()
+  expect not is_allowed("al", admin, current => force_offer(edit current, "acme", "al", [9]))
+  expect not is_allowed("al", admin, current => force_customer(edit current, "acme", "al", "Acme"))
+}
 
-  moved = Board {}.with_offer("acme", tuesday([10]))
-  expect is_allowed("ann", current => { current.board = moved })
-  expect not is_allowed("bo", current => { current.board = moved })
+test "every offer has a customer, who can't be handed to a rival" {
+  expect not is_allowed("ann", current => force_customer(edit current, "acme", "bo", "Acme"))
+  expect not is_allowed("ann", current => current.customers.remove("acme"))
+  expect not is_allowed("bo", current => {
+    force_offer(edit current, "birch", "bo", [10])
+    current.customers.remove("birch")
+  })
+}
+
+// Returns who may make this edit, of the negotiators Ann and Bo, the lawyer Lee and the admin Al.
+fn who_may(before: State = sample_state(), make_edit: fn(edit State)) -> List<Text> {
+  people: List<(Text, Role)> = [
+    ("ann", :negotiator), ("bo", :negotiator), ("lee", :lawyer), ("al", :admin),
+  ]
+  var allowed = List<Text>()
+  for (user_id, role) in people {
+    if is_allowed(user_id, role.rank(), before: before, make_edit) { allowed.push(user_id) }
+  }
+
+  allowed
+}
+
+test "neither a rival nor the lawyer changes, confirms or withdraws an offer" {
+  (nine, ten) = (march(2, 9), march(2, 10))
+  expect who_may(it => force_status(edit it, "acme", :withdrawn)) == ["ann", "al"]
+  expect who_may(it => force_status(edit it, "acme", :booked(nine))) == ["ann", "al"]
+  expect who_may(it => force_customer(edit it, "acme", "ann", "Apex")) == ["ann", "al"]
+  expect who_may(it => add_offered(edit it, "acme", ten)) == ["ann", "al"]
+}
+
+test "neither a rival nor the lawyer adds an hour to an offer, or drops one that's still free" {
+  var both = sample_state()
+  remake_acme(edit both, :open)
+  var just_nine = copy both
+  just_nine.board = both.board.without_hour(march(2, 10))
+
+  expect who_may(before: both, it => { it.board = just_nine.board }) == ["ann", "al"]
+  expect who_may(before: just_nine, it => { it.board = both.board }) == ["ann", "al"]
+  moved = both.board.without_hour(march(2, 9))
+  expect who_may(before: just_nine, it => { it.board = moved }) == ["ann", "al"]
+
+  may_take_back = who_may(before: both, current => {
+    current.board = just_nine.board
+    current.hours.remove(march(2, 10))
+  })
+
+  expect may_take_back == ["lee", "al"]
+}
+
+test "the lawyer may cancel a call, but not edit its offer while doing so" {
+  var booked = sample_state()
+  force_status(edit booked, "acme", :booked(march(2, 9)))
+  canceled = Status.canceled(march(2, 9))
+  expect who_may(before: booked, it => force_status(edit it, "acme", canceled))
+    == ["ann", "lee", "al"]
+
+  may_edit_too = who_may(before: booked, current => {
+    force_status(edit current, "acme", canceled)
+    add_offered(edit current, "acme", march(2, 10))
+  })
+
+  expect may_edit_too == ["ann", "al"]
 }
 
 test "an offer is only booked at a free hour of its own" {
