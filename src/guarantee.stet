@@ -8,7 +8,7 @@ import ./overview
 import ./state { State }
 
 pub fn check_free(db: State, hour: Hour, now: Moment) {
-  claim succeeds == (hour > now and db.hours.has(hour) and db.booking_at(hour) is none)
+  claim succeeds == (hour > now and db.hours.has(hour) and not db.is_booked(hour))
 
   if hour <= now {
     fail calls.invalid("An hour that you chose has already begun.")

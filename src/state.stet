@@ -1,5 +1,7 @@
 // What the server saves, and the rules that it follows. Rows are held in memory, and each change is
 // synced to a log on disk before the reply is sent.
+part state_proofs
+
 import server/members
 import server/private_rows { Private }
 import server/saved_state
@@ -53,14 +55,6 @@ pub type State {
 
 pub State is store.Tables
 
-pub spec fn State.has_call(self, id: Text, hour: Hour) -> Bool {
-  @offers.row(id)?.status == :booked(hour)
-}
-
-pub spec fn State.is_booked(self, hour: Hour) -> Bool {
-  any id: Text { @has_call(id, hour) }
-}
-
 // The offer whose call is at this hour, and its id.
 pub fn State.booking_at(self, hour: Hour) -> (Text, Offer)? {
   claim (result is none) == (not @is_booked(hour))
@@ -92,6 +86,11 @@ pub State is saved_state.Stored {
   // This runs after every change, whichever mutation, job or sign-up made it. If a rule is broken,
   // nothing is saved.
   fn rules(before: State, after: State, edit tx: saved_state.Tx) {
+    // This comes before any guard, so it shows that no change ever needs one to stop it.
+    if not tx.skips_proof {
+      proved require if before.is_valid() { after.is_valid() }
+    }
+
     State { names, hours, offers, customers, board, warned_at: _ } = after
     is_staff = tx.role >= Role.lawyer.rank()
     is_admin = tx.role >= Role.admin.rank()
@@ -162,20 +161,27 @@ pub State is saved_state.Stored {
   }
 
   fn invariants(before: State, after: State, edit checks: saved_state.Checks) {
-    State { hours, offers, customers, board, .. } = after
+    State { hours, offers, customers, .. } = after
 
-    holds_free_hours = board.offers.all((_, held) => held.all(hour => after.is_available(hour)))
-    checks.guard_rule("an open offer's hours are posted and aren't booked", holds_free_hours)
+    // A start has no rows before it, so a server only starts on valid ones, whoever saved them.
+    checks.guard_rule(
+      "the saved rows are valid",
+      before.offers.size() > 0 or after.has_valid_rows(),
+    )
+    proved require if before.is_valid() and checks.have_passed() { after.is_valid() }
 
-    has_open_offers = board.offers.all((id, _) => offers.get(id)?.status == :open)
-      and offers.all_changes(
-        before.offers,
-        (id, _, offer) => offer?.status != :open or board.offers.has(id),
-      )
-      and before.board.offers.all(
-        (id, _) => offers.get(id)?.status != :open or board.offers.has(id)
-      )
-    checks.guard_rule("the board has every open offer, and no other", has_open_offers)
+    // These three check the same of each change, without reading the offers that ended long ago.
+    checks.guard_rule(
+      "the board has only open offers, whose hours are posted and aren't booked",
+      after.has_sound_board(),
+    )
+
+    have_places = offers.all_changes(before.offers, (id, _, _) => after.has_its_place(id))
+      and before.board.offers.all((id, _) => after.has_its_place(id))
+    checks.guard_rule(
+      "an open offer is on the board, and a call has a posted hour to itself",
+      have_places,
+    )
 
     keeps_booked_hours = hours.all_changes(before.hours, (hour, _, posting) => {
       posting is not none or after.booking_at(hour) is none
@@ -185,14 +191,40 @@ pub State is saved_state.Stored {
 
     // It's a customer's owner who may read them.
     owners_match = customers.all_changes(before.customers, (id, _, _) => after.owners_match(id))
-      and offers.all_changes(
-        before.offers,
-        (id, old_offer, new_offer) => old_offer?.negotiator_id == new_offer?.negotiator_id
-          or after.owners_match(id),
-      )
+      and offers.all_changes(before.offers, (id, old_offer, new_offer) => {
+        old_offer?.negotiator_id == new_offer?.negotiator_id or after.owners_match(id)
+      })
+
     kept_owners = checks.keeps_rule("an offer's customer belongs to its negotiator", owners_match)
     proved require kept_owners
   }
+}
+
+fn State.has_valid_rows(self) -> Bool {
+  claim result == @is_valid()
+
+  @has_sound_board() and @offers.all().keys().all(id => @has_its_place(id))
+}
+
+fn State.has_sound_board(self) -> Bool {
+  @board.offers.all((id, held) => {
+    @offers.get(id)?.status == :open and held.all(hour => @is_available(hour))
+  })
+}
+
+fn State.has_its_place(self, id: Str) -> Bool {
+  match @offers.get(id)?.status {
+    some(:open) => @board.offers.has(id)
+    some(:booked(hour)) => @hours.has(hour) and @has_no_call_but(id, hour)
+    else => true
+  }
+}
+
+// `booking_at` can't tell this, since it panics if an hour has two calls.
+fn State.has_no_call_but(self, id: Str, hour: Hour) -> Bool {
+  claim result == (every other: Text { other == id or not @has_call(other, hour) })
+
+  @offers.all_with_key(it => it.booked_hour, hour).keys().all(other => other == id)
 }
 
 fn State.owners_match(self, id: Str) -> Bool {

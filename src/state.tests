@@ -193,6 +193,7 @@ test "a status takes only these steps, so a call is canceled at the hour that it
 
     expect not is_allowed("ann", before: before, current => {
       current.offers.remove("acme")
+      current.customers.remove("acme")
       current.board = Board {}
     })
   }
@@ -207,5 +208,57 @@ test "the board has every open offer, and no other" {
   expect not is_allowed("ann", current => { current.board = Board {} })
   expect not is_allowed("ann", current => {
     current.board = current.board.with_offer("nobody's", tuesday([10]))
+  })
+
+  expect not is_allowed("bo", current => {
+    force_offer(edit current, "birch", "bo", [10])
+    current.board = current.board.without_offer("birch")
+  })
+}
+
+// Ann has offered 9:00 and 10:00 to Acme, and Bo has offered the same hours to Birch.
+fn state_with_rivals() -> State {
+  var sample = sample_state()
+  remake_acme(edit sample, :open)
+  force_offer(edit sample, "birch", "bo", [9, 10])
+  sample
+}
+
+test "a booked hour has to leave every offer, and can't be offered again" {
+  (nine, rivals) = (march(2, 9), state_with_rivals())
+  expect not is_allowed("ann", before: rivals, it => force_status(edit it, "acme", :booked(nine)))
+  expect is_allowed("ann", before: rivals, current => {
+    force_status(edit current, "acme", :booked(nine))
+    current.board = current.board.without_hour(nine)
+  })
+
+  var booked = sample_state()
+  force_status(edit booked, "acme", :booked(nine))
+  expect not is_allowed("bo", before: booked, it => force_offer(edit it, "birch", "bo", [9]))
+}
+
+// Returns whether a server would start, had another release saved this edit.
+fn would_start(make_edit: fn(edit State)) -> Bool {
+  var saved = state_with_rivals()
+  make_edit(edit saved)
+  saved.has_valid_rows()
+}
+
+test "a server doesn't start on rows that the proofs don't cover" {
+  nine = march(2, 9)
+  expect would_start(_ => {})
+  expect not would_start(it => it.hours.remove(nine))
+  expect not would_start(it => it.offers.remove("acme"))
+  expect not would_start(it => { it.board = it.board.without_offer("acme") })
+  expect not would_start(it => force_status(edit it, "acme", :booked(nine)))
+  expect not would_start(saved => {
+    force_status(edit saved, "acme", :booked(nine))
+    force_status(edit saved, "birch", :booked(nine))
+  })
+
+  expect not would_start(saved => {
+    force_status(edit saved, "acme", :booked(nine))
+    force_status(edit saved, "birch", :withdrawn)
+    saved.hours.remove(nine)
   })
 }

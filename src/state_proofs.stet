@@ -1,0 +1,45 @@
+// What's true of all the saved rows together. A new server starts out valid, and state.stet proves
+// that every change keeps it so. These read the rows themselves, and not the index that the code
+// uses.
+part of state
+
+pub spec fn State.has_call(self, id: Text, hour: Hour) -> Bool {
+  @offers.row(id)?.status == :booked(hour)
+}
+
+pub spec fn State.is_booked(self, hour: Hour) -> Bool {
+  any id: Text { @has_call(id, hour) }
+}
+
+pub spec fn State.is_valid(self) -> Bool {
+  @has_one_call_an_hour()
+    and @calls_are_posted()
+    and @board_is_available()
+    and @board_has_open_offers()
+}
+
+spec fn State.has_one_call_an_hour(self) -> Bool {
+  every id: Text, other: Text, hour: Hour {
+    if @has_call(id, hour) and @has_call(other, hour) { id == other }
+  }
+}
+
+spec fn State.calls_are_posted(self) -> Bool {
+  every id: Text, hour: Hour {
+    if @has_call(id, hour) { @hours.row(hour) is not none }
+  }
+}
+
+// The guarantee counts the board's hours, so this is what makes those really free.
+spec fn State.board_is_available(self) -> Bool {
+  every id: Text, hour: Hour {
+    if @board.holds(id, hour) { @hours.row(hour) is not none and not @is_booked(hour) }
+  }
+}
+
+// And this is why it misses no rival.
+spec fn State.board_has_open_offers(self) -> Bool {
+  every id: Text { @board.offers.has(id) == (@offers.row(id)?.status == :open) }
+}
+
+pub proof fn new_state_is_valid() { claim State {}.is_valid() }
