@@ -20,6 +20,7 @@ export mutation confirm(user: User, edit db: State, edit tx: Tx, id: Text, hour:
   db.board = db.board.after_booking(id, hour)
   db.offers.put(id, Offer { ..offer, status: :booked(hour), decided_by: tx.user_id })
   notices.tell(edit tx, attendees(db, offer, hour), id, :booked)
+  prove db.has_call(id, hour)  // Which is why the other offers may lose that hour.
 }
 
 export mutation withdraw(user: User, edit db: State, edit tx: Tx, id: Text) {

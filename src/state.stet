@@ -63,7 +63,15 @@ pub fn State.booking_at(self, hour: Hour) -> (Text, Offer)? {
   @offers.find(it => it.booked_hour, hour)
 }
 
-fn State.is_available(self, hour: Hour) -> Bool { @hours.has(hour) and @booking_at(hour) is none }
+fn State.is_available(self, hour: Hour) -> Bool {
+  claim result == (@hours.row(hour) is not none and not @is_booked(hour))
+
+  @hours.has(hour) and @booking_at(hour) is none
+}
+
+fn State.was_offered(self, id: Str, hour: Hour) -> Bool {
+  @offers.get(id) is some(offer) and offer.offered.has(hour)
+}
 
 pub const database = saved_state.Database<State>.new()
 
@@ -158,6 +166,21 @@ pub State is saved_state.Stored {
       moves_forward,
     )
     proved require kept_order
+
+    // The rule above takes the board's word for an hour. This one asks the rows themselves.
+    books_free_hours = offers.all_changes(before.offers, (id, old_offer, new_offer) => {
+      some(:booked(hour)) = new_offer?.status else return true
+      old_offer?.status == :booked(hour)
+        or (before.is_available(hour) and before.was_offered(id, hour))
+    })
+
+    tx.guard_rule(
+      "a new call's hour was posted, had no call, and was offered to its customer",
+      books_free_hours,
+    )
+    if not tx.skips_proof {
+      proved require if before.is_valid() { books_free_hours }
+    }
   }
 
   fn invariants(before: State, after: State, edit checks: saved_state.Checks) {
@@ -172,14 +195,14 @@ pub State is saved_state.Stored {
 
     // These three check the same of each change, without reading the offers that ended long ago.
     checks.guard_rule(
-      "the board has only open offers, whose hours are posted and aren't booked",
+      "the board has only open offers, whose hours were offered, are posted and aren't booked",
       after.has_sound_board(),
     )
 
     have_places = offers.all_changes(before.offers, (id, _, _) => after.has_its_place(id))
       and before.board.offers.all((id, _) => after.has_its_place(id))
     checks.guard_rule(
-      "an open offer is on the board, and a call has a posted hour to itself",
+      "an open offer is on the board, and a call has an offered and posted hour to itself",
       have_places,
     )
 
@@ -208,14 +231,16 @@ fn State.has_valid_rows(self) -> Bool {
 
 fn State.has_sound_board(self) -> Bool {
   @board.offers.all((id, held) => {
-    @offers.get(id)?.status == :open and held.all(hour => @is_available(hour))
+    offer = @offers.get(id) else return false
+    offer.status == :open and held.all(hour => offer.offered.has(hour) and @is_available(hour))
   })
 }
 
 fn State.has_its_place(self, id: Str) -> Bool {
   match @offers.get(id)?.status {
     some(:open) => @board.offers.has(id)
-    some(:booked(hour)) => @hours.has(hour) and @has_no_call_but(id, hour)
+    some(:booked(hour)) =>
+      @was_offered(id, hour) and @hours.has(hour) and @has_no_call_but(id, hour)
     else => true
   }
 }
@@ -234,6 +259,14 @@ fn State.owners_match(self, id: Str) -> Bool {
 // Whether everyone else's offers have the hours that they had, apart from one that's now booked
 // or taken back.
 fn State.leaves_others_hours(self, before: State, user_id: Str) -> Bool {
+  claim result == (every id: Text, hour: Hour {
+    if before.board.offers.has(id) and @offers.row(id)?.negotiator_id != user_id {
+      @board.offers.has(id)
+        and (@board.holds(id, hour) == before.board.holds(id, hour)
+          or (before.board.holds(id, hour) and (@hours.row(hour) is none or @is_booked(hour))))
+    }
+  })
+
   before.board.offers.all((id, held) => {
     if @offers.get(id)?.negotiator_id == user_id { return true }
     left = @board.offers.get(id) else return false

@@ -216,6 +216,31 @@ test "the board has every open offer, and no other" {
   })
 }
 
+test "an hour that the customer wasn't offered can't be held or booked for them" {
+  (nine, ten) = (march(2, 9), march(2, 10))
+  wider = Board {}.with_offer("acme", [nine, ten])
+  expect not is_allowed("ann", current => { current.board = wider })
+  expect is_allowed("ann", current => {
+    current.board = wider
+    add_offered(edit current, "acme", ten)
+  })
+
+  // Not even if the board has it already, and the booking adds it to the offer.
+  var drifted = sample_state()
+  drifted.board = wider
+  expect not is_allowed("ann", before: drifted, it => remake_acme(edit it, :booked(ten)))
+}
+
+test "an hour that's held or booked stays among those that were offered" {
+  var booked = sample_state()
+  force_status(edit booked, "acme", :booked(march(2, 9)))
+  for before in [sample_state(), booked] {
+    expect not is_allowed("ann", before: before, current => {
+      _ = current.offers.update("acme", offer => { offer.offered = Set() })
+    })
+  }
+}
+
 // Ann has offered 9:00 and 10:00 to Acme, and Bo has offered the same hours to Birch.
 fn state_with_rivals() -> State {
   var sample = sample_state()

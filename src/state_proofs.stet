@@ -16,6 +16,7 @@ pub spec fn State.is_valid(self) -> Bool {
     and @calls_are_posted()
     and @board_is_available()
     and @board_has_open_offers()
+    and @uses_only_offered_hours()
 }
 
 spec fn State.has_one_call_an_hour(self) -> Bool {
@@ -40,6 +41,15 @@ spec fn State.board_is_available(self) -> Bool {
 // And this is why it misses no rival.
 spec fn State.board_has_open_offers(self) -> Bool {
   every id: Text { @board.offers.has(id) == (@offers.row(id)?.status == :open) }
+}
+
+// An offer's screen lists its `offered`, so an hour that's outside that is no real choice.
+spec fn State.uses_only_offered_hours(self) -> Bool {
+  every id: Text, hour: Hour {
+    if @board.holds(id, hour) or @has_call(id, hour) {
+      @offers.row(id) is some(offer) and offer.offered.has(hour)
+    }
+  }
 }
 
 pub proof fn new_state_is_valid() { claim State {}.is_valid() }
