@@ -7,10 +7,20 @@ import ../share/hour { Hour }
 import ./access
 import ./guarantee
 import ./notices
+import ./roles { Role }
 import ./state { Offer, State }
 
 // Books the hour that the customer chose.
 export mutation confirm(user: User, edit db: State, edit tx: Tx, id: Text, hour: Hour) {
+  // The first to confirm an hour that their offer still has gets it, and anyone later is refused.
+  spec is_theirs = (old db).offers.row(id)?.negotiator_id == user.id
+  claim if (old db).is_valid() and is_theirs {
+    succeeds == ((old db).board.holds(id, hour) and hour > (old tx).now)
+  }
+
+  claim if succeeds { db.has_call(id, hour) }
+  claim if (old db).is_booked(hour) { fails }
+
   offer = access.open_offer_to_change(db, user, id)
   guarantee.check_free(db, hour, tx.now)
   if not db.board.holds(id, hour) { fail calls.invalid("That hour isn't part of this offer.") }
@@ -20,10 +30,15 @@ export mutation confirm(user: User, edit db: State, edit tx: Tx, id: Text, hour:
   db.board = db.board.after_booking(id, hour)
   db.offers.put(id, Offer { ..offer, status: :booked(hour), decided_by: tx.user_id })
   notices.tell(edit tx, attendees(db, offer, hour), id, :booked)
-  prove db.has_call(id, hour)  // Which is why the other offers may lose that hour.
 }
 
 export mutation withdraw(user: User, edit db: State, edit tx: Tx, id: Text) {
+  claim if (old db).offers.row(id) is some(row) and row.negotiator_id == user.id {
+    succeeds == (row.status == :open)
+  }
+
+  claim if succeeds { db.offers.row(id)?.status == :withdrawn }
+
   offer = access.open_offer_to_change(db, user, id)
   proof board.withdrawing_hurts_nobody(db.board, id, tx.now)
   db.board = db.board.without_offer(id)
@@ -34,6 +49,13 @@ export mutation withdraw(user: User, edit db: State, edit tx: Tx, id: Text) {
 // The call's hour is free again. It doesn't go back to the offers that lost it, since it could make
 // rivals of them all and so leave them short.
 export mutation cancel(user: User, edit db: State, edit tx: Tx, id: Text) {
+  claim if (old db).offers.row(id) is some(row)
+      and (row.negotiator_id == user.id or user.role == Role.lawyer.rank()) {
+    succeeds == (row.status is :booked(begins) and begins > (old tx).now)
+  }
+
+  claim if succeeds { db.offers.row(id)?.status is some(:canceled(_)) }
+
   offer = access.offer(db, user, id, :cancel)
   :booked(hour) = offer.status else fail calls.invalid(offer.status.explanation())
   if hour <= tx.now { fail calls.invalid("That call has already begun.") }

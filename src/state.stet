@@ -6,7 +6,7 @@ import server/members
 import server/private_rows { Private }
 import server/saved_state
 import server/store
-import ../share/board { Board }
+import ../share/board { Board, a_customer_keeps_a_choice }
 import ../share/customer { CustomerName, Note }
 import ../share/hour { Hour }
 import ../share/status { Status }

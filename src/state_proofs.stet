@@ -53,3 +53,20 @@ spec fn State.uses_only_offered_hours(self) -> Bool {
 }
 
 pub proof fn new_state_is_valid() { claim State {}.is_valid() }
+
+// The harm that the guarantee is to prevent, in terms of the rows. After any change that keeps the
+// rules, a customer whose offer is new or was covered still has an hour that they can really book.
+pub proof fn a_customer_keeps_a_free_hour(before: State, after: State, id: Text, now: Moment) {
+  require after.is_valid() and after.board.hurts_nobody(before.board, now)
+  require after.offers.row(id)?.status == :open
+  require not before.board.offers.has(id) or before.board.spare(id, now) >= 0
+  claim any hour: Hour {
+    hour > now
+      and after.hours.row(hour) is not none
+      and not after.is_booked(hour)
+      and after.was_offered(id, hour)
+      and after.board.holds(id, hour)
+  }
+
+  a_customer_keeps_a_choice(before.board, after.board, id, now)
+}
