@@ -1,66 +1,99 @@
 // Compares the server with a plain model of the spec, which shares no code with it.
-import server/scenarios { wait }
+import calls
+import server/scenarios { TestClient, kill, start, wait }
+import ../share/hour { Hour }
+import ../share/status { Status }
+import ./account { signed_in }
+import ./history
 import ./hours
 import ./main { play }
 import ./offers
 import ./outcomes
-import ./team { Team, booked_calls, choose, march, offer, open_offers, set_up_team, tuesday }
+import ./overview
+import ./team { Team, choose, march, offer, set_up_team, tuesday }
 
-type Slot = Int where 9 <= it <= 14
-type Which = Int where 0 <= it <= 5
+type Person = ann | bo | lee | admin
+type Slot = Int where 9 <= it <= 15  // An hour of Tuesday. The last isn't posted at first.
+type Age = Int where 0 <= it <= 3    // Picks an offer, open or not. The newest is 0.
 
 type Step =
   | make(Slot, Slot, Slot)
-  | add(Which, Slot)
-  | drop(Which, Slot)
-  | confirm(Which, Slot)
-  | withdraw(Which)
+  | add(Age, Slot)
+  | drop(Age, Slot)
+  | swap(Age, Slot, Slot)
+  | confirm(Age, Slot)
+  | withdraw(Age)
+  | cancel(Age)
+  | post(Slot, Slot)
   | take_back(Slot)
+  | clear(Slot, Slot, Slot)
   | let_an_hour_pass
 
-// `open` has each open offer's free hours, with the oldest offer first.
+// ## The model
+
+type Stage = open | booked(Int) | withdrawn | canceled(Int)
+
+// `left` has the hours that its customer can still choose from.
+data ModelOffer { owner: Person, offered: List<Int>, left: List<Int>, stage: Stage = :open }
+
 data Model {
-  free: List<Int> = [9, 10, 11, 12, 13, 14],
-  open: List<List<Int>> = [],
-  calls: Int = 0,
+  posted: List<Int> = [9, 10, 11, 12, 13, 14],
+  offers: List<ModelOffer> = [],  // Oldest first.
   clock: Int = 8,
 }
 
+fn Step.age(self) -> Age? {
+  match self {
+    :add(age, _) | :drop(age, _) | :swap(age, _, _) => age
+    :confirm(age, _) | :withdraw(age) | :cancel(age) => age
+    else => none
+  }
+}
+
+fn position(age: Age, offer_count: Int) -> Int { offer_count - 1 - age % offer_count }
+
+fn Model.who_may(self, step: Step) -> List<Person> {
+  if step is :make(_, _, _) { return [:ann, :bo, :admin] }
+  age = step.age() else return [:lee, :admin]
+  owner = @offers[position(age, @offers.size)].owner
+  if step is :cancel(_) { [owner, :lee, :admin] } else { [owner, :admin] }
+}
+
+fn Model.is_booked(self, slot: Int) -> Bool { @offers.any(it => it.stage == :booked(slot)) }
+
+fn Model.is_free(self, slot: Int) -> Bool {
+  slot > @clock and @posted.has(slot) and not @is_booked(slot)
+}
+
 fn Model.hours_missing(self, at: Int) -> Int {
+  if @offers.get(at)?.stage != :open { return 0 }
+
   var rivals = 0
-  for other, slots in @open {
-    if other != at and slots.any(slot => @open[at].has(slot)) { rivals += 1 }
+  for other, rival in @offers {
+    if other != at and rival.left.any(slot => @offers[at].left.has(slot)) { rivals += 1 }
   }
 
-  max(0, rivals + 1 - @open[at].size)
+  max(0, rivals + 1 - @offers[at].left.size)
 }
 
 fn Model.use_up(edit self, slot: Int) {
-  @free.retain(it => it != slot)
-  for edit slots in @open { slots.retain(it => it != slot) }
+  for edit each_offer in @offers { each_offer.left.retain(it => it != slot) }
 }
 
-// Returns none if the step should be refused.
-fn Model.after(self, step: Step) -> Model? {
+// Returns none if the step should be refused, even to someone who may take it.
+fn Model.after(self, person: Person, step: Step) -> Model? {
   var next = copy self
-  match step {
-    :make(a, b, c) => next.open.push(in_order([a, b, c]))
-    :add(at, slot) => next.open[at] = in_order(@open[at] + [Int(slot)])
-    :drop(at, slot) => next.open[at].retain(it => it != slot)
-    :take_back(slot) => {
-      if not @free.has(slot) or @open.any(slots => slots == [Int(slot)]) { return none }
-      next.use_up(slot)
-    }
-    :confirm(at, slot) => {
-      if not next.open.remove(at).has(slot) { return none }
-      next.use_up(slot)
-      next.calls += 1
-      return next
-    }
-    :withdraw(at) => {
-      _ = next.open.remove(at)
-      return next
-    }
+  is_possible = match step {
+    :make(a, b, c) => next.make(person, [a, b, c])
+    :add(age, slot) => next.change(age, [slot], [])
+    :drop(age, slot) => next.change(age, [], [slot])
+    :swap(age, added, dropped) => next.change(age, [added], [dropped])
+    :confirm(age, slot) => next.confirm(age, slot)
+    :withdraw(age) => next.close(age, :withdrawn)
+    :cancel(age) => next.cancel(age)
+    :post(a, b) => next.post([a, b])
+    :take_back(slot) => next.take_back(slot)
+    :clear(a, b, c) => next.clear([a, b, c])
     :let_an_hour_pass => {
       next.clock += 1
       next.use_up(@clock + 1)
@@ -68,54 +101,220 @@ fn Model.after(self, step: Step) -> Model? {
     }
   }
 
-  if step is :drop(at, _) and next.open[at].is_empty() { return none }
-  for at, slots in next.open {
-    missing_before = if at < @open.size { @hours_missing(at) } else { 0 }
-    if next.hours_missing(at) > missing_before or not slots.all(slot => @free.has(slot)) {
-      return none
-    }
+  if not is_possible { return none }
+
+  // These are never refused for another offer's sake.
+  if step is :confirm(_, _) | :withdraw(_) | :cancel(_) | :post(_, _) | :clear(_, _, _) {
+    return next
+  }
+
+  for at in 0..next.offers.size {
+    if next.hours_missing(at) > @hours_missing(at) { return none }
   }
 
   next
 }
 
-fn in_order(slots: [Int]) -> List<Int> { Set.of(slots).keys().sorted() }
-
-// `ids` has the open offers' ids, in the model's order.
-fn send_step(people: Team, edit ids: List<Text>, step: Step) {
-  Team { lee, ann, .. } = people
-  match step {
-    :make(a, b, c) => ids.push(offer(ann, "Acme", [a, b, c]))
-    :add(at, slot) => ann.send(Server.offers.change_hours(ids[at], tuesday([slot]), []))
-    :drop(at, slot) => ann.send(Server.offers.change_hours(ids[at], [], tuesday([slot])))
-    :confirm(at, slot) => choose(ann, ids[at], slot)
-    :withdraw(at) => ann.send(Server.outcomes.withdraw(ids[at]))
-    :take_back(slot) => lee.send(Server.hours.take_back(march(2, slot)))
-    :let_an_hour_pass => wait(1h)
-  }
-
-  if step is :confirm(at, _) | :withdraw(at) { _ = ids.remove(at) }
+// Each of these returns whether its step was possible.
+fn Model.make(edit self, owner: Person, slots: [Int]) -> Bool {
+  @offers.push(ModelOffer { owner, offered: in_order(slots), left: in_order(slots) })
+  slots.all(slot => @is_free(slot))
 }
 
-test "the server allows just what the spec does" (steps: [Step; 40]) with scenarios {
-  set_time_limit(5m)
-  play(() => {
-    people = set_up_team()
-    var model = Model {}, ids = List<Text>()
-    wait(23h)
-    for step in steps {
-      if step is :add(at, _) | :drop(at, _) | :confirm(at, _) | :withdraw(at) and at >= ids.size {
-        continue
-      }
+fn Model.change(edit self, age: Age, added: [Int], dropped: [Int]) -> Bool {
+  are_free = added.all(slot => @is_free(slot))
+  edit changed = @offers[position(age, @offers.size)]
+  changed.offered = in_order(changed.offered.filter(slot => not dropped.has(slot)) + added)
+  changed.left = in_order(changed.left.filter(slot => not dropped.has(slot)) + added)
+  are_free and changed.stage == :open and not changed.left.is_empty()
+}
 
-      send_step(people, edit ids, step) catch refusal {
-        expect refusal.kind is :invalid and model.after(step) is none
-      }
+fn Model.confirm(edit self, age: Age, slot: Int) -> Bool {
+  if not @offers[position(age, @offers.size)].left.has(slot) { return false }
+  @use_up(slot)
+  @close(age, :booked(slot))
+}
 
-      if model.after(step) is some(next) { model = next }
-      expect open_offers(people.lee) == model.open
+fn Model.close(edit self, age: Age, stage: Stage) -> Bool {
+  edit closed = @offers[position(age, @offers.size)]
+  closed.left.clear()
+  replace(edit closed.stage, stage) == :open
+}
+
+fn Model.cancel(edit self, age: Age) -> Bool {
+  at = position(age, @offers.size)
+  :booked(slot) = @offers[at].stage else return false
+  @offers[at].stage = :canceled(slot)
+  slot > @clock
+}
+
+fn Model.post(edit self, slots: [Int]) -> Bool {
+  @posted = in_order(@posted + slots)
+  slots.all(slot => slot > @clock)
+}
+
+// Taking back an hour that isn't posted does nothing.
+fn Model.take_back(edit self, slot: Int) -> Bool {
+  if slot <= @clock or @is_booked(slot) or @offers.any(it => it.left == [slot]) { return false }
+  @posted.retain(it => it != slot)
+  @use_up(slot)
+  true
+}
+
+fn Model.clear(edit self, slots: [Int]) -> Bool {
+  unwanted = slots.filter(slot => @is_free(slot) and not @offers.any(it => it.left.has(slot)))
+  @posted.retain(slot => not unwanted.has(slot))
+  true
+}
+
+fn in_order(slots: [Int]) -> List<Int> { Set.of(slots).keys().sorted() }
+
+// ## The server
+
+// `clients` are in Person's order, and `ids` has the offers' ids in the model's.
+data Office { clients: List<TestClient>, ids: List<Text> = [] }
+
+fn Office.id(self, age: Age) -> Text { @ids[position(age, @ids.size)] }
+
+fn Office.send(edit self, person: Person, step: Step) {
+  client = copy @clients[Int(person)]
+  match step {
+    :make(a, b, c) => @ids.push(offer(client, "Acme", [a, b, c]))
+    :add(age, slot) => client.send(Server.offers.change_hours(@id(age), tuesday([slot]), []))
+    :drop(age, slot) => client.send(Server.offers.change_hours(@id(age), [], tuesday([slot])))
+    :swap(age, added, dropped) =>
+      client.send(Server.offers.change_hours(@id(age), tuesday([added]), tuesday([dropped])))
+    :confirm(age, slot) => choose(client, @id(age), slot)
+    :withdraw(age) => client.send(Server.outcomes.withdraw(@id(age)))
+    :cancel(age) => client.send(Server.outcomes.cancel(@id(age)))
+    :post(a, b) => _ = client.send(Server.hours.post(tuesday([a, b])))
+    :take_back(slot) => client.send(Server.hours.take_back(march(2, slot)))
+    :clear(a, b, c) => _ = client.send(Server.hours.clear(tuesday([a, b, c])))
+    :let_an_hour_pass => wait(1h)
+  }
+}
+
+// Returns none if the step was accepted.
+fn Office.refusal(edit self, person: Person, step: Step) -> calls.CallErrorKind? {
+  @send(person, step) catch error { return error.kind }
+  none
+}
+
+fn Office.expect_same_as(self, model: Model) {
+  lee = @clients[Int(Person.lee)]
+  var open = List<(Text, List<Hour>)>(), booked = List<(Hour, Text)>()
+  for at, modeled in model.offers {
+    if modeled.stage is :open { open.push((@ids[at], tuesday(modeled.left))) }
+    if modeled.stage is :booked(slot) { booked.push((march(2, slot), @ids[at])) }
+  }
+
+  seen = lee.send(Server.overview.calendar())
+  expect seen.posted.keys() == tuesday(model.posted)
+  expect seen.offers.map(it => (copy it.id, seen.board.free_hours(it.id, seen.now))) == open
+  expect seen.calls.map(call => (call.hour, copy call.offer.id)) == booked.sorted()
+}
+
+fn Office.expect_same_offer(self, model: Model, at: Int) {
+  modeled = model.offers[at]
+  detail = @clients[Int(modeled.owner)].send(Server.overview.offer(@ids[at]))
+  expect detail.negotiator.lower_ascii() == modeled.owner.name
+  expect detail.offered == tuesday(modeled.offered)
+  expect detail.status == match modeled.stage {
+    :open => Status.open
+    :booked(slot) => :booked(march(2, slot))
+    :withdrawn => :withdrawn
+    :canceled(slot) => :canceled(march(2, slot))
+  }
+}
+
+// ## The two together
+
+// Picks one of those who may take a step.
+type Taker = Int where 0 <= it <= 2
+
+// Everyone who may not take a step tries it first. Returns the steps that were then refused.
+fn compare(steps: [(Taker, Step)]) -> List<Step> {
+  Team { lee, ann, bo } = set_up_team()
+  var office = Office { clients: [ann, bo, lee, signed_in("admin")] }
+  var model = Model {}, refused = List<Step>()
+  wait(23h)
+  for (taker, step) in steps {
+    if step.age() is not none and model.offers.is_empty() { continue }
+
+    allowed = model.who_may(step)
+    for other in Person.all {
+      if step is :let_an_hour_pass or allowed.has(other) { continue }
+      expect office.refusal(other, step) == :forbidden
     }
 
-    expect booked_calls(people.lee).size == model.calls
+    person = allowed[taker % allowed.size]
+    if model.after(person, step) is some(next) {
+      expect office.refusal(person, step) is none
+      model = next
+    } else {
+      expect office.refusal(person, step) == :invalid
+      refused.push(step)
+    }
+
+    office.expect_same_as(model)
+    if step.age() is some(age) {
+      office.expect_same_offer(model, position(age, model.offers.size))
+    }
+  }
+
+  kill()
+  start([])
+  office.expect_same_as(model)
+  for at in 0..model.offers.size { office.expect_same_offer(model, at) }
+  refused
+}
+
+test "the server allows just what the spec does" (steps: [(Taker, Step); 60]) with scenarios {
+  set_time_limit(5m)
+  play(() => { _ = compare(steps) })
+}
+
+// Generated steps seldom line up like this.
+test "the server and the model agree as one hour is booked, canceled, cleared and booked again"
+    with scenarios {
+  play(() => {
+    refused = compare([
+      (0, :make(9, 10, 11)),
+      (1, :make(9, 10, 12)),
+      (0, :confirm(1, 9)),
+      (0, :confirm(0, 9)),
+      (0, :take_back(9)),
+      (0, :clear(9, 10, 11)),
+      (1, :cancel(1)),
+      (0, :cancel(1)),
+      (0, :clear(9, 9, 15)),
+      (0, :add(0, 9)),
+      (0, :post(9, 10)),
+      (0, :confirm(0, 9)),
+      (0, :swap(0, 9, 12)),
+      (1, :confirm(0, 9)),
+      (0, :let_an_hour_pass),
+      (0, :cancel(0)),
+    ])
+
+    expect refused
+      == [:confirm(0, 9), :take_back(9), :cancel(1), :add(0, 9), :confirm(0, 9), :cancel(0)]
+  })
+}
+
+test "the server and the model agree about an offer that the clock has left short" with scenarios {
+  play(() => {
+    refused = compare([
+      (0, :make(9, 10, 10)),
+      (1, :make(10, 11, 12)),
+      (0, :let_an_hour_pass),
+      (0, :take_back(10)),
+      (1, :make(10, 13, 14)),
+      (0, :confirm(0, 10)),
+      (0, :confirm(1, 10)),
+      (0, :add(1, 11)),
+    ])
+
+    expect refused == [:take_back(10), :make(10, 13, 14), :confirm(1, 10)]
   })
 }
