@@ -1,10 +1,10 @@
 import server/access_test
-import server/scenarios { anonymous }
+import server/scenarios { Reply, TestClient, anonymous }
 import server/two_worlds
 import ./account { signed_in }
 import ./main { play }
 import ./people { invited }
-import ./team { Team, choose, set_up_team, tuesday }
+import ./team { Team, booked_calls, choose, set_up_team, tuesday }
 import ./hours
 import ./offers
 import ./overview
@@ -33,7 +33,69 @@ test "only staff can tell what a member's email address is" with scenarios {
       () => admin.post_call(Server.people.invite("Ann", "ann@example.com", :negotiator)),
       () => admin.post_call(Server.people.invite("Ann", "amy@example.com", :negotiator)),
     )
+
+    fill_calendar(admin)
+    try_every_hour(bo)
   })
+}
+
+// The test would send Ann's own sign-in again, with her password, so the scene guesses at that.
+test "a colleague's hours, offers and calls don't give away their email address" with scenarios {
+  set_time_limit(5m)
+  two_worlds.run(
+    play,
+    worlds => {
+      (admin, (bo, _)) = (signed_in("admin"), invited("bo"))
+      _ = worlds.secretly_either(
+        owner: admin,
+        outsiders: [bo, anonymous()],
+        () => put_ann_to_work(mailbox: "ann"),
+        () => put_ann_to_work(mailbox: "amy"),
+      )
+
+      try_every_hour(bo)
+      expect anonymous().send(Server.account.sign_in("ann@example.com", "a-wrong-one")) fails _
+    },
+    except: ["POST /_calls/account/sign_in"],
+  )
+}
+
+// She's an admin, so that she can post hours as well as offer them.
+fn put_ann_to_work(mailbox: Str) -> Reply {
+  (ann, _) = invited("Ann", :admin, mailbox: mailbox)
+  fill_calendar(ann)
+  ann.post_call(Server.account.me())
+}
+
+fn fill_calendar(admin: TestClient) {
+  _ = admin.send(Server.hours.post(tuesday([9, 10, 11, 12, 13])))
+  _ = team.offer(admin, "Acme", [9])
+  choose(admin, team.offer(admin, "Apex", [10]), 10)
+}
+
+// two_worlds can't make up an hour, so this sends each mutation that takes one. It tries an hour
+// that's offered, one that's booked, one that isn't posted and one that's free.
+fn try_every_hour(bo: TestClient) {
+  birch = team.offer(bo, "Birch", [11, 12])
+  expect team.offer(bo, "Birch", [9, 13]) fails e and e.message.starts_with("That would leave")
+  expect team.offer(bo, "Birch", [10]) fails e and e.message.ends_with("booked that hour first.")
+
+  acme = copy bo.send(Server.overview.calendar()).offers[0].id
+  for outsider in [anonymous(), bo] {
+    for hour in tuesday([9, 10, 20, 13]) {
+      _ = outsider.post_call(Server.hours.post([hour]))
+      _ = outsider.post_call(Server.hours.take_back(hour))
+      _ = outsider.post_call(Server.hours.clear([hour]))
+      for id in [acme, birch] {
+        _ = outsider.post_call(Server.offers.change_hours(id, [hour], []))
+        _ = outsider.post_call(Server.outcomes.confirm(id, hour))
+      }
+
+      _ = outsider.post_call(Server.offers.make([hour], Customer { name: "Cobalt" }))
+    }
+  }
+
+  expect booked_calls(bo).has((13, birch))
 }
 
 test "nothing that a rival reads or is refused tells them who the customer is" with scenarios {

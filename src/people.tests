@@ -6,12 +6,13 @@ import ./people
 import ./reset
 import ./roles { Role }
 
-// Returns someone whom the admin has invited, and their account's id.
-pub fn invited(name: Str, role: Role = :negotiator) -> (TestClient, Text) {
-  (admin, since) = (signed_in("admin"), checkpoint())
-  admin.send(Server.people.invite(name, address_of(name), role))
-  anonymous().send(Server.reset.set_password(mailed_code(name, since), "a-password"))
-  (signed_in(name), id_of(admin, name))
+// Returns someone whom the admin has invited, and their account's id. Their address begins with
+// `mailbox`, or else with their name.
+pub fn invited(name: Str, role: Role = :negotiator, mailbox: Str? = none) -> (TestClient, Text) {
+  (admin, since, login) = (signed_in("admin"), checkpoint(), mailbox else name)
+  admin.send(Server.people.invite(name, address_of(login), role))
+  anonymous().send(Server.reset.set_password(mailed_code(login, since), "a-password"))
+  (signed_in(login), id_of(admin, login))
 }
 
 fn id_of(staff: TestClient, name: Str) -> Text {
