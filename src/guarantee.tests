@@ -4,7 +4,6 @@ import server/scenarios { TestClient, kill, start, wait }
 import ../share/hour { Hour }
 import ../share/status { Status }
 import ./account { signed_in }
-import ./history
 import ./hours
 import ./main { play }
 import ./offers

@@ -21,23 +21,16 @@ pub data ListedOffer {
 pub ListedOffer is fields.Fields
 
 export query list(user: User, db: State) -> List<ListedOffer> {
-  var listed = List<ListedOffer>()
-  for row in db.offers.all() {
-    (id, offer) = (row.key(), row.value())
-    customer = access.customer(db, user, id) else continue
-    (stage, call) = stage_and_call(offer.status)
-    negotiator = account.name_of(db, offer.negotiator_id)
-    listed.push(ListedOffer {
-      id,
-      customer: customer.name,
-      negotiator,
-      stage,
-      call,
-      made_at: offer.made_at,
-    })
-  }
+  db.offers.all().keys().map(id => listed(db, user, id)).filter_map(offer => offer)
+}
 
-  listed
+// Returns none if the user may not see this offer.
+fn listed(db: State, user: User, id: Str) -> ListedOffer? {
+  customer = try access.customer(db, user, id)
+  offer = db.offers.get(id) else panic("every customer has an offer")
+  (stage, call) = stage_and_call(offer.status)
+  negotiator = account.name_of(db, offer.negotiator_id)
+  ListedOffer { id, customer: customer.name, negotiator, stage, call, made_at: offer.made_at }
 }
 
 // A table sorts and filters by these separately.

@@ -1,29 +1,40 @@
 // The queries that the screens draw from.
 import calls
 import server/backend { Now, User }
+import server/store
 import ../share/calendar { BookedCall, Calendar, OfferSummary }
 import ../share/customer { Customer }
 import ../share/hour { Hour, hour_at }
 import ../share/status { Status }
 import ./access
 import ./account
-import ./state { State }
+import ./state { Offer, OfferIndexes, State }
 
 // This reaches the start of the current week in any time zone.
 const days_shown_before = 8
 
 export query calendar(user: User, db: State, now: Now) -> Calendar {
   posted = db.hours.all().after(now - 24h * days_shown_before).keys()
+  bookings = bookings_among(db.offers, posted)
   Calendar {
     now: hour_at(now),
     posted: Set.of(posted),
-    calls: posted.filter_map(hour => {
-      (id, _) = try db.booking_at(hour)
-      some(BookedCall { hour, offer: summary(db, user, id) })
-    }),
+    calls: bookings.map(((hour, id)) => BookedCall { hour, offer: summary(db, user, id) }),
     offers: db.board.offers.keys().sorted().map(id => summary(db, user, id)),
     board: db.board,
   }
+}
+
+// Each booked hour, with its offer's id. This isn't given the whole State, so privacy.stet can tell
+// that no customer affects it.
+fn bookings_among(
+  offers: store.Table<Text, Offer, store.InMemory, OfferIndexes>,
+  hours: [Hour],
+) -> List<(Hour, Text)> {
+  hours.filter_map(hour => {
+    (id, _) = try offers.find(it => it.booked_hour, hour)
+    some((hour, id))
+  })
 }
 
 pub fn summary(db: State, user: User, id: Str) -> OfferSummary {
