@@ -1,0 +1,90 @@
+// Two calls that want the same hour, sent at once. An admin sends both, since a scene with nobody
+// to invite is shorter, and so runs in more orders. `stet test --for 1m` tries many more.
+import tasks
+import server/scenarios { Call, TestClient }
+import ../share/customer { Customer }
+import ./account { signed_in }
+import ./hours
+import ./main { play }
+import ./offers
+import ./outcomes
+import ./overview
+import ./team { booked_calls, march, offer, open_offers, tuesday }
+
+with scenarios
+
+const nine = march(2, 9)
+
+fn admin_with_hours() -> TestClient {
+  admin = signed_in("admin")
+  _ = admin.send(Server.hours.post(tuesday([9, 10])))
+  admin
+}
+
+// One of the calls has to be accepted, and the other refused.
+fn first_wins(first: Call, second: Call) -> Bool {
+  racing = [first, second]
+  statuses = simulate(only: [], () => tasks.map_index(2, i => racing[i].send().status()))
+  expect statuses.sorted() == [200, 400]
+  statuses[0] == 200
+}
+
+fn is_nine_posted(viewer: TestClient) -> Bool {
+  viewer.send(Server.overview.calendar()).posted.has(nine)
+}
+
+test "an hour is booked for one customer or the other" {
+  play(() => {
+    admin = admin_with_hours()
+    (acme, birch) = (offer(admin, "Acme", [9, 10]), offer(admin, "Birch", [9, 10]))
+    is_acmes = first_wins(
+      admin.new_call(Server.outcomes.confirm(acme, nine)),
+      admin.new_call(Server.outcomes.confirm(birch, nine)),
+    )
+
+    expect booked_calls(admin) == [(9, if is_acmes { acme } else { birch })]
+    expect open_offers(admin) == [[10]]
+  })
+}
+
+test "an hour is either booked or taken back" {
+  play(() => {
+    admin = admin_with_hours()
+    acme = offer(admin, "Acme", [9, 10])
+    is_booked = first_wins(
+      admin.new_call(Server.outcomes.confirm(acme, nine)),
+      admin.new_call(Server.hours.take_back(nine)),
+    )
+
+    expect is_nine_posted(admin) == is_booked
+    expect booked_calls(admin).has((9, acme)) == is_booked
+    expect open_offers(admin).has([10]) != is_booked
+  })
+}
+
+test "an hour is either an offer's only one or taken back" {
+  play(() => {
+    admin = admin_with_hours()
+    is_offered = first_wins(
+      admin.new_call(Server.offers.make([nine], Customer { name: "Acme" })),
+      admin.new_call(Server.hours.take_back(nine)),
+    )
+
+    expect is_nine_posted(admin) == is_offered
+    expect open_offers(admin).has([9]) == is_offered
+  })
+}
+
+test "an offer is either booked or withdrawn" {
+  play(() => {
+    admin = admin_with_hours()
+    acme = offer(admin, "Acme", [9, 10])
+    is_booked = first_wins(
+      admin.new_call(Server.outcomes.confirm(acme, nine)),
+      admin.new_call(Server.outcomes.withdraw(acme)),
+    )
+
+    expect booked_calls(admin).has((9, acme)) == is_booked
+    expect open_offers(admin).is_empty()
+  })
+}
