@@ -55,6 +55,7 @@ test "only staff post hours or take them back" {
   expect is_allowed("lee", Role.lawyer.rank(), current => current.hours.put(march(2, 15), posting))
   expect not is_allowed("ann", current => current.hours.put(march(2, 15), posting))
   expect not is_allowed("ann", current => current.hours.remove(march(2, 9)))
+  expect who_may(current => current.hours.remove(march(2, 10))) == ["lee", "al"]
 }
 
 test "no change leaves an offer short" {
@@ -149,6 +150,24 @@ test "an offer is only booked at a free hour of its own" {
   )
 }
 
+test "an offer isn't booked at an hour that it has lost, even if that's free again" {
+  var lost_ten = sample_state()
+  add_offered(edit lost_ten, "acme", march(2, 10))
+  expect who_may(before: lost_ten, it => force_status(edit it, "acme", :booked(march(2, 10))))
+    .is_empty()
+}
+
+test "a new offer is open" {
+  expect not is_allowed("bo", current => {
+    force_offer(edit current, "birch", "bo", [10])
+    force_status(
+      edit current,
+      "birch",
+      each(Status.withdrawn, :booked(march(2, 10)), :canceled(march(2, 10))),
+    )
+  })
+}
+
 test "a call can only be canceled, until it begins, and its hour stays posted" {
   nine = march(2, 9)
   var booked = sample_state()
@@ -214,6 +233,10 @@ test "the board has every open offer, and no other" {
     force_offer(edit current, "birch", "bo", [10])
     current.board = current.board.without_offer("birch")
   })
+
+  expect not is_allowed("ann", current => {
+    _ = current.offers.update("acme", offer => { offer.status = :withdrawn })
+  })
 }
 
 test "an hour that the customer wasn't offered can't be held or booked for them" {
@@ -260,6 +283,18 @@ test "a booked hour has to leave every offer, and can't be offered again" {
   var booked = sample_state()
   force_status(edit booked, "acme", :booked(nine))
   expect not is_allowed("bo", before: booked, it => force_offer(edit it, "birch", "bo", [9]))
+}
+
+test "no one change books an hour by canceling the call that got there first" {
+  nine = march(2, 9)
+  var drifted = state_with_rivals()
+  force_status(edit drifted, "acme", :booked(nine))
+  may_bump = who_may(before: drifted, current => {
+    force_status(edit current, "acme", :canceled(nine))
+    force_status(edit current, "birch", :booked(nine))
+  })
+
+  expect may_bump.is_empty()
 }
 
 // Returns whether a server would start, had another release saved this edit.
