@@ -35,6 +35,15 @@ pub proof fn a_customer_keeps_a_choice(before: Board, after: Board, id: Text, no
   prove after.holds(id, after.free_hours(id, now)[0])
 }
 
+// The rule and the code both ask `hurts`, so this says what that has to mean for an offer that the
+// clock has already left short.
+pub proof fn a_short_offer_gets_no_shorter(before: Board, after: Board, id: Text, now: Moment) {
+  require after.hurts_nobody(before, now) and after.offers.has(id)
+  require before.free_hours(id, now).size <= before.rivals(id, now).size
+  claim after.rivals(id, now).size - after.free_hours(id, now).size
+    <= before.rivals(id, now).size - before.free_hours(id, now).size
+}
+
 // An offer that loses the booked hour also loses the rival that booked it.
 proof fn booking_keeps_spare(board: Board, id: Text, hour: Hour, other: Text, now: Moment) {
   require board.holds(id, hour) and hour > now and other != id
