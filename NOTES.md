@@ -13,10 +13,11 @@ An hour is *free* if it's posted, isn't booked and hasn't begun. Two open offers
 2. Nothing that anyone does leaves a covered offer short, or a short one shorter.
 3. An hour has at most one call. If two negotiators confirm it, the first gets it.
 4. A call is booked only for a free hour that its customer was offered.
-5. An offer is booked or withdrawn once, and never reopens. A call may be canceled until it begins.
+5. An offer is booked or withdrawn once, and never reopens. A call may be canceled until it begins, and keeps its hour in the record.
 6. Only the lawyer or an admin posts an hour or takes one back.
-7. Nobody makes an offer in someone else's name, and no negotiator changes another's.
+7. Nobody makes an offer in someone else's name, or takes one over. Only its negotiator or an admin changes, confirms or withdraws it.
 8. No negotiator learns who another's customer is.
+9. The board has every open offer and no other, with only hours that are posted, aren't booked and were offered to its customer. A call's hour stays posted.
 
 | Who | May see | May do |
 |-|-|-|
@@ -34,3 +35,4 @@ An hour is *free* if it's posted, isn't booked and hasn't begun. Two open offers
 - An offer is flagged from a day before the clock would leave it short.
 - A negotiator is mailed when their offer falls short, or someone else books, withdraws or cancels it. Whoever posted an hour is mailed when a call is booked or canceled there. No mail names a customer.
 - Taking back many hours at once skips those that are offered or booked.
+- A negotiator who is made a lawyer can still change, confirm or withdraw the offers that they made.

@@ -17,22 +17,29 @@ Sign in at http://127.0.0.1:8081. An admin can do everything, and invites the la
 
 | Rule | How it's held |
 |-|-|
-| A new offer has more free hours than rivals, and nothing that anyone does takes that away from an offer. One that the clock has left short is never made shorter | Proved for every mutation |
-| So a customer whose offer was covered still has an hour after any change | Proved |
-| A confirmation or a withdrawal keeps that rule by itself, and never has to be refused for another offer's sake | Proved. That the server then accepts it is only tested |
-| An offer ends once, and is booked only at an hour that it still holds and that hasn't begun | Proved for every mutation |
-| An offer holds only hours that are posted and unbooked, every open offer is counted, and no hour has two calls. The proofs above rely on this for what "free" means | Checked on every change, and tested with races and crashes |
-| Only the lawyer or an admin posts hours or takes them back, and nobody makes an offer in another's name | Proved for every mutation |
-| No negotiator changes another's offer | Checked on every change, and proved of the function that looks an offer up for them |
-| No negotiator learns who another's customer is | Proved of the one function that can read a customer. That nothing else gives it away is tested |
+| A new offer has more free hours than rivals, and nothing that anyone does takes that away from an offer. One that the clock has left short is never made shorter | Proved for every change |
+| The hours that are counted for an offer are posted and unbooked, and were offered to its customer. Every open offer is counted | Proved for every change |
+| So a customer whose offer was covered still has such an hour after any change that leaves it open | Proved |
+| No hour has two calls, and an hour that has one stays posted | Proved for every change, and tested with races and crashes |
+| A call is booked only at an hour that was posted, unbooked and still to come, that its customer was offered, and that their offer still held | Proved for every change |
+| A negotiator who confirms an hour that their offer still has gets it, and anyone who confirms a booked hour is refused. They can always withdraw their open offer, and they or the lawyer can cancel its call until it begins | Proved of those three mutations |
+| Any other request that the rules allow is accepted and does what it asks, as with a new offer, a change of hours, or posting and taking back | Tested against a model |
+| An offer ends once. Its call is canceled only before it begins, and at the hour that it was booked for | Proved for every change |
+| Only the lawyer or an admin posts hours or takes them back. Nobody makes an offer in another's name, or takes over an offer or its customer | Proved for every change |
+| Only its negotiator or an admin changes, confirms or withdraws an offer. The lawyer may cancel its call, and it loses an hour that's booked or taken back | Proved for every change |
+| No negotiator learns who another's customer is | Proved of the one function that can read a customer, and of the replies and refusals of the three queries that show offers. That a mutation's refusal doesn't give it away is tested |
+| Only staff set someone else's name | Checked on every change |
+| Only staff see email addresses, visitors see nothing, the lawyer makes no offers, and only admins give roles | Tested |
 
-Nothing about the page or the mail is proved. Page tests read back their figures and lists, and src/guarantee.tests compares the server with a plain model, so a change that's wrongly refused is noticed too.
+"Every change" includes any mutation or job that's added later. Those rules are also checked as each change is saved. Some of the proofs rest on the saved rows being valid, so a server tests the rows that another release left, and won't start if they aren't.
+
+The proofs take the word of Stet's libraries for who is signed in and what the time is, and that changes are saved whole and one at a time. They don't cover a call that panics, which saves nothing, or how long a reply takes. Nothing is proved about the page or the mail, or that a query shows the right rows. Page tests read back their figures and lists. src/guarantee.tests has two negotiators, the lawyer and an admin take generated steps, and compares each verdict, the posted hours, the offers and the calls with a plain model's.
 
 ## Reading the code
 
 - NOTES.md has the rules, who may do what, and the open questions.
 - share/board.stet has the guarantee's sums, which the server and the page both use. share/board_proofs.stet shows why they work.
-- src/ is the server. Start at state.stet, for the data and its rules, and access.stet.
+- src/ is the server. Start at state.stet, for the data and its rules, and access.stet. state_proofs.stet says which rows are valid, and privacy.stet proves that customers stay hidden.
 - site/src/ is the page, which starts in app.stet. Its tests are src/*_page.tests.
 
 The page uses Stet's look, data table, dialogs, toasts, menus, combobox, avatars and icons. The week is a plain table and not a data table, since its cells are places in time and not records to sort. Picked hours aren't a MultiSelect, since they're chosen on the calendar and not by typing. There are no tooltips, so that a phone shows all that a desktop does, and no screen needed tabs or shortcuts.
