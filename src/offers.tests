@@ -108,6 +108,19 @@ test "an offer that the clock leaves short gets no new rivals until it's mended"
   })
 }
 
+test "an offer whose hours have gone by is only given new ones that cover it" {
+  play(() => {
+    Team { ann, bo, .. } = set_up_team()
+    acme = offer(ann, "Acme", [9])
+    wait(24h)
+    _ = offer(bo, "Birch", [12, 13])
+    expect ann.send(Server.offers.change_hours(acme, tuesday([12]), [])) fails e
+      and e.message == "This offer would have 1 free hour and 1 rival, so it needs 1 more hour."
+    ann.send(Server.offers.change_hours(acme, tuesday([12, 14]), []))
+    expect open_offers(ann) == [[12, 14], [12, 13]]
+  })
+}
+
 test "an offer can have 24 hours, and no more" {
   play(() => {
     Team { lee, ann, .. } = set_up_team()
