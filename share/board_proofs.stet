@@ -35,6 +35,13 @@ pub proof fn a_customer_keeps_a_choice(before: Board, after: Board, id: Text, no
   prove after.holds(id, after.free_hours(id, now)[0])
 }
 
+// A customer is never offered an hour without the guarantee, however short their offer was before.
+pub proof fn a_new_hour_comes_covered(before: Board, after: Board, id: Text, hour: Hour, now: Moment) {
+  require after.hurts_nobody(before, now)
+  require hour > now and after.holds(id, hour) and not before.holds(id, hour)
+  claim after.free_hours(id, now).size > after.rivals(id, now).size
+}
+
 // The rule and the code both ask `hurts`, so this says what that has to mean for an offer that the
 // clock has already left short.
 pub proof fn a_short_offer_gets_no_shorter(before: Board, after: Board, id: Text, now: Moment) {

@@ -108,7 +108,10 @@ fn Model.after(self, person: Person, step: Step) -> Model? {
   }
 
   for at in 0..next.offers.size {
-    if next.hours_missing(at) > @hours_missing(at) { return none }
+    had = @offers.get(at)?.left else []
+    has_new_hour = next.offers[at].left.any(slot => not had.has(slot))
+    may_miss = if has_new_hour { 0 } else { @hours_missing(at) }
+    if next.hours_missing(at) > may_miss { return none }
   }
 
   next
@@ -309,11 +312,12 @@ test "the server and the model agree about an offer that the clock has left shor
       (0, :let_an_hour_pass),
       (0, :take_back(10)),
       (1, :make(10, 13, 14)),
+      (0, :swap(1, 11, 10)),
       (0, :confirm(0, 10)),
       (0, :confirm(1, 10)),
       (0, :add(1, 11)),
     ])
 
-    expect refused == [:take_back(10), :make(10, 13, 14), :confirm(1, 10)]
+    expect refused == [:take_back(10), :make(10, 13, 14), :swap(1, 11, 10), :confirm(1, 10)]
   })
 }
