@@ -2,6 +2,7 @@
 
 ## Open questions
 - **What should happen when hours go by before a customer answers?** The spec doesn't say. An hour that has begun isn't free, so the clock alone can leave an offer short. The offer then stays open, its negotiator is warned that it needs another hour, and nobody may make it shorter.
+- **May a short offer be given hours that don't cover it?** For now, no, since the spec says that every open offer must have enough. So one that needs two more hours can't be given just one, unless it also drops an hour that it shares.
 - **May a customer take the last hour of an offer that's already short?** For now, yes: the first to confirm gets it. The other negotiator has been warned, and the customer who chose was promised any time that was still free.
 - **May the lawyer take back an hour that an offer can't do without?** For now, no, since the spec says that every open offer must have enough. The lawyer is told whom to ask.
 - **Is there just one lawyer?** There's one calendar. Everyone with the lawyer's role, such as an assistant, works on that one.
@@ -9,7 +10,7 @@
 ## Rules that always hold
 An hour is *free* if it's posted, isn't booked and hasn't begun. Two open offers are *rivals* if they share a free hour. An offer is *covered* if it has more free hours than rivals, and otherwise it's *short*.
 
-1. A new offer is covered.
+1. A new offer is covered, and so is one that has just been given another hour.
 2. Nothing that anyone does leaves a covered offer short, or a short one shorter.
 3. An hour has at most one call. If two negotiators confirm it, the first gets it.
 4. A call is booked only for a free hour that its customer was offered.

@@ -17,7 +17,7 @@ Sign in at http://127.0.0.1:8081. An admin can do everything, and invites the la
 
 | Rule | How it's held |
 |-|-|
-| A new offer has more free hours than rivals, and nothing that anyone does takes that away from an offer. One that the clock has left short is never made shorter | Proved for every change |
+| A new offer has more free hours than rivals, and nothing that anyone does takes that away from an offer. One that the clock has left short is never made shorter, and is only given new hours if it then has enough | Proved for every change |
 | The hours that are counted for an offer are posted and unbooked, and were offered to its customer. Every open offer is counted | Proved for every change |
 | So a customer whose offer was covered still has such an hour after any change that leaves it open | Proved |
 | No hour has two calls, and an hour that has one stays posted | Proved for every change, and tested with races and crashes |

@@ -53,10 +53,14 @@ pub fn Board.spare(self, id: Str, now: Moment) -> Int {
 }
 
 // Whether the change from `before` has left this offer short. One that the clock had already left
-// short is only hurt if it's now shorter, or it would stop everybody's work.
+// short may stay so, or it would stop everybody's work. But it may not get shorter, and its
+// customer may not be offered a new hour without the guarantee.
 pub fn Board.hurts(self, id: Str, before: Board, now: Moment) -> Bool {
   spare = @spare(id, now)
-  spare < 0 and (not before.offers.has(id) or spare < before.spare(id, now))
+  spare < 0
+    and (not before.offers.has(id)
+      or spare < before.spare(id, now)
+      or @free_hours(id, now).any(hour => not before.holds(id, hour)))
 }
 
 pub fn Board.hurts_nobody(self, before: Board, now: Moment) -> Bool {

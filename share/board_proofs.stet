@@ -36,7 +36,13 @@ pub proof fn a_customer_keeps_a_choice(before: Board, after: Board, id: Text, no
 }
 
 // A customer is never offered an hour without the guarantee, however short their offer was before.
-pub proof fn a_new_hour_comes_covered(before: Board, after: Board, id: Text, hour: Hour, now: Moment) {
+pub proof fn a_new_hour_comes_covered(
+  before: Board,
+  after: Board,
+  id: Text,
+  hour: Hour,
+  now: Moment,
+) {
   require after.hurts_nobody(before, now)
   require hour > now and after.holds(id, hour) and not before.holds(id, hour)
   claim after.free_hours(id, now).size > after.rivals(id, now).size

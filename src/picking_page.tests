@@ -81,8 +81,10 @@ test "a negotiator mends an offer that the clock has left short" {
 
     // Bo's offer has nothing to spare, but it's a rival already.
     tab.click("Tue, Mar 2, 11:00 AM: 1 offer")
-    tab.click("Tue, Mar 2, 2:00 PM: Free")
     tab.click("Tue, Mar 2, 10:00 AM: Picked")
+    expect tab.has_text(css(".verdict"), "Add another hour.")
+      and tab.is_disabled("Save these hours")
+    tab.click("Tue, Mar 2, 2:00 PM: Free")
     tab.click("Save these hours")
     expect tab.address() == "/offers/{acme}" and open_offers(ann) == [[11, 14], [10, 11]]
     expect tab.texts(css(".choices small"))

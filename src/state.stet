@@ -112,7 +112,7 @@ pub State is saved_state.Stored {
     proved require kept_hours
 
     kept_guarantee = tx.keeps_rule(
-      "no change leaves an offer short, or a short one shorter",
+      "no change leaves an offer short, and a short one gets no shorter and no new hour",
       board.hurts_nobody(before.board, tx.now),
     )
     proved require kept_guarantee
