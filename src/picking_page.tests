@@ -2,8 +2,9 @@ import test_tabs { css }
 import server/scenarios { becomes_true, wait }
 import ../share/customer { Customer }
 import ./main { play }
-import ./team { Team, choose, offer, open_offers, set_up_team }
+import ./team { Team, choose, offer, open_offers, set_up_team, tuesday }
 import ./overview
+import ./offers
 
 with scenarios, test_tabs
 
@@ -89,6 +90,20 @@ test "a negotiator mends an offer that the clock has left short" {
     expect tab.address() == "/offers/{acme}" and open_offers(ann) == [[11, 14], [10, 11]]
     expect tab.texts(css(".choices small"))
       == ["This hour has gone by", "Also in Bo's offer", "In no other offer"]
+  })
+}
+
+test "trying an hour and thinking better of it doesn't drop it once another screen has added it" {
+  play(() => {
+    Team { ann, .. } = set_up_team()
+    acme = offer(ann, "Acme", [9])
+    tab = ann.open_tab("/offers/{acme}/hours")
+    tab.click("Tue, Mar 2, 11:00 AM: Free")
+    tab.click("Tue, Mar 2, 11:00 AM: Picked")
+    tab.click("Tue, Mar 2, 12:00 PM: Free")
+    ann.send(Server.offers.change_hours(acme, tuesday([11]), []))
+    tab.click("Save these hours")
+    expect open_offers(ann) == [[9, 11, 12]]
   })
 }
 
