@@ -107,6 +107,34 @@ test "trying an hour and thinking better of it doesn't drop it once another scre
   })
 }
 
+test "a screen saves what it shows, and follows another's change unless its own clicks differ" {
+  play(() => {
+    Team { ann, .. } = set_up_team()
+    (was_offered, clicks_before, clicks_after) = (each(false, true), each(0..=2), each(0..=1))
+    acme = if was_offered { offer(ann, "Acme", [9, 11]) } else { offer(ann, "Acme", [9]) }
+    tab = ann.open_tab("/offers/{acme}/hours")
+    tile = css(`.tile[aria-label^="Tue, Mar 2, 11:00 AM"]`)
+    for _ in 0..clicks_before { tab.click(tile) }
+
+    if was_offered {
+      ann.send(Server.offers.change_hours(acme, [], tuesday([11])))
+    } else {
+      ann.send(Server.offers.change_hours(acme, tuesday([11]), []))
+    }
+
+    wait(5s)
+
+    // One click asked for the same change, and two asked for none.
+    expect tab.attribute(tile, "aria-pressed") == "{not was_offered}"
+    for _ in 0..clicks_after { tab.click(tile) }
+
+    is_wanted = was_offered == (clicks_after == 1)
+    expect tab.attribute(tile, "aria-pressed") == "{is_wanted}"
+    tab.click("Save these hours")
+    expect open_offers(ann)[0].has(11) == is_wanted
+  })
+}
+
 test "a customer's details can be corrected, and carry over to a new offer" {
   play(() => {
     Team { ann, .. } = set_up_team()
