@@ -44,7 +44,7 @@ pub view HourPicker(
             <button
               class="small"
               aria-label="Remove {hour_text(hour)}"
-              on.click={@picks.leave_out(hour)}
+              on.click={@picks.leave_out(hour, proposed)}
             >
               {hour_text(hour)}
               if zone is some(name) { <span class="muted">" {their_time(hour, name)}"</span> }
@@ -75,7 +75,9 @@ view PickTile(calendar: Calendar, proposed: Proposal, hour: Hour, edit picks: Pi
     }
     aria-pressed={@is_picked}
     data-spoken-for={if @is_spoken_for { "" }}
-    on.click={if @is_picked { @picks.leave_out(hour) } else { @picks.choose(hour) }}
+    on.click={
+      if @is_picked { @picks.leave_out(hour, proposed) } else { @picks.choose(hour, proposed) }
+    }
   />
 }
 

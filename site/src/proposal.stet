@@ -3,17 +3,18 @@ import ../../share/board { Board, max_offer_hours }
 import ../../share/calendar { Calendar }
 import ../../share/hour { Hour }
 
-// Picks are kept as changes to the saved offer, since others may book its hours meanwhile.
+// Picks are kept as changes to the saved offer, since others may book or change its hours
+// meanwhile. A click that undoes another leaves nothing here, or a save could undo their work.
 pub data Picks { added: Set<Hour> = Set(), dropped: Set<Hour> = Set() }
 
-pub fn Picks.choose(edit self, hour: Hour) {
+pub fn Picks.choose(edit self, hour: Hour, proposed: Proposal) {
   @dropped.swap_remove(hour)
-  @added.add(hour)
+  if not proposed.is_saved(hour) { @added.add(hour) }
 }
 
-pub fn Picks.leave_out(edit self, hour: Hour) {
+pub fn Picks.leave_out(edit self, hour: Hour, proposed: Proposal) {
   @added.swap_remove(hour)
-  @dropped.add(hour)
+  if proposed.is_saved(hour) { @dropped.add(hour) }
 }
 
 pub data Proposal { id: Text, now: Hour, hours: List<Hour>, before: Board, after: Board }
@@ -29,6 +30,8 @@ pub fn Proposal.with_hour(self, hour: Hour) -> Proposal {
   after = @after.with_offer(@id, @hours + [hour])
   Proposal { ..self, hours: after.free_hours(@id, @now), after }
 }
+
+fn Proposal.is_saved(self, hour: Hour) -> Bool { @before.holds(@id, hour) }
 
 pub fn Proposal.spare(self) -> Int { @after.spare(@id, @now) }
 
