@@ -1,10 +1,12 @@
 import test_tabs { css }
 import server/scenarios { becomes_true, wait }
 import ../share/customer { Customer }
+import ./account { signed_in }
 import ./main { play }
 import ./team { Team, choose, offer, open_offers, set_up_team, tuesday }
 import ./overview
 import ./offers
+import ./outcomes
 
 with scenarios, test_tabs
 
@@ -132,6 +134,21 @@ test "a screen saves what it shows, and follows another's change unless its own 
     expect tab.attribute(tile, "aria-pressed") == "{is_wanted}"
     tab.click("Save these hours")
     expect open_offers(ann)[0].has(11) == is_wanted
+  })
+}
+
+test "an offer that's withdrawn while its hours are being changed promises its customer nothing" {
+  play(() => {
+    Team { ann, .. } = set_up_team()
+    acme = offer(ann, "Acme", [9])
+    tab = ann.open_tab("/offers/{acme}/hours")
+    tab.click("Tue, Mar 2, 11:00 AM: Free")
+    signed_in("admin").send(Server.outcomes.withdraw(acme))
+    wait(5s)
+    expect not tab.has_text(css("main"), "This customer will have an hour")
+    expect tab.is_visible("This offer has already been withdrawn.")
+    tab.click("Go to the offer")
+    expect tab.is_visible("Withdrawn by Admin")
   })
 }
 
