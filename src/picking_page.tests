@@ -1,9 +1,10 @@
 import test_tabs { css }
 import server/scenarios { becomes_true, wait }
 import ../share/customer { Customer }
+import ../share/status { Status }
 import ./account { signed_in }
 import ./main { play }
-import ./team { Team, choose, offer, open_offers, set_up_team, tuesday }
+import ./team { Team, choose, march, offer, open_offers, set_up_team, tuesday }
 import ./overview
 import ./offers
 import ./outcomes
@@ -149,6 +150,23 @@ test "an offer that's withdrawn while its hours are being changed promises its c
     expect tab.is_visible("This offer has already been withdrawn.")
     tab.click("Go to the offer")
     expect tab.is_visible("Withdrawn by Admin")
+  })
+}
+
+test "hours can be picked for an offer just when the server would let that person change it" {
+  play(() => {
+    Team { lee, ann, .. } = set_up_team()
+    acme = offer(ann, "Acme", [9])
+    ending = each(Status.open, :withdrawn, :booked(march(2, 9)), :canceled(march(2, 9)))
+    if ending is :withdrawn { ann.send(Server.outcomes.withdraw(acme)) }
+    if ending is :booked(_) | :canceled(_) { choose(ann, acme, 9) }
+    if ending is :canceled(_) { ann.send(Server.outcomes.cancel(acme)) }
+
+    for viewer in [ann, lee, signed_in("admin")] {
+      has_picker = viewer.open_tab("/offers/{acme}/hours").count(css(".verdict")) == 1
+      reply = viewer.post_call(Server.offers.change_hours(acme, tuesday([11]), []))
+      expect has_picker == (reply.status() == 200)
+    }
   })
 }
 
