@@ -4,7 +4,7 @@ import router
 import ../../share/calendar { Calendar }
 import ../../share/customer { Customer }
 import ../../src/offers
-import ../../src/overview
+import ../../src/overview { OfferDetail }
 import ./customer_fields { CustomerFields }
 import ./hour_picker { HourPicker }
 import ./layout { Shell }
@@ -62,35 +62,50 @@ view NewOffer(calendar: Calendar, known: Customer? = none) {
 view ChangeHoursScreen(id: Text) at "/offers/{id}/hours" in Shell {
   live offer = await Server.overview.offer(id)
   live calendar = await Server.overview.calendar()
-  var picks = Picks {}
-  live proposed = Proposal(@calendar, id, @picks)
 
   <title>"Change the hours"</title>
   <main class="flow">
-    <hgroup>
-      <h1>"Hours for {@offer.customer.name}"</h1>
-      <p>"Tell the customer about any that you add or remove."</p>
-    </hgroup>
-    <HourPicker
-      zone={@offer.customer.zone}
-      calendar={@calendar}
-      proposed={@proposed}
-      picks={edit @picks}
-    >
-      <form
-        on.submit={
-          added = @picks.added.keys().filter(hour => @calendar.is_free(hour))
-          await Server.offers.change_hours(id, added, @picks.dropped.keys())
-          router.return_to("/offers/{id}")
-        }
-      >
-        <footer>
-          <button type="button" on.click={router.return_to("/offers/{id}")}>"Cancel"</button>
-          <button class="primary" disabled={not @proposed.can_be_saved()}>
-            "Save these hours"
-          </button>
-        </footer>
-      </form>
-    </HourPicker>
+    if why_fixed(@offer) is some(reason) {
+      <h1>{reason}</h1>
+      <a href="/offers/{id}">"Go to the offer"</a>
+    } else {
+      <ChangeHours offer={@offer} calendar={@calendar}/>
+    }
   </main>
+}
+
+// Returns none if the viewer may change this offer's hours.
+fn why_fixed(offer: OfferDetail) -> Text? {
+  if offer.status is not :open { return offer.status.explanation() }
+  if not offer.may_change { return "Only {offer.negotiator} or an admin can change this offer." }
+  none
+}
+
+view ChangeHours(offer: OfferDetail, calendar: Calendar) {
+  var picks = Picks {}
+  live proposed = Proposal(calendar, offer.id, @picks)
+
+  <hgroup>
+    <h1>"Hours for {offer.customer.name}"</h1>
+    <p>"Tell the customer about any that you add or remove."</p>
+  </hgroup>
+  <HourPicker
+    zone={offer.customer.zone}
+    calendar={calendar}
+    proposed={@proposed}
+    picks={edit @picks}
+  >
+    <form
+      on.submit={
+        added = @picks.added.keys().filter(hour => calendar.is_free(hour))
+        await Server.offers.change_hours(offer.id, added, @picks.dropped.keys())
+        router.return_to("/offers/{offer.id}")
+      }
+    >
+      <footer>
+        <button type="button" on.click={router.return_to("/offers/{offer.id}")}>"Cancel"</button>
+        <button class="primary" disabled={not @proposed.can_be_saved()}>"Save these hours"</button>
+      </footer>
+    </form>
+  </HourPicker>
 }
