@@ -180,3 +180,14 @@ test "an hour that's under way is neither free nor on offer" {
     expect tab.is_visible("Tue, Mar 2, 9:00 AM: Passed") and tab.count(css(".faces .avatar")) == 1
   })
 }
+
+test "an hour that's taken back while someone is looking at it isn't called free" {
+  play(() => {
+    Team { lee, ann, .. } = set_up_team()
+    tab = ann.open_tab("/")
+    tab.click("Tue, Mar 2, 9:00 AM: Free")
+    lee.send(Server.hours.take_back(march(2, 9)))
+    wait(5s)
+    expect tab.texts(css("dialog p")) == ["The lawyer has taken this hour back."]
+  })
+}
