@@ -1,9 +1,11 @@
 import test_tabs { css }
 import server/scenarios { becomes_true, wait }
+import ../share/customer { Customer }
 import ./hours
 import ./main { play }
-import ./team { Team, choose, march, offer, set_up_team, tab_in_zone }
+import ./team { Team, choose, march, offer, set_up_team, tab_in_zone, tuesday }
 import ./overview
+import ./offers
 
 with scenarios, test_tabs
 
@@ -189,5 +191,26 @@ test "an hour that's taken back while someone is looking at it isn't called free
     lee.send(Server.hours.take_back(march(2, 9)))
     wait(5s)
     expect tab.texts(css("dialog p")) == ["The lawyer has taken this hour back."]
+  })
+}
+
+test "an open dialog says that its hour is available just when it can still be offered" {
+  play(() => {
+    Team { lee, ann, bo } = set_up_team()
+    wait(23h)
+    tab = ann.open_tab("/")
+    tab.click("Tue, Mar 2, 9:00 AM: Free")
+    if each(false, true) {
+      birch = offer(bo, "Birch", [9, 10])
+      if each(false, true) { choose(bo, birch, 9) }
+    }
+
+    // This is refused if the hour is booked.
+    if each(false, true) { _ = lee.post_call(Server.hours.take_back(march(2, 9))) }
+    wait(each(5s, 1h))
+
+    words = tab.texts(css("dialog p"))[0]
+    reply = ann.post_call(Server.offers.make(tuesday([9, 14]), Customer { name: "Acme" }))
+    expect (words.contains("is free") or words.contains("is on offer")) == (reply.status() == 200)
   })
 }
