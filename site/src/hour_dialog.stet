@@ -20,6 +20,8 @@ pub view HourDialog(calendar: Calendar, hour: Hour, me: Me, on.close) {
         <OfferList offers={[call]}/>
       } else if hour <= calendar.now {
         <p class="muted">"This hour went by without a call."</p>
+      } else if not calendar.is_free(hour) {
+        <p class="muted">"The lawyer has taken this hour back."</p>
       } else if @offers.is_empty() {
         <p class="muted">"This hour is free, and isn't in any offer."</p>
       } else {
