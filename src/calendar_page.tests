@@ -197,7 +197,7 @@ test "an hour that's taken back while someone is looking at it isn't called free
 test "an open dialog says that its hour is available just when it can still be offered" {
   play(() => {
     Team { lee, ann, bo } = set_up_team()
-    wait(23h)
+    wait(24h - 2m)
     tab = ann.open_tab("/")
     tab.click("Tue, Mar 2, 9:00 AM: Free")
     if each(false, true) {
@@ -207,7 +207,7 @@ test "an open dialog says that its hour is available just when it can still be o
 
     // This is refused if the hour is booked.
     if each(false, true) { _ = lee.post_call(Server.hours.take_back(march(2, 9))) }
-    wait(each(5s, 1h))
+    wait(each(5s, 3m))  // The longer wait lets the hour begin.
 
     words = tab.texts(css("dialog p"))[0]
     reply = ann.post_call(Server.offers.make(tuesday([9, 14]), Customer { name: "Acme" }))
