@@ -1,6 +1,7 @@
 #!/bin/sh
 # Runs the built server with a whole year of hours and 240 offers of the largest size, each with as
 # many rivals as it can have. Every customer then takes the first hour that's left for them.
+# It also sends the longest text that a request can hold, which mustn't keep the server busy.
 exec python3 - "$PROGRAM" <<'END'
 import datetime, json, os, socket, subprocess, sys, tempfile, time, urllib.request, uuid
 
@@ -12,7 +13,8 @@ browser = urllib.request.build_opener(urllib.request.ProxyHandler({}), urllib.re
 
 def call(name, **arguments):
     headers = {"content-type": "application/json", "origin": site, "idempotency-key": str(uuid.uuid4())}
-    request = urllib.request.Request(f"{site}/_calls/{name}", json.dumps(arguments).encode(), headers)
+    body = json.dumps(arguments, ensure_ascii=False).encode()
+    request = urllib.request.Request(f"{site}/_calls/{name}", body, headers)
     return json.loads(browser.open(request, timeout=30).read() or "null")
 
 
@@ -38,12 +40,20 @@ def fill_and_book():
     assert [booked["offer"]["id"] for booked in call("overview/calendar")["calls"]] == ids
 
 
+def send_long_text():
+    began = time.monotonic()
+    for _ in range(10):
+        assert call("zones/matching", search="\u00e9" * 500_000) == []
+    assert time.monotonic() - began < 10, "zones/matching is slow"
+
+
 with tempfile.TemporaryDirectory() as data:
     settings = dict(PORT=str(port), DATA=data, ADMIN_EMAIL="admin@example.com", ADMIN_PASSWORD="a-long-password")
     with subprocess.Popen([sys.argv[1]], env=os.environ | settings) as server:
         try:
             wait_for_server()
             fill_and_book()
+            send_long_text()
         finally:
             server.terminate()
 END
