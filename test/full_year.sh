@@ -3,7 +3,7 @@
 # many rivals as it can have. Every customer then takes the first hour that's left for them.
 # It also sends the longest text that a request can hold, which mustn't keep the server busy.
 exec python3 - "$PROGRAM" <<'END'
-import datetime, json, os, socket, subprocess, sys, tempfile, time, urllib.request, uuid
+import datetime, json, os, socket, subprocess, sys, tempfile, time, urllib.error, urllib.request, uuid
 
 with socket.create_server(("127.0.0.1", 0)) as unused:
     port = unused.getsockname()[1]
@@ -41,10 +41,28 @@ def fill_and_book():
 
 
 def send_long_text():
-    began = time.monotonic()
-    for _ in range(10):
-        assert call("zones/matching", search="\u00e9" * 500_000) == []
-    assert time.monotonic() - began < 10, "zones/matching is slow"
+    text = "\u00e9" * 500_000
+    spare_hour = call("overview/calendar")["posted"][-1]
+    for export, arguments, status in [
+        ("zones/matching", dict(search=text), 200),
+        ("offers/make", dict(hours=[spare_hour], customer=dict(name=text)), 400),
+        ("offers/make", dict(hours=[spare_hour], customer=dict(name="Acme", note=text)), 400),
+        ("offers/make", dict(hours=[spare_hour], customer=dict(name="Acme", zone=text)), 400),
+        ("overview/offer", dict(id=text), 404),
+        ("outcomes/withdraw", dict(id=text), 404),
+    ]:
+        began = time.monotonic()
+        for _ in range(10):
+            assert status_of(export, arguments) == status, export
+        assert time.monotonic() - began < 10, f"{export} is slow"
+
+
+def status_of(export, arguments):
+    try:
+        call(export, **arguments)
+        return 200
+    except urllib.error.HTTPError as refusal:
+        return refusal.code
 
 
 with tempfile.TemporaryDirectory() as data:
