@@ -5,7 +5,12 @@ import server/backend { User }
 
 const most_shown = 30
 
+// No zone's name is near this long, and a search takes time for each of its letters and each zone.
+const longest_search = 100
+
 export query matching(_: User, search: Text) -> List<Text> {
+  if search.char_count() > longest_search { return [] }
+
   var names = tzdata.names()
     .filter(name => is_a_place(name) and text_search.contains(name.replace("_", " "), search))
   names.truncate(most_shown)
@@ -16,3 +21,5 @@ export query matching(_: User, search: Text) -> List<Text> {
 fn is_a_place(name: Str) -> Bool {
   name == "UTC" or (name.has('/') and not name.starts_with("Etc/"))
 }
+
+expect tzdata.names().all(name => name.char_count() <= longest_search)
