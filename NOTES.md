@@ -3,9 +3,11 @@
 ## Open questions
 - **What should happen when hours go by before a customer answers?** The spec doesn't say. An hour that has begun isn't free, so the clock alone can leave an offer short. The offer then stays open, its negotiator is warned that it needs another hour, and nobody may make it shorter.
 - **May a short offer be given hours that don't cover it?** For now, no, since the spec says that every open offer must have enough. So one that needs two more hours can't be given just one, unless it also drops an hour that it shares.
-- **May a customer take the last hour of an offer that's already short?** For now, yes: the first to confirm gets it. The other negotiator has been warned, and the customer who chose was promised any time that was still free.
+- **May a customer take the last hour of an offer that's already short?** For now, yes: the first to confirm gets it. The other negotiator was mailed when it fell short, and isn't mailed again. The customer who chose was promised any time that was still free.
 - **May the lawyer take back an hour that an offer can't do without?** For now, no, since the spec says that every open offer must have enough. The lawyer is told whom to ask.
-- **Is there just one lawyer?** There's one calendar. Everyone with the lawyer's role, such as an assistant, works on that one.
+- **Should a negotiator be mailed when the lawyer takes back a spare hour of their offer?** For now, no. Their page shows it, but the customer may already have that hour in a message.
+- **Who looks after the open offers of a negotiator who has been disabled?** For now, only an admin can change or withdraw them. Until then they keep their hours, even from the lawyer, and nobody is mailed if they fall short.
+- **Is there just one lawyer?** There's one calendar. Everyone with the lawyer's role, such as an assistant, works on that one. Only whoever posted an hour is mailed of its call, even if they've since lost that role. So the lawyer isn't mailed about hours that an assistant posted.
 
 ## Rules that always hold
 An hour is *free* if it's posted, isn't booked and hasn't begun. Two open offers are *rivals* if they share a free hour. An offer is *covered* if it has more free hours than rivals, and otherwise it's *short*.

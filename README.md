@@ -2,7 +2,7 @@
 
 A calendar that lets contract negotiators offer customers overlapping choices of a lawyer's time, and still have an hour left for each.
 
-The lawyer posts hours. A negotiator picks a few for a customer, copies a message that has them in the customer's time zone, and later confirms the one that was chosen or withdraws the offer. Offers that share a free hour are *rivals*, and every offer has to have more free hours than rivals. A booking that takes one of an offer's hours also removes one of its rivals, so that stays true however the customers choose. Only the clock can break it, as hours go by, and then the app warns the negotiator on the page and by mail.
+The lawyer posts hours. A negotiator picks a few for a customer, copies a message that has them in the customer's time zone, and later confirms the one that was chosen or withdraws the offer. Offers that share a free hour are *rivals*, and every offer has to have more free hours than rivals. A booking that takes one of an offer's hours also removes one of its rivals, so that stays true however the customers choose. Only the clock can break it, as hours go by, and then the app warns the negotiator on the page and by mail. Until they've added hours, a rival's customer can take the last one that theirs had.
 
 ## Starting it
 
