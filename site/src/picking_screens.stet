@@ -77,7 +77,10 @@ view ChangeHoursScreen(id: Text) at "/offers/{id}/hours" in Shell {
 // Returns none if the viewer may change this offer's hours.
 fn why_fixed(offer: OfferDetail) -> Text? {
   if offer.status is not :open { return offer.status.explanation() }
-  if not offer.may_change { return "Only {offer.negotiator} or an admin can change this offer." }
+  if not offer.may_change {
+    return "Only {offer.negotiator} or an admin can change this offer."
+  }
+
   none
 }
 
