@@ -1,13 +1,7 @@
 # Notes
 
 ## Open questions
-- **What should happen when hours go by before a customer answers?** The spec doesn't say. An hour that has begun isn't free, so the clock alone can leave an offer short. The offer then stays open, its negotiator is warned that it needs another hour, and nobody may make it shorter.
-- **May a short offer be given hours that don't cover it?** For now, no, since the spec says that every open offer must have enough. So one that needs two more hours can't be given just one, unless it also drops an hour that it shares.
-- **May a customer take the last hour of an offer that's already short?** For now, yes: the first to confirm gets it. The other negotiator was mailed when it fell short, and isn't mailed again. The customer who chose was promised any time that was still free.
-- **May the lawyer take back an hour that an offer can't do without?** For now, no, since the spec says that every open offer must have enough. The lawyer is told whom to ask.
-- **Should a negotiator be mailed when the lawyer takes back a spare hour of their offer?** For now, no. Their page shows it, but the customer may already have that hour in a message.
-- **Who looks after the open offers of a negotiator who has been disabled?** For now, only an admin can change or withdraw them. Until then they keep their hours, even from the lawyer, and nobody is mailed if they fall short.
-- **Is there just one lawyer?** There's one calendar. Everyone with the lawyer's role, such as an assistant, works on that one. Only whoever posted an hour is mailed of its call, even if they've since lost that role. So the lawyer isn't mailed about hours that an assistant posted.
+There are none.
 
 ## Rules that always hold
 An hour is *free* if it's posted, isn't booked and hasn't begun. Two open offers are *rivals* if they share a free hour. An offer is *covered* if it has more free hours than rivals, and otherwise it's *short*.
@@ -21,6 +15,9 @@ An hour is *free* if it's posted, isn't booked and hasn't begun. Two open offers
 7. Nobody makes an offer in someone else's name, or takes one over. Only its negotiator or an admin changes, confirms or withdraws it.
 8. No negotiator learns who another's customer is.
 9. The board has every open offer and no other, with only hours that are posted, aren't booked and were offered to its customer. A call's hour stays posted.
+10. Every lawyer who can sign in is mailed of each call that someone else books or cancels.
+11. Nobody gets two mails about one offer for one event, and a refused change sends none.
+12. No mail names a customer.
 
 | Who | May see | May do |
 |-|-|-|
@@ -30,12 +27,31 @@ An hour is *free* if it's posted, isn't booked and hasn't begun. Two open offers
 | An admin | Everything | All of that, for anyone's offer, and give out roles |
 
 ## Other rules
+- There's one calendar. Everyone with the lawyer's role, such as an assistant, works on it.
 - Hours begin on the hour in UTC, so they never overlap. Each person sees them in their device's time zone, which in India is at half past.
 - An hour can be posted up to 366 days ahead.
 - An offer has at most 24 free hours.
 - A canceled call's hour is free again, but doesn't return to the offers that lost it, since that could leave them short.
-- The lawyer can't take back an hour that has a call, or any offer's last free hour. Posting an hour again doesn't put it back in an offer.
-- An offer is flagged from a day before the clock would leave it short.
-- A negotiator is mailed when their offer falls short, or someone else books, withdraws or cancels it. Whoever posted an hour is mailed when a call is booked or canceled there. No mail names a customer.
+- The lawyer can't take back an hour that has a call or that an offer needs, which includes any offer's last free hour, and is told whom to ask. Posting an hour again doesn't put it back in an offer.
+- The clock may leave an offer short, and it then stays open. It's flagged from a day before.
+- A short offer gets new hours only if they cover it. So one that needs two more can't be given just one, unless it also drops an hour that it shares.
+- The first to confirm an hour gets it, even if it's a short offer's last.
 - Taking back many hours at once skips those that are offered or booked.
 - A negotiator who is made a lawyer can still change, confirm or withdraw the offers that they made.
+- A disabled negotiator's offers stay open and keep their hours, and only an admin changes them. The lawyer and admins see that the negotiator is disabled, on each such offer's screen and wherever it's listed. A lawyer who can't take back an hour that it needs is told to ask an admin.
+- Where several of a colleague's offers are named together, the colleague is named once, with a count, as in "2 of Bo's offers". Someone who may know the customers sees those too.
+- On a phone, New offer and Change hours keep the free hours, the rivals and whether the hours can be saved in view. The week names its time zone on every screen.
+
+## Mail
+Each mail links to its offer. It goes only to people who can then sign in, so not to someone who is disabled or hasn't accepted their invitation. Apart from the mail on disabling, nobody is mailed about what they did themselves.
+
+| When | Who is mailed |
+|-|-|
+| A call is booked or canceled | Its negotiator, everyone who then has the lawyer's role, and whoever posted the hour if they're then an admin |
+| An offer is withdrawn, or the clock leaves it short | Its negotiator |
+| An hour is taken back | The negotiator of each open offer that had it as a free hour |
+| A rival's customer books an offer's last free hour | Its negotiator |
+| Someone is disabled | Every admin, including the one who did it, once for each open offer of that person's |
+
+- While a negotiator is disabled, every admin gets their mail instead, and it says that the offer is a disabled colleague's. Once they're enabled again, they get their own.
+- Who gets a mail is settled when the thing happens. One that's still waiting for the relay when its reader is disabled is dropped.
