@@ -1,9 +1,11 @@
 import server/scenarios { Checkpoint, checkpoint, kill, last_as_reply, start, wait }
 import ./account { address_of, signed_in }
+import ./hours
 import ./main { play }
 import ./offers
 import ./outcomes
-import ./team { Team, choose, offer, set_up_team, tuesday }
+import ./people { invited }
+import ./team { Team, choose, mail_from, offer, set_up_team, tuesday }
 
 with scenarios
 
@@ -55,5 +57,36 @@ test "the lawyer and the negotiator each hear what someone else has done" {
     expect first_lines(since, "Lee") == ["A contract call has been booked:"]
     expect first_lines(since, "Ann") == ["A contract call has been canceled:"]
     expect first_lines(since, "Bo") == ["Your offer has been withdrawn:"]
+  })
+}
+
+const booked = "A contract call has been booked"
+const canceled = "A contract call has been canceled"
+
+test "the lawyer hears of a call at an hour that the admin posted, and so does the admin" {
+  play(() => {
+    ((lee, _), (ann, _)) = (invited("Lee", :lawyer), invited("Ann"))
+    _ = signed_in("admin").send(Server.hours.post(tuesday([9, 10, 11, 12, 13, 14])))
+    acme = offer(ann, "Acme", [9])
+    expect mail_from(() => choose(ann, acme, 9)) == [("admin", booked, acme), ("lee", booked, acme)]
+    expect mail_from(() => lee.send(Server.outcomes.cancel(acme)))
+      == [("admin", canceled, acme), ("ann", canceled, acme)]
+  })
+}
+
+test "every lawyer hears of a call, but not one who is only invited or has lost the role" {
+  play(() => {
+    Team { ann, bo, .. } = set_up_team()
+    (admin, (pat, pat_id)) = (signed_in("admin"), invited("Pat", :lawyer))
+    admin.send(Server.people.invite("Kim", address_of("Kim"), :lawyer))
+    wait(1m)
+    _ = pat.send(Server.hours.post(tuesday([15])))
+    acme = offer(ann, "Acme", [15])
+    expect mail_from(() => choose(ann, acme, 15)) == [("lee", booked, acme), ("pat", booked, acme)]
+
+    _ = pat.send(Server.hours.post(tuesday([16])))
+    admin.send(Server.people.set_role(pat_id, :negotiator))
+    birch = offer(bo, "Birch", [16])
+    expect mail_from(() => choose(bo, birch, 16)) == [("lee", booked, birch)]
   })
 }
