@@ -1,0 +1,191 @@
+// Has a whole office take generated steps, and works out the mail that each one calls for. It goes
+// by how the offers and the people differ afterward, and not by which mutation was called, so it
+// expects no mail of a step that's refused. It shares no code with the server's mail.
+import server/scenarios { TestClient, wait }
+import ../share/calendar { Calendar }
+import ../share/hour { Hour }
+import ./account { address_of, signed_in }
+import ./history { ListedOffer }
+import ./hours
+import ./main { play }
+import ./offers
+import ./outcomes
+import ./overview
+import ./people { Person, id_of, invited }
+import ./roles { Role }
+import ./team { Mail, Team, choose, mail_from, march, offer, set_up_team, tuesday }
+
+with scenarios
+
+// At first Ann and Bo are negotiators, Lee and Pat are lawyers, and Al is a second admin.
+type Name = ann | bo | lee | pat | al | admin
+type Slot = Int where 9 <= it <= 15  // An hour of Tuesday.
+type Pick = Int where 0 <= it <= 5   // Chooses among the offers, hours or people that suit a step.
+
+type Step =
+  | make(Slot, Slot)
+  | add(Pick, Slot)
+  | confirm(Pick, Pick)
+  | withdraw(Pick)
+  | cancel(Pick)
+  | post(Slot)
+  | take_back(Slot)
+  | clear(Slot)
+  | set_role(Name, Role)
+  | set_disabled(Name, Bool)
+  | let_an_hour_pass
+
+// ## The mail that's due
+
+// All that the first admin can see. Nobody changes that account.
+data Seen { people: List<Person>, offers: List<ListedOffer>, calendar: Calendar }
+
+fn Seen.person(self, name: Str) -> Person {
+  @people.first_where(it => it.name.equals_no_case_ascii(name)) else panic("nobody has that name")
+}
+
+fn Seen.free_hours(self, id: Str) -> List<Hour> { @calendar.board.free_hours(id, @calendar.now) }
+fn Seen.is_short(self, id: Str) -> Bool { @calendar.board.spare(id, @calendar.now) < 0 }
+
+type Event = booked | canceled | withdrawn | fell_short
+
+table subject(event: Event) -> Str {
+  :booked     => "A contract call has been booked"
+  :canceled   => "A contract call has been canceled"
+  :withdrawn  => "Your offer has been withdrawn"
+  :fell_short => "Your offer needs another hour"
+}
+
+fn what_befell(listed: ListedOffer, before: Seen, after: Seen) -> Event? {
+  was = try before.offers.first_where(it => it.id == listed.id)
+  match (was.stage, listed.stage) {
+    (:open, :booked) => return :booked
+    (:booked, :canceled) => return :canceled
+    (:open, :withdrawn) => return :withdrawn
+    (:open, :open) => {}
+    else => return none
+  }
+
+  if after.is_short(listed.id) and not before.is_short(listed.id) { return :fell_short }
+  none
+}
+
+fn mail_due(before: Seen, after: Seen, actor: Str, posters: Map<Hour, Text>) -> List<Mail> {
+  var due = List<Mail>()
+  for listed in after.offers {
+    event = what_befell(listed, before, after) else continue
+    for person in after.people {
+      name = person.name.lower_ascii()
+      if person.is_disabled or person.is_invited or name == actor { continue }
+
+      is_at_call = listed.call is some(hour)
+        and (person.role is :lawyer or (person.role is :admin and posters.get(hour) == name))
+      if person.name == listed.negotiator or is_at_call {
+        due.push((name, subject(event), listed.id))
+      }
+    }
+  }
+
+  due.sorted()
+}
+
+// ## The office
+
+// `clients` are in Name's order.
+data Office { clients: List<TestClient> }
+
+fn Office.look(self) -> Seen {
+  admin = @clients[Int(Name.admin)]
+  Seen {
+    people: admin.send(Server.people.list()),
+    offers: admin.send(Server.history.list()),
+    calendar: admin.send(Server.overview.calendar()),
+  }
+}
+
+fn pick<T: Copy>(choices: [T], choice: Pick) -> T? {
+  if choices.is_empty() { none } else { choices[choice % choices.size] }
+}
+
+fn Seen.offer_for(self, step: Step) -> ListedOffer? {
+  match step {
+    :add(choice, _) | :confirm(choice, _) | :withdraw(choice) =>
+      pick(@offers.filter(it => it.stage is :open), choice)
+    :cancel(choice) => pick(@offers.filter(it => it.stage is :booked), choice)
+    else => none
+  }
+}
+
+// Those who have a chance of taking this step. The server still refuses many of them.
+fn Seen.takers(self, step: Step) -> List<Name> {
+  Name.all.filter(name => {
+    person = @person(name.name)
+    is_owner = @offer_for(step)?.negotiator == person.name
+    not person.is_disabled and match step {
+      :make(_, _) => person.role is not :lawyer
+      :add(_, _) | :confirm(_, _) | :withdraw(_) | :set_role(_, _) =>
+        is_owner or person.role is :admin
+      else => is_owner or person.role is not :negotiator
+    }
+  })
+}
+
+fn Office.send(edit self, taker: Name, step: Step, seen: Seen) {
+  client = copy @clients[Int(taker)]
+  id = seen.offer_for(step)?.id else "missing"
+  match step {
+    :make(a, b) => _ = offer(client, "Acme", [a, b])
+    :add(_, slot) => client.send(Server.offers.change_hours(id, tuesday([slot]), []))
+    :confirm(_, choice) =>
+      client.send(Server.outcomes.confirm(id, pick(seen.free_hours(id), choice) else march(2, 9)))
+    :withdraw(_) => client.send(Server.outcomes.withdraw(id))
+    :cancel(_) => client.send(Server.outcomes.cancel(id))
+    :post(slot) => _ = client.send(Server.hours.post(tuesday([slot])))
+    :take_back(slot) => client.send(Server.hours.take_back(march(2, slot)))
+    :clear(slot) => _ = client.send(Server.hours.clear(tuesday([slot])))
+    :set_role(:admin, _) | :set_disabled(:admin, _) => {}
+    :set_role(name, role) => client.send(Server.people.set_role(seen.person(name.name).id, role))
+    :set_disabled(name, is_disabled) => {
+      person = seen.person(name.name)
+      client.send(Server.people.set_disabled(person.id, is_disabled))
+      if person.is_disabled and not is_disabled { @clients[Int(name)] = signed_in(name.name) }
+    }
+    :let_an_hour_pass => wait(1h)
+  }
+}
+
+// Returns the subjects of the mail that was sent.
+fn compare(steps: [(Pick, Step)]) -> Set<Text> {
+  Team { lee, ann, bo } = set_up_team()
+  admin = signed_in("admin")
+  var office = Office {
+    clients: [ann, bo, lee, invited("Pat", :lawyer).0, invited("Al", :admin).0, admin],
+  }
+
+  admin.send(Server.people.invite("Kim", address_of("Kim"), :lawyer))
+  admin.send(Server.people.invite("Max", address_of("Max"), :admin))
+  wait(23h)
+
+  var before = office.look(), subjects = Set<Text>()
+  var posters = Map.of(before.calendar.free_hours(), hour => (hour, Text("lee")))
+  for (choice, step) in steps {
+    taker = pick(before.takers(step), choice) else panic("the first admin can take any step")
+    sent = mail_from(() => office.send(taker, step, before) catch _ {})
+    after = office.look()
+    for hour in after.calendar.posted {
+      if not before.calendar.posted.has(hour) { posters[hour] = taker.name }
+    }
+
+    actor = if step is :let_an_hour_pass { "" } else { taker.name }
+    expect sent == mail_due(before, after, actor, posters)
+    for (_, sent_subject, _) in sent { subjects.add(sent_subject) }
+    before = after
+  }
+
+  subjects
+}
+
+test "each step mails just those who should hear of it, once each" (steps: [(Pick, Step); 60]) {
+  set_time_limit(5m)
+  play(() => { _ = compare(steps) })
+}
