@@ -7,8 +7,9 @@ import server/backend
 import server/jobs
 import server/mail
 import server/saved_state { Tx }
+import ./audience { Occasion }
 import ./mail_settings
-import ./state { State, database }
+import ./state { Offer, State, database }
 
 pub table News | subject: Str {
   short        | "Your offer needs another hour"
@@ -32,21 +33,30 @@ pub fn add_jobs(edit router: backend.Router) {
   router.background(() => jobs.every(database, "warn of short offers", 1h, warn_of_short_offers))
 }
 
-// Nobody is told of what they did themselves.
-pub fn tell(edit tx: Tx, user_ids: [Text], offer_id: Str, news: News) {
-  for user_id in Set.of(user_ids) {
-    if user_id != tx.user_id {
-      Notices {}.add(edit tx, user_id, Notice { user_id, offer_id, news })
-    }
+// Call this once the offer has been changed. The mail is saved with that change, or not at all.
+pub fn tell(edit tx: Tx, db: State, offer_id: Str, news: News) {
+  offer = db.offers.get(offer_id) else panic("an offer is never removed")
+  occasion = Occasion {
+    negotiator_id: offer.negotiator_id,
+    posted_by: poster_of_call(db, offer),
+    done_by: tx.user_id,
   }
+
+  for user_id in audience.readers(tx.members.list().items, occasion) {
+    Notices {}.add(edit tx, user_id, Notice { user_id, offer_id, news })
+  }
+}
+
+fn poster_of_call(db: State, offer: Offer) -> Text? {
+  :booked(hour) | :canceled(hour) = offer.status else return none
+  db.hours.get(hour)?.posted_by else panic("an hour that has a call stays posted")
 }
 
 // Only the clock can leave an offer short, and only as an hour begins.
 fn warn_of_short_offers(edit db: State, edit tx: Tx) {
   for id, _ in db.board.offers {
     if db.board.spare(id, tx.now) < 0 and db.board.spare(id, db.warned_at) >= 0 {
-      offer = db.offers.get(id) else panic("the board has only saved offers")
-      tell(edit tx, [offer.negotiator_id], id, :short)
+      tell(edit tx, db, id, :short)
     }
   }
 

@@ -29,7 +29,7 @@ export mutation confirm(user: User, edit db: State, edit tx: Tx, id: Text, hour:
   proof board.booking_hurts_nobody(db.board, id, hour, tx.now)
   db.board = db.board.after_booking(id, hour)
   db.offers.put(id, Offer { ..offer, status: :booked(hour), decided_by: tx.user_id })
-  notices.tell(edit tx, attendees(db, offer, hour), id, :booked)
+  notices.tell(edit tx, db, id, :booked)
 }
 
 export mutation withdraw(user: User, edit db: State, edit tx: Tx, id: Text) {
@@ -43,7 +43,7 @@ export mutation withdraw(user: User, edit db: State, edit tx: Tx, id: Text) {
   proof board.withdrawing_hurts_nobody(db.board, id, tx.now)
   db.board = db.board.without_offer(id)
   db.offers.put(id, Offer { ..offer, status: :withdrawn, decided_by: tx.user_id })
-  notices.tell(edit tx, [offer.negotiator_id], id, :withdrawn)
+  notices.tell(edit tx, db, id, :withdrawn)
 }
 
 // The call's hour is free again. It doesn't go back to the offers that lost it, since it could make
@@ -60,10 +60,5 @@ export mutation cancel(user: User, edit db: State, edit tx: Tx, id: Text) {
   :booked(hour) = offer.status else fail calls.invalid(offer.status.explanation())
   if hour <= tx.now { fail calls.invalid("That call has already begun.") }
   db.offers.put(id, Offer { ..offer, status: :canceled(hour), decided_by: tx.user_id })
-  notices.tell(edit tx, attendees(db, offer, hour), id, :canceled)
-}
-
-fn attendees(db: State, offer: Offer, hour: Hour) -> List<Text> {
-  posting = db.hours.get(hour) else panic("an hour that has a call stays posted")
-  [offer.negotiator_id, posting.posted_by]
+  notices.tell(edit tx, db, id, :canceled)
 }

@@ -1,0 +1,38 @@
+// Who is mailed when something happens to an offer.
+import server/members { Member }
+import ./roles { Role }
+
+pub data Occasion {
+  negotiator_id: Text,
+  posted_by: Text?,  // If it's a call that was booked or canceled, whoever posted its hour.
+  done_by: Text,
+}
+
+// Returns the ids of those to mail. It's a Set, so nobody is mailed twice for having two reasons.
+pub fn readers(everyone: [Member], occasion: Occasion) -> Set<Text> {
+  spec others = everyone.filter(it => not it.disabled and not it.invited and it.id != occasion.done_by)
+
+  // No lawyer misses a call, and no negotiator misses what someone else did to their offer.
+  claim every member in others {
+    if member.role == Role.lawyer.rank() and occasion.posted_by is not none { result.has(member.id) }
+  }
+
+  claim every member in others { if member.id == occasion.negotiator_id { result.has(member.id) } }
+
+  // Nobody is sent a link that they can't open, or told of what they did themselves.
+  claim every id in result {
+    others.any(it => it.id == id and (id == occasion.negotiator_id or it.role >= Role.lawyer.rank()))
+  }
+
+  Set.of(everyone.filter(member => occasion.concerns(member)).map(member => copy member.id))
+}
+
+fn Occasion.concerns(self, member: Member) -> Bool {
+  if member.disabled or member.invited or member.id == @done_by { return false }
+  if member.id == @negotiator_id { return true }
+  match roles.with_rank(member.role) {
+    :negotiator => false
+    :lawyer => @posted_by is not none
+    :admin => @posted_by == member.id
+  }
+}
