@@ -1,11 +1,11 @@
-import server/scenarios { Checkpoint, checkpoint, kill, last_as_reply, start, wait }
+import server/scenarios { Checkpoint, TestClient, checkpoint, kill, last_as_reply, start, wait }
 import ./account { address_of, signed_in }
 import ./hours
 import ./main { play }
 import ./offers
 import ./outcomes
 import ./people { invited }
-import ./team { Team, choose, mail_from, offer, set_up_team, tuesday }
+import ./team { Team, choose, mail_from, march, offer, set_up_team, tuesday }
 
 with scenarios
 
@@ -88,5 +88,21 @@ test "every lawyer hears of a call, but not one who is only invited or has lost 
     admin.send(Server.people.set_role(pat_id, :negotiator))
     birch = offer(bo, "Birch", [16])
     expect mail_from(() => choose(bo, birch, 16)) == [("lee", booked, birch)]
+  })
+}
+
+const taken_back = "An hour in your offer has been taken back"
+
+fn take_back(staff: TestClient, hour: Int) { staff.send(Server.hours.take_back(march(2, hour))) }
+
+test "each offer that had an hour that's taken back gets a mail" {
+  play(() => {
+    Team { lee, ann, bo } = set_up_team()
+    (acme, birch) = (offer(ann, "Acme", [9, 10, 11]), offer(bo, "Birch", [11, 12, 13]))
+    expect mail_from(() => take_back(lee, 14)).is_empty()
+    expect mail_from(() => take_back(lee, 11))
+      == [("ann", taken_back, acme), ("bo", taken_back, birch)]
+    expect mail_from(() => take_back(lee, 9)) == [("ann", taken_back, acme)]
+    expect mail_from(() => { expect take_back(lee, 10) fails e and e.kind is :invalid }).is_empty()
   })
 }
