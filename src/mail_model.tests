@@ -23,7 +23,7 @@ type Slot = Int where 9 <= it <= 15  // An hour of Tuesday.
 type Pick = Int where 0 <= it <= 5   // Chooses among the offers, hours or people that suit a step.
 
 type Step =
-  | make(Slot, Slot)
+  | make(Slot, Slot, Slot)
   | add(Pick, Slot)
   | confirm(Pick, Pick)
   | withdraw(Pick)
@@ -47,13 +47,14 @@ fn Seen.person(self, name: Str) -> Person {
 fn Seen.free_hours(self, id: Str) -> List<Hour> { @calendar.board.free_hours(id, @calendar.now) }
 fn Seen.is_short(self, id: Str) -> Bool { @calendar.board.spare(id, @calendar.now) < 0 }
 
-type Event = booked | canceled | withdrawn | fell_short
+type Event = booked | canceled | withdrawn | fell_short | lost_an_hour
 
 table subject(event: Event) -> Str {
-  :booked     => "A contract call has been booked"
-  :canceled   => "A contract call has been canceled"
-  :withdrawn  => "Your offer has been withdrawn"
-  :fell_short => "Your offer needs another hour"
+  :booked       => "A contract call has been booked"
+  :canceled     => "A contract call has been canceled"
+  :withdrawn    => "Your offer has been withdrawn"
+  :fell_short   => "Your offer needs another hour"
+  :lost_an_hour => "An hour in your offer has been taken back"
 }
 
 fn what_befell(listed: ListedOffer, before: Seen, after: Seen) -> Event? {
@@ -66,6 +67,8 @@ fn what_befell(listed: ListedOffer, before: Seen, after: Seen) -> Event? {
     else => return none
   }
 
+  had = before.free_hours(listed.id)
+  if had.any(hour => not after.calendar.posted.has(hour)) { return :lost_an_hour }
   if after.is_short(listed.id) and not before.is_short(listed.id) { return :fell_short }
   none
 }
@@ -122,7 +125,7 @@ fn Seen.takers(self, step: Step) -> List<Name> {
     person = @person(name.name)
     is_owner = @offer_for(step)?.negotiator == person.name
     not person.is_disabled and match step {
-      :make(_, _) => person.role is not :lawyer
+      :make(_, _, _) => person.role is not :lawyer
       :add(_, _) | :confirm(_, _) | :withdraw(_) | :set_role(_, _) =>
         is_owner or person.role is :admin
       else => is_owner or person.role is not :negotiator
@@ -134,7 +137,7 @@ fn Office.send(edit self, taker: Name, step: Step, seen: Seen) {
   client = copy @clients[Int(taker)]
   id = seen.offer_for(step)?.id else "missing"
   match step {
-    :make(a, b) => _ = offer(client, "Acme", [a, b])
+    :make(a, b, c) => _ = offer(client, "Acme", [a, b, c])
     :add(_, slot) => client.send(Server.offers.change_hours(id, tuesday([slot]), []))
     :confirm(_, choice) =>
       client.send(Server.outcomes.confirm(id, pick(seen.free_hours(id), choice) else march(2, 9)))
@@ -154,8 +157,8 @@ fn Office.send(edit self, taker: Name, step: Step, seen: Seen) {
   }
 }
 
-// Returns the subjects of the mail that was sent.
-fn compare(steps: [(Pick, Step)]) -> Set<Text> {
+// Returns the steps that were refused.
+fn compare(steps: [(Pick, Step)]) -> List<Step> {
   Team { lee, ann, bo } = set_up_team()
   admin = signed_in("admin")
   var office = Office {
@@ -166,11 +169,11 @@ fn compare(steps: [(Pick, Step)]) -> Set<Text> {
   admin.send(Server.people.invite("Max", address_of("Max"), :admin))
   wait(23h)
 
-  var before = office.look(), subjects = Set<Text>()
+  var before = office.look(), refused = List<Step>()
   var posters = Map.of(before.calendar.free_hours(), hour => (hour, Text("lee")))
   for (choice, step) in steps {
     taker = pick(before.takers(step), choice) else panic("the first admin can take any step")
-    sent = mail_from(() => office.send(taker, step, before) catch _ {})
+    sent = mail_from(() => office.send(taker, step, before) catch _ { refused.push(step) })
     after = office.look()
     for hour in after.calendar.posted {
       if not before.calendar.posted.has(hour) { posters[hour] = taker.name }
@@ -178,14 +181,45 @@ fn compare(steps: [(Pick, Step)]) -> Set<Text> {
 
     actor = if step is :let_an_hour_pass { "" } else { taker.name }
     expect sent == mail_due(before, after, actor, posters)
-    for (_, sent_subject, _) in sent { subjects.add(sent_subject) }
     before = after
   }
 
-  subjects
+  refused
 }
 
-test "each step mails just those who should hear of it, once each" (steps: [(Pick, Step); 60]) {
+// Most steps would be refused, or concern nobody, without some offers to begin with. These are
+// Ann's, Bo's and Al's, and Ann's is short after an hour.
+const first_offers: List<(Pick, Step)> = [
+  (0, :make(9, 10, 10)), (1, :make(10, 11, 12)), (2, :make(13, 14, 14)),
+]
+
+test "each step mails just those who should hear of it, once each" (steps: [(Pick, Step); 30]) {
   set_time_limit(5m)
-  play(() => { _ = compare(steps) })
+  play(() => { _ = compare(first_offers + steps) })
+}
+
+// Generated steps seldom line up like this.
+test "each kind of mail goes to the right people, whoever causes it and whatever Ann has become" {
+  set_time_limit(5m)
+  play(() => {
+    taker: Pick = each(0..4)
+    change: Step =
+      each(Step.set_role(:ann, :lawyer), :set_role(:ann, :admin), :set_disabled(:ann, true))
+    story: List<(Pick, Step)> = [
+      (taker, :post(15)),
+      (0, :make(15, 15, 15)),
+      (0, :add(0, 11)),
+      (0, change),
+      (taker, :take_back(11)),
+      (taker, :take_back(9)),
+      (0, :let_an_hour_pass),
+      (taker, :confirm(1, 0)),  // Bo's customer takes the last hour of Ann's first offer.
+      (taker, :cancel(0)),
+      (taker, :confirm(2, 0)),
+      (taker, :cancel(0)),
+      (taker, :withdraw(0)),
+    ]
+
+    expect compare(first_offers + story) == [:take_back(9)]
+  })
 }
