@@ -1,8 +1,9 @@
 // The lawyer posts the hours that are available for calls.
 import calls
-import server/backend { Now, Staff, User }
+import server/backend { Now, Staff, Tx, User }
 import ../share/hour { Hour }
 import ./guarantee
+import ./notices
 import ./state { Posting, State }
 
 const furthest_ahead = 24h * 366
@@ -29,14 +30,16 @@ export mutation post(staff: Staff, edit db: State, now: Now, hours: List<Hour>) 
   db.hours.size() - posted_before
 }
 
-export mutation take_back(staff: Staff, edit db: State, now: Now, hour: Hour) {
-  if hour <= now { fail calls.invalid("That hour has already begun.") }
+export mutation take_back(staff: Staff, edit db: State, edit tx: Tx, hour: Hour) {
+  if hour <= tx.now { fail calls.invalid("That hour has already begun.") }
   if db.booking_at(hour) is not none {
     fail calls.invalid("That hour has a call. Cancel the call first.")
   }
 
-  guarantee.release_hour(edit db, User.of_staff(staff), hour, now)
+  losing = db.board.offers.keys().filter(id => db.board.holds(id, hour))
+  guarantee.release_hour(edit db, User.of_staff(staff), hour, tx.now)
   db.hours.remove(hour)
+  for id in losing { notices.tell(edit tx, db, id, :taken_back) }
 }
 
 pub data Cleared { taken_back: Int = 0, kept: Int = 0 }

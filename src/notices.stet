@@ -16,6 +16,7 @@ pub table News | subject: Str {
   booked       | "A contract call has been booked"
   withdrawn    | "Your offer has been withdrawn"
   canceled     | "A contract call has been canceled"
+  taken_back   | "An hour in your offer has been taken back"
 }
 
 data Notice { user_id: Text, offer_id: Text, news: News }
