@@ -106,3 +106,26 @@ test "each offer that had an hour that's taken back gets a mail" {
     expect mail_from(() => { expect take_back(lee, 10) fails e and e.kind is :invalid }).is_empty()
   })
 }
+
+const short = "Your offer needs another hour"
+
+test "a negotiator is mailed when a rival books the last hour of their short offer" {
+  play(() => {
+    Team { ann, bo, .. } = set_up_team()
+    (acme, birch) = (offer(ann, "Acme", [9, 10]), offer(bo, "Birch", [10, 11]))
+    expect mail_from(() => wait(24h + 29m)) == [("ann", short, acme)]
+    expect mail_from(() => choose(bo, birch, 10))
+      == [("ann", "Your offer has no hours left", acme), ("lee", booked, birch)]
+    expect mail_from(() => wait(2h)).is_empty()
+  })
+}
+
+test "a negotiator isn't mailed of a rival's call that leaves their offer an hour" {
+  play(() => {
+    Team { ann, bo, .. } = set_up_team()
+    (_, birch) = (offer(ann, "Acme", [9, 10]), offer(bo, "Birch", [10, 11]))
+    (delay, hour) = each((24h + 30m, 11), (0s, 10))
+    wait(delay)
+    expect mail_from(() => choose(bo, birch, hour)) == [("lee", booked, birch)]
+  })
+}
