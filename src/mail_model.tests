@@ -47,7 +47,7 @@ fn Seen.person(self, name: Str) -> Person {
 fn Seen.free_hours(self, id: Str) -> List<Hour> { @calendar.board.free_hours(id, @calendar.now) }
 fn Seen.is_short(self, id: Str) -> Bool { @calendar.board.spare(id, @calendar.now) < 0 }
 
-type Event = booked | canceled | withdrawn | fell_short | lost_an_hour
+type Event = booked | canceled | withdrawn | fell_short | lost_an_hour | ran_out
 
 table subject(event: Event) -> Str {
   :booked       => "A contract call has been booked"
@@ -55,6 +55,7 @@ table subject(event: Event) -> Str {
   :withdrawn    => "Your offer has been withdrawn"
   :fell_short   => "Your offer needs another hour"
   :lost_an_hour => "An hour in your offer has been taken back"
+  :ran_out      => "Your offer has no hours left"
 }
 
 fn what_befell(listed: ListedOffer, before: Seen, after: Seen) -> Event? {
@@ -69,6 +70,10 @@ fn what_befell(listed: ListedOffer, before: Seen, after: Seen) -> Event? {
 
   had = before.free_hours(listed.id)
   if had.any(hour => not after.calendar.posted.has(hour)) { return :lost_an_hour }
+
+  // Whatever took them, unless it was the clock.
+  had_some_to_come = had.any(hour => hour > after.calendar.now)
+  if had_some_to_come and after.free_hours(listed.id).is_empty() { return :ran_out }
   if after.is_short(listed.id) and not before.is_short(listed.id) { return :fell_short }
   none
 }
