@@ -17,6 +17,7 @@ pub table News | subject: Str {
   withdrawn    | "Your offer has been withdrawn"
   canceled     | "A contract call has been canceled"
   taken_back   | "An hour in your offer has been taken back"
+  ran_out      | "Your offer has no hours left"
 }
 
 data Notice { user_id: Text, offer_id: Text, news: News }

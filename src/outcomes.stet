@@ -25,11 +25,16 @@ export mutation confirm(user: User, edit db: State, edit tx: Tx, id: Text, hour:
   guarantee.check_free(db, hour, tx.now)
   if not db.board.holds(id, hour) { fail calls.invalid("That hour isn't part of this offer.") }
 
+  // Only a rival that the clock has left short can be down to this one hour.
+  stranded =
+    db.board.rivals(id, tx.now).filter(rival => db.board.free_hours(rival, tx.now) == [hour])
+
   // There's no need to ask whether the other offers can spare it.
   proof board.booking_hurts_nobody(db.board, id, hour, tx.now)
   db.board = db.board.after_booking(id, hour)
   db.offers.put(id, Offer { ..offer, status: :booked(hour), decided_by: tx.user_id })
   notices.tell(edit tx, db, id, :booked)
+  for rival in stranded { notices.tell(edit tx, db, rival, :ran_out) }
 }
 
 export mutation withdraw(user: User, edit db: State, edit tx: Tx, id: Text) {
