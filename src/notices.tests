@@ -5,7 +5,7 @@ import ./main { play }
 import ./offers
 import ./outcomes
 import ./people { invited }
-import ./team { Team, choose, mail_from, march, offer, set_up_team, tuesday }
+import ./team { Team, choose, mail_from, march, offer, set_disabled, set_up_team, tuesday }
 
 with scenarios
 
@@ -127,5 +127,46 @@ test "a negotiator isn't mailed of a rival's call that leaves their offer an hou
     (delay, hour) = each((24h + 30m, 11), (0s, 10))
     wait(delay)
     expect mail_from(() => choose(bo, birch, hour)) == [("lee", booked, birch)]
+  })
+}
+
+const still_open = "A disabled colleague's offer is still open"
+
+test "the admin gets the mail about a disabled negotiator's offers" {
+  play(() => {
+    Team { lee, ann, .. } = set_up_team()
+    (acme, delta) = (offer(ann, "Acme", [9]), offer(ann, "Delta", [13, 14]))
+    ann.send(Server.outcomes.withdraw(offer(ann, "Cobalt", [11])))
+    since = checkpoint()
+    expect mail_from(() => set_disabled(lee, "Ann", true))
+      == [("admin", still_open, acme), ("admin", still_open, delta)]
+    expect mail_from(() => set_disabled(lee, "Ann", true)).is_empty()
+    expect mail_from(() => take_back(lee, 14))
+      == [("admin", "An hour in a disabled colleague's offer has been taken back", delta)]
+    expect mail_from(() => wait(24h + 29m))
+      == [("admin", "A disabled colleague's offer needs another hour", acme)]
+    expect since.places_reached("Acme").is_empty() and since.places_reached("Delta").is_empty()
+  })
+}
+
+test "the admin who disables someone is mailed too, until they enable them again" {
+  play(() => {
+    Team { lee, ann, .. } = set_up_team()
+    (admin, acme) = (signed_in("admin"), offer(ann, "Acme", [9, 10]))
+    expect mail_from(() => set_disabled(admin, "Ann", true)) == [("admin", still_open, acme)]
+    expect mail_from(() => set_disabled(admin, "Ann", false)).is_empty()
+    expect mail_from(() => take_back(lee, 10)) == [("ann", taken_back, acme)]
+  })
+}
+
+test "an admin who posted the hour of a disabled colleague's call gets one mail about it" {
+  play(() => {
+    Team { lee, ann, .. } = set_up_team()
+    _ = signed_in("admin").send(Server.hours.post(tuesday([15])))
+    acme = offer(ann, "Acme", [15])
+    _ = mail_from(() => choose(ann, acme, 15))
+    expect mail_from(() => set_disabled(lee, "Ann", true)).is_empty()
+    expect mail_from(() => lee.send(Server.outcomes.cancel(acme)))
+      == [("admin", "{canceled} for a disabled colleague's offer", acme)]
   })
 }

@@ -4,7 +4,7 @@ import time
 import server/scenarios { TestClient, checkpoint, last_as_reply, wait }
 import ../share/customer { Customer, CustomerName }
 import ../share/hour { Hour }
-import ./people { invited }
+import ./people { id_of, invited }
 import ./account { sign_in_by_form }
 import ./hours
 import ./offers
@@ -42,6 +42,10 @@ pub fn offer(negotiator: TestClient, name: CustomerName, hours: [Int]) -> Text {
 
 pub fn choose(negotiator: TestClient, offer_id: Str, hour: Int) {
   negotiator.send(Server.outcomes.confirm(offer_id, march(2, hour)))
+}
+
+pub fn set_disabled(staff: TestClient, name: Str, is_disabled: Bool) {
+  staff.send(Server.people.set_disabled(id_of(staff, name), is_disabled))
 }
 
 // Each open offer's free hours, as hours of the day, with the oldest offer first.
