@@ -47,15 +47,22 @@ fn Seen.person(self, name: Str) -> Person {
 fn Seen.free_hours(self, id: Str) -> List<Hour> { @calendar.board.free_hours(id, @calendar.now) }
 fn Seen.is_short(self, id: Str) -> Bool { @calendar.board.spare(id, @calendar.now) < 0 }
 
-type Event = booked | canceled | withdrawn | fell_short | lost_an_hour | ran_out
+type Event = booked | canceled | withdrawn | fell_short | lost_an_hour | ran_out | left_behind
 
-table subject(event: Event) -> Str {
-  :booked       => "A contract call has been booked"
-  :canceled     => "A contract call has been canceled"
-  :withdrawn    => "Your offer has been withdrawn"
-  :fell_short   => "Your offer needs another hour"
-  :lost_an_hour => "An hour in your offer has been taken back"
-  :ran_out      => "Your offer has no hours left"
+table subject(event: Event, is_stand_in: Bool) -> Str {
+  :booked       | false => "A contract call has been booked"
+  :canceled     | false => "A contract call has been canceled"
+  :withdrawn    | false => "Your offer has been withdrawn"
+  :fell_short   | false => "Your offer needs another hour"
+  :lost_an_hour | false => "An hour in your offer has been taken back"
+  :ran_out      | false => "Your offer has no hours left"
+  :booked       | true  => "A contract call has been booked for a disabled colleague's offer"
+  :canceled     | true  => "A contract call has been canceled for a disabled colleague's offer"
+  :withdrawn    | true  => "A disabled colleague's offer has been withdrawn"
+  :fell_short   | true  => "A disabled colleague's offer needs another hour"
+  :lost_an_hour | true  => "An hour in a disabled colleague's offer has been taken back"
+  :ran_out      | true  => "A disabled colleague's offer has no hours left"
+  :left_behind  | _     => "A disabled colleague's offer is still open"
 }
 
 fn what_befell(listed: ListedOffer, before: Seen, after: Seen) -> Event? {
@@ -66,6 +73,11 @@ fn what_befell(listed: ListedOffer, before: Seen, after: Seen) -> Event? {
     (:open, :withdrawn) => return :withdrawn
     (:open, :open) => {}
     else => return none
+  }
+
+  if after.person(listed.negotiator).is_disabled
+      and not before.person(listed.negotiator).is_disabled {
+    return :left_behind
   }
 
   had = before.free_hours(listed.id)
@@ -84,12 +96,14 @@ fn mail_due(before: Seen, after: Seen, actor: Str, posters: Map<Hour, Text>) -> 
     event = what_befell(listed, before, after) else continue
     for person in after.people {
       name = person.name.lower_ascii()
-      if person.is_disabled or person.is_invited or name == actor { continue }
+      if person.is_disabled or person.is_invited { continue }
+      if name == actor and event is not :left_behind { continue }
 
+      is_stand_in = person.role is :admin and after.person(listed.negotiator).is_disabled
       is_at_call = listed.call is some(hour)
         and (person.role is :lawyer or (person.role is :admin and posters.get(hour) == name))
-      if person.name == listed.negotiator or is_at_call {
-        due.push((name, subject(event), listed.id))
+      if person.name == listed.negotiator or is_stand_in or is_at_call {
+        due.push((name, subject(event, is_stand_in), listed.id))
       }
     }
   }
