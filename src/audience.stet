@@ -3,25 +3,31 @@ import server/members { Member }
 import ./roles { Role }
 
 pub data Occasion {
-  negotiator_id: Text,
+  negotiator: Member,
   posted_by: Text?,  // If it's a call that was booked or canceled, whoever posted its hour.
-  done_by: Text,
+  done_by: Text?,    // Someone who knows already, since they did it.
 }
 
 // Returns the ids of those to mail. It's a Set, so nobody is mailed twice for having two reasons.
 pub fn readers(everyone: [Member], occasion: Occasion) -> Set<Text> {
-  spec others = everyone.filter(it => not it.disabled and not it.invited and it.id != occasion.done_by)
+  spec others =
+    everyone.filter(it => not it.disabled and not it.invited and it.id != occasion.done_by)
 
   // No lawyer misses a call, and no negotiator misses what someone else did to their offer.
   claim every member in others {
     if member.role == Role.lawyer.rank() and occasion.posted_by is not none { result.has(member.id) }
   }
 
-  claim every member in others { if member.id == occasion.negotiator_id { result.has(member.id) } }
+  claim every member in others { if member.id == occasion.negotiator.id { result.has(member.id) } }
+
+  // A disabled negotiator's customer isn't forgotten.
+  claim every member in others {
+    if member.role == Role.admin.rank() and occasion.negotiator.disabled { result.has(member.id) }
+  }
 
   // Nobody is sent a link that they can't open, or told of what they did themselves.
   claim every id in result {
-    others.any(it => it.id == id and (id == occasion.negotiator_id or it.role >= Role.lawyer.rank()))
+    others.any(it => it.id == id and (id == occasion.negotiator.id or it.role >= Role.lawyer.rank()))
   }
 
   Set.of(everyone.filter(member => occasion.concerns(member)).map(member => copy member.id))
@@ -29,10 +35,15 @@ pub fn readers(everyone: [Member], occasion: Occasion) -> Set<Text> {
 
 fn Occasion.concerns(self, member: Member) -> Bool {
   if member.disabled or member.invited or member.id == @done_by { return false }
-  if member.id == @negotiator_id { return true }
+  if member.id == @negotiator.id or @has_stand_in(member) { return true }
   match roles.with_rank(member.role) {
     :negotiator => false
     :lawyer => @posted_by is not none
     :admin => @posted_by == member.id
   }
+}
+
+// Whether this member gets the negotiator's mail in their place.
+pub fn Occasion.has_stand_in(self, member: Member) -> Bool {
+  @negotiator.disabled and roles.with_rank(member.role) is :admin
 }

@@ -6,21 +6,33 @@ import smtp
 import server/backend
 import server/jobs
 import server/mail
+import server/members { Member }
 import server/saved_state { Tx }
+import ./access
 import ./audience { Occasion }
 import ./mail_settings
 import ./state { Offer, State, database }
 
-pub table News | subject: Str {
-  short        | "Your offer needs another hour"
-  booked       | "A contract call has been booked"
-  withdrawn    | "Your offer has been withdrawn"
-  canceled     | "A contract call has been canceled"
-  taken_back   | "An hour in your offer has been taken back"
-  ran_out      | "Your offer has no hours left"
+pub type News = short | booked | withdrawn | canceled | taken_back | ran_out | left_behind
+
+// An admin is standing in if the offer's negotiator is disabled.
+table subject_of(news: News, is_standing_in: Bool) -> Str {
+  :short       | false => "Your offer needs another hour"
+  :short       | true  => "A disabled colleague's offer needs another hour"
+  :booked      | false => "A contract call has been booked"
+  :booked      | true  => "A contract call has been booked for a disabled colleague's offer"
+  :withdrawn   | false => "Your offer has been withdrawn"
+  :withdrawn   | true  => "A disabled colleague's offer has been withdrawn"
+  :canceled    | false => "A contract call has been canceled"
+  :canceled    | true  => "A contract call has been canceled for a disabled colleague's offer"
+  :taken_back  | false => "An hour in your offer has been taken back"
+  :taken_back  | true  => "An hour in a disabled colleague's offer has been taken back"
+  :ran_out     | false => "Your offer has no hours left"
+  :ran_out     | true  => "A disabled colleague's offer has no hours left"
+  :left_behind | _     => "A disabled colleague's offer is still open"
 }
 
-data Notice { user_id: Text, offer_id: Text, news: News }
+data Notice { user_id: Text, offer_id: Text, news: News, is_standing_in: Bool = false }
 Notice is Json { is_saved = true }
 
 data Notices {}
@@ -39,14 +51,21 @@ pub fn add_jobs(edit router: backend.Router) {
 pub fn tell(edit tx: Tx, db: State, offer_id: Str, news: News) {
   offer = db.offers.get(offer_id) else panic("an offer is never removed")
   occasion = Occasion {
-    negotiator_id: offer.negotiator_id,
+    negotiator: member_with(tx, offer.negotiator_id),
     posted_by: poster_of_call(db, offer),
-    done_by: tx.user_id,
+
+    // Whoever disables a negotiator may not know that they have open offers.
+    done_by: if news is :left_behind { none } else { tx.user_id },
   }
 
   for user_id in audience.readers(tx.members.list().items, occasion) {
-    Notices {}.add(edit tx, user_id, Notice { user_id, offer_id, news })
+    is_standing_in = occasion.has_stand_in(member_with(tx, user_id))
+    Notices {}.add(edit tx, user_id, Notice { user_id, offer_id, news, is_standing_in })
   }
+}
+
+fn member_with(tx: Tx, id: Str) -> Member {
+  tx.members.get(id) else panic("nobody who has signed in is removed")
 }
 
 fn poster_of_call(db: State, offer: Offer) -> Text? {
@@ -67,7 +86,9 @@ fn warn_of_short_offers(edit db: State, edit tx: Tx) {
 
 // If this fails, it's called again later.
 fn send(job: jobs.Job<Notice>) {
-  Notice { user_id, offer_id, news } = job.value
+  claim never uses access.customer
+
+  Notice { user_id, offer_id, news, is_standing_in } = job.value
   member = database.members().get(user_id) else return
   if member.disabled { return }
 
@@ -75,11 +96,12 @@ fn send(job: jobs.Job<Notice>) {
     else fail jobs.give_up(error.other("that address can't be mailed"))
   mailer = mail_settings.mailer()
   link: Href = "{mail_settings.site_url()}/offers/{offer_id}"
+  subject = subject_of(news, is_standing_in)
   message = smtp.Mail {
     sender: smtp.Mailbox { name: "Times to Offer", address: mailer.sender },
     to: [smtp.Mailbox { name: "", address }],
-    subject: news.subject,
-    text: "{news.subject}:\n\n{link}\n",
+    subject,
+    text: "{subject}:\n\n{link}\n",
   }
 
   jobs.require_sent(mail.try_send_smtp(mailer.relay, job.idempotency_key, message))

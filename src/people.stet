@@ -11,6 +11,7 @@ import server/password_reset
 import ./account
 import ./account { UserName }
 import ./account_mail
+import ./notices
 import ./roles
 import ./roles { Role }
 import ./state { database, State }
@@ -82,16 +83,25 @@ export mutation set_role(staff: Staff, edit _db: State, edit tx: Tx, id: Text, r
   members.set_role(edit tx, id, role.rank(), members.as_staff(staff), database)
 }
 
-// For someone who has left. They're signed out and can't sign in, and their rows stay.
+// For someone who has left. They're signed out and can't sign in, and their rows stay. The
+// admins look after their open offers.
 export mutation set_disabled(
   staff: Staff,
-  edit _db: State,
+  edit db: State,
   edit tx: Tx,
   id: Text,
   is_disabled: Bool,
 ) {
   if is_disabled {
+    was_disabled = tx.members.get(id)?.disabled == true
     members.disable(edit tx, id, members.as_staff(staff), database)
+    if was_disabled { return }
+
+    for offer_id, _ in db.board.offers {
+      if db.offers.get(offer_id)?.negotiator_id == id {
+        notices.tell(edit tx, db, offer_id, :left_behind)
+      }
+    }
   } else {
     members.enable(edit tx, id, members.as_staff(staff), database)
   }
