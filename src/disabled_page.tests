@@ -1,11 +1,11 @@
 // What the page shows of an open offer whose negotiator has been disabled.
-import test_tabs { css }
+import test_tabs { BrowserTab, css }
 import server/scenarios { becomes_true }
 import ./account { signed_in }
 import ./hours
 import ./main { play }
 import ./outcomes
-import ./team { Team, march, offer, open_offers, set_disabled, set_up_team }
+import ./team { Team, choose, march, offer, open_offers, set_disabled, set_up_team }
 
 with scenarios, test_tabs
 
@@ -39,5 +39,59 @@ test "an offer's open screen follows its negotiator being disabled and enabled" 
     expect becomes_true(5s, () => tab.is_visible(only_admins))
     set_disabled(admin, "Ann", false)
     expect becomes_true(5s, () => not tab.screen().lower_ascii().contains("disabled"))
+  })
+}
+
+// Whether each row or card that lists one of Ann's offers says that she's disabled.
+fn marks(tab: BrowserTab) -> List<Bool> {
+  tab.texts(css(".offer-card, tbody tr:has(.row-link), li:has(> .avatar)"))
+    .filter(listing => listing.contains("Ann"))
+    .map(listing => listing.contains("Ann Disabled"))
+}
+
+test "wherever an open offer is listed, staff and nobody else see that its negotiator is disabled" {
+  play(() => {
+    Team { lee, ann, bo } = set_up_team()
+    choose(ann, offer(ann, "Cobalt", [14]), 14)
+    (acme, birch) = (offer(ann, "Acme", [9, 10]), offer(bo, "Birch", [10, 11]))
+    set_disabled(lee, "Ann", true)
+    is_disabled = each(true, false)
+    set_disabled(lee, "Ann", is_disabled)
+
+    for staff in [lee, signed_in("admin")] {
+      tab = staff.open_tab("/offers/{acme}")
+      expect tab.is_visible(only_admins) == is_disabled
+      tab.visit("/offers/{birch}")
+      expect marks(tab) == [is_disabled] and not tab.screen().contains("is disabled")
+      tab.visit("/offers")
+      expect marks(tab) == [is_disabled, false]  // The second has been booked.
+      tab.visit("/")
+      expect marks(tab) == [is_disabled]
+      expect tab.count(css(".offer-card"), showing: "Disabled") == if is_disabled { 1 } else { 0 }
+      tab.click("Tue, Mar 2, 10:00 AM: 2 offers")
+      expect tab.has_text(css("dialog ul"), "Ann Disabled") == is_disabled
+    }
+
+    expect lee.open_tab("/offers/{acme}/hours").is_visible(only_admins) == is_disabled
+    rival = bo.open_tab("/offers/{birch}")
+    expect marks(rival) == [false]
+  })
+}
+
+test "a refusal and the hour's dialog both say to ask someone who can add an hour" {
+  play(() => {
+    Team { lee, ann, bo } = set_up_team()
+    _ = (offer(ann, "Acme", [9, 10]), offer(bo, "Birch", [10, 11]))
+    set_disabled(lee, "Ann", true)
+    (staff, hour, advice) = each(
+      (lee, 9, "Ann is disabled, so ask an admin to add another hour first."),
+      (lee, 11, "to be added"),
+      (signed_in("admin"), 9, "Ann is disabled, so add another hour yourself first."),
+    )
+
+    expect staff.send(Server.hours.take_back(march(2, hour))) fails e and e.message.contains(advice)
+    tab = staff.open_tab("/")
+    tab.click("Tue, Mar 2, {hour}:00 AM: 1 offer")
+    expect tab.has_text(css("dialog .alert"), advice)
   })
 }
