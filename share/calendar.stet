@@ -22,6 +22,21 @@ pub fn OfferSummary.in_words(self) -> Text {
   if @customer is some(customer) { "{owner} offer to {customer.name}" } else { "{owner} offer" }
 }
 
+// Says who can add an hour to the offers that need one. Returns none if their negotiators all can.
+pub fn advice_if_disabled(
+  needing: [OfferSummary],
+  left_behind: Set<Text>,
+  is_admin: Bool,
+) -> Text? {
+  disabled = needing.filter(offer => left_behind.has(offer.id))
+  names = Set.of(disabled.map(offer => copy offer.negotiator)).into_list()
+  if names.is_empty() { return none }
+
+  verb = if names.size == 1 { "is" } else { "are" }
+  remedy = if is_admin { "add another hour yourself" } else { "ask an admin to add another hour" }
+  "{names.join(" and ")} {verb} disabled, so {remedy} first."
+}
+
 pub fn Calendar.call_at(self, hour: Hour) -> OfferSummary? {
   @calls.first_where(call => call.hour == hour)?.offer
 }

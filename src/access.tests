@@ -3,7 +3,7 @@ import server/scenarios { Reply, TestClient, anonymous }
 import server/two_worlds
 import ./account { signed_in }
 import ./main { play }
-import ./people { invited }
+import ./people { id_of, invited }
 import ./team { Team, booked_calls, choose, set_up_team, tuesday }
 import ./hours
 import ./offers
@@ -18,6 +18,7 @@ test "each route keeps users apart" with scenarios {
     :shared("/_calls/reset/*"),
     :shared("/_calls/zones/matching"),
     :shared("/_calls/overview/calendar"),
+    :shared("/_calls/overview/left_behind"),
   ])
 }
 
@@ -117,6 +118,29 @@ test "nothing that a rival reads or is refused tells them who the customer is" w
     expect team.offer(bo, "Birch", [9, 10]) fails _
     expect bo.send(Server.hours.post(tuesday([9]))) fails _
   })
+}
+
+// Ann's own password tells her, so this scene guesses at it too.
+test "only staff can tell that an offer's negotiator is disabled" with scenarios {
+  set_time_limit(5m)
+  two_worlds.run(
+    play,
+    worlds => {
+      Team { lee, ann, bo } = set_up_team()
+      _ = team.offer(ann, "Acme", [9])
+      ann_id = id_of(lee, "Ann")
+      _ = worlds.secretly_either(
+        owner: lee,
+        outsiders: [bo, anonymous()],
+        () => lee.post_call(Server.people.set_disabled(ann_id, true)),
+        () => lee.post_call(Server.people.set_disabled(ann_id, false)),
+      )
+
+      expect team.offer(bo, "Birch", [9, 10]) fails _
+      expect anonymous().send(Server.account.sign_in("ann@example.com", "a-wrong-one")) fails _
+    },
+    except: ["POST /_calls/account/sign_in"],
+  )
 }
 
 // List what a lower role may use after `except`, so that a route that's added later is refused too.

@@ -15,10 +15,14 @@ pub fn readers(everyone: [Member], occasion: Occasion) -> Set<Text> {
 
   // No lawyer misses a call, and no negotiator misses what someone else did to their offer.
   claim every member in others {
-    if member.role == Role.lawyer.rank() and occasion.posted_by is not none { result.has(member.id) }
+    if member.role == Role.lawyer.rank() and occasion.posted_by is not none {
+      result.has(member.id)
+    }
   }
 
-  claim every member in others { if member.id == occasion.negotiator.id { result.has(member.id) } }
+  claim every member in others {
+    if member.id == occasion.negotiator.id { result.has(member.id) }
+  }
 
   // A disabled negotiator's customer isn't forgotten.
   claim every member in others {
@@ -27,7 +31,9 @@ pub fn readers(everyone: [Member], occasion: Occasion) -> Set<Text> {
 
   // Nobody is sent a link that they can't open, or told of what they did themselves.
   claim every id in result {
-    others.any(it => it.id == id and (id == occasion.negotiator.id or it.role >= Role.lawyer.rank()))
+    others.any(
+      it => it.id == id and (id == occasion.negotiator.id or it.role >= Role.lawyer.rank())
+    )
   }
 
   Set.of(everyone.filter(member => occasion.concerns(member)).map(member => copy member.id))

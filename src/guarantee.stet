@@ -1,8 +1,10 @@
 // Refuses a change that would break the guarantee, and says why. The sums are in share/board.stet.
 import calls
-import server/backend { User }
+import server/backend { Tx, User }
 import ../share/board { Board, max_offer_hours }
+import ../share/calendar { advice_if_disabled }
 import ../share/hour { Hour }
+import ./access
 import ./account
 import ./overview
 import ./state { State }
@@ -45,11 +47,15 @@ pub fn set_hours(edit db: State, user: User, id: Str, hours: [Hour], now: Moment
 }
 
 // Takes an hour out of every offer, unless one of them needs it.
-pub fn release_hour(edit db: State, user: User, hour: Hour, now: Moment) {
-  needing = db.board.offers_needing(hour, now)
+pub fn release_hour(edit db: State, tx: Tx, user: User, hour: Hour) {
+  needing = db.board.offers_needing(hour, tx.now)
   if not needing.is_empty() {
+    summaries = needing.map(id => overview.summary(db, user, id))
+    left_behind = overview.left_behind_in(db, tx.members)
+    advice = advice_if_disabled(summaries, left_behind, access.is_admin(user))
+      else "Ask for another to be added first."
     fail calls.invalid(
-      "That would leave {offers_in_words(db, user, needing)} with too few hours. Ask for another to be added first."
+      "That would leave {offers_in_words(db, user, needing)} with too few hours. {advice}"
     )
   }
 

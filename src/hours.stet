@@ -37,7 +37,7 @@ export mutation take_back(staff: Staff, edit db: State, edit tx: Tx, hour: Hour)
   }
 
   losing = db.board.offers.keys().filter(id => db.board.holds(id, hour))
-  guarantee.release_hour(edit db, User.of_staff(staff), hour, tx.now)
+  guarantee.release_hour(edit db, tx, User.of_staff(staff), hour)
   db.hours.remove(hour)
   for id in losing { notices.tell(edit tx, db, id, :taken_back) }
 }

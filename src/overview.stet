@@ -1,6 +1,7 @@
 // The queries that the screens draw from.
 import calls
 import server/backend { Now, User }
+import server/members { Members }
 import server/store
 import ../share/calendar { BookedCall, Calendar, OfferSummary }
 import ../share/customer { Customer }
@@ -8,7 +9,7 @@ import ../share/hour { Hour, hour_at }
 import ../share/status { Status }
 import ./access
 import ./account
-import ./state { Offer, OfferIndexes, State }
+import ./state { Offer, OfferIndexes, State, database }
 
 // This reaches the start of the current week in any time zone.
 const days_shown_before = 8
@@ -45,6 +46,22 @@ pub fn summary(db: State, user: User, id: Str) -> OfferSummary {
     is_mine: saved.negotiator_id == user.id,
     customer: access.customer(db, user, id),
   }
+}
+
+// The ids of the open offers whose negotiators are disabled, which only staff are told. This isn't
+// part of the calendar, since a query that takes the State can't read the accounts.
+export query left_behind(user: User) -> Set<Text> {
+  claim never uses access.customer
+
+  if not access.is_staff(user) { return Set() }
+  left_behind_in(database.state(), database.members())
+}
+
+pub fn left_behind_in(db: State, accounts: Members) -> Set<Text> {
+  Set.of(db.board.offers.keys().filter(id => {
+    saved = db.offers.get(id) else panic("the board has only saved offers")
+    accounts.get(saved.negotiator_id)?.disabled == true
+  }))
 }
 
 pub data OfferDetail {

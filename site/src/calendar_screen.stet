@@ -16,6 +16,7 @@ import ./week_grid { WeekGrid }
 view CalendarScreen(edit day: Date? = none) at "/" in Shell {
   live me = await Server.account.me()
   live calendar = await Server.overview.calendar()
+  live left_behind = await Server.overview.left_behind()
 
   // This is a var so that the week stays put when someone else books its last free hour.
   var first_day = opening_day(@calendar)
@@ -63,12 +64,19 @@ view CalendarScreen(edit day: Date? = none) at "/" in Shell {
       </div>
       <OpenOffers
         calendar={@calendar}
+        left_behind={@left_behind}
         title={if @me.is_staff { "Open offers" } else { "Your open offers" }}
         on.point={@pointed_offer = value}
       />
     </div>
     if @opened is some(hour) {
-      <HourDialog calendar={@calendar} hour={hour} me={@me} on.close={@opened = none}/>
+      <HourDialog
+        calendar={@calendar}
+        left_behind={@left_behind}
+        hour={hour}
+        me={@me}
+        on.close={@opened = none}
+      />
     }
     if @pattern_purpose is some(purpose) {
       <PatternDialog purpose={purpose} now={@calendar.now} on.close={@pattern_purpose = none}/>

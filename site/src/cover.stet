@@ -4,7 +4,7 @@ import ./offer_list { OfferList }
 import ./standing { Meter, Standing, StandingBadge }
 import ./times { hour_text }
 
-pub view Cover(id: Str, calendar: Calendar) {
+pub view Cover(id: Str, calendar: Calendar, left_behind: Set<Text>) {
   live current = Standing(calendar.board, id, calendar.now)
 
   <div class="card stack cover">
@@ -19,7 +19,7 @@ pub view Cover(id: Str, calendar: Calendar) {
     }
     if not @current.rivals.is_empty() {
       <h3>"Rivals"</h3>
-      <OfferList offers={calendar.offers_with(@current.rivals)}/>
+      <OfferList offers={calendar.offers_with(@current.rivals)} left_behind={left_behind}/>
     }
   </div>
 }

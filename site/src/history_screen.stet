@@ -3,11 +3,14 @@ import locale
 import extra/data_table { DataTable, column }
 import ../../src/account
 import ../../src/history { Stage }
+import ../../src/overview
 import ./layout { Shell }
+import ./offer_list { Negotiator }
 
 view HistoryScreen() at "/offers" in Shell {
   live me = await Server.account.me()
   live offers = await Server.history.list()
+  live left_behind = await Server.overview.left_behind()
   live columns = [
     column("customer", "Customer", cell_class: "wrap"),
     column("negotiator", "Negotiator", filter: @me.is_staff, hidden: not @me.is_staff),
@@ -26,6 +29,10 @@ view HistoryScreen() at "/offers" in Shell {
       view cell(offer, field) {
         match field {
           "customer" => <a class="row-link" href="/offers/{offer.id}">{offer.customer}</a>
+          "negotiator" => <Negotiator
+            name={offer.negotiator}
+            is_disabled={@left_behind.has(offer.id)}
+          />
           "stage" => <StageBadge stage={offer.stage}/>
           "made_at" => "{locale.moment_date(offer.made_at)}"
           else => "{@table.cell_text(offer, field)}"

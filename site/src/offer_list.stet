@@ -7,7 +7,8 @@ pub fn in_words(offers: [OfferSummary]) -> Text {
   locale.list(offers.map(offer => offer.in_words()))
 }
 
-pub view OfferList(offers: [OfferSummary]) {
+// `left_behind` has the ids of the open offers whose negotiators are disabled.
+pub view OfferList(offers: [OfferSummary], left_behind: Set<Text>) {
   <ul class="list">
     for offer in offers {
       <li>
@@ -18,9 +19,20 @@ pub view OfferList(offers: [OfferSummary]) {
           } else {
             "A colleague's customer"
           }
-          <small>{offer.negotiator}</small>
+          <small>
+            <Negotiator name={offer.negotiator} is_disabled={left_behind.has(offer.id)}/>
+          </small>
         </div>
       </li>
     }
   </ul>
+}
+
+pub view Negotiator(name: Str, is_disabled: Bool) {
+  {name}
+  if is_disabled { " "<span class="badge danger">"Disabled"</span> }
+}
+
+pub fn only_for_admins(negotiator: Str) -> Text {
+  "{negotiator} is disabled, so only an admin can change this offer."
 }

@@ -8,11 +8,13 @@ import ./cover { Cover, ShortWarning }
 import ./customer_dialog { CustomerDialog }
 import ./layout { Shell }
 import ./message { MessageCard }
+import ./offer_list { only_for_admins }
 import ./outcome { Outcome }
 
 view OfferScreen(id: Text) at "/offers/{id}" in Shell {
   live offer = await Server.overview.offer(id)
   live calendar = await Server.overview.calendar()
+  live left_behind = await Server.overview.left_behind()
   live free = @calendar.board.free_hours(id, @calendar.now)
   var is_editing = false
 
@@ -40,6 +42,9 @@ view OfferScreen(id: Text) at "/offers/{id}" in Shell {
     <div class="with-aside">
       <div class="stack">
         if @offer.status is :open {
+          if @left_behind.has(id) {
+            <div class="alert warning">{only_for_admins(@offer.negotiator)}</div>
+          }
           <ShortWarning id={id} calendar={@calendar}/>
           <Choices offer={@offer} calendar={@calendar}/>
           if @offer.may_change and not @free.is_empty() {
@@ -50,7 +55,9 @@ view OfferScreen(id: Text) at "/offers/{id}" in Shell {
         }
       </div>
       <aside class="stack">
-        if @offer.status is :open { <Cover id={id} calendar={@calendar}/> }
+        if @offer.status is :open {
+          <Cover id={id} calendar={@calendar} left_behind={@left_behind}/>
+        }
         if not @offer.customer.note.is_blank() {
           <div class="card stack">
             <h2>"Note for the lawyer"</h2>

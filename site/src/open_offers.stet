@@ -1,10 +1,11 @@
 // The cards beside the calendar, which show what's left of each open offer.
 import ../../share/calendar { Calendar, OfferSummary }
+import ./offer_list { Negotiator }
 import ./standing { Meter, Standing, StandingBadge }
 import ./times { hour_text }
 
 // Lists the offers that the viewer may see, with the short ones first.
-pub view OpenOffers(calendar: Calendar, title: Str, on.point: Text?) {
+pub view OpenOffers(calendar: Calendar, left_behind: Set<Text>, title: Str, on.point: Text?) {
   live shown = calendar.offers
     .filter(offer => offer.customer is not none)
     .sorted_by(offer => min(0, calendar.board.spare(offer.id, calendar.now)))
@@ -18,6 +19,7 @@ pub view OpenOffers(calendar: Calendar, title: Str, on.point: Text?) {
       <OfferCard
         offer={offer}
         standing={Standing(calendar.board, offer.id, calendar.now)}
+        is_left_behind={left_behind.has(offer.id)}
         on.pointerenter={on.point(offer.id)}
         on.pointerleave={on.point(none)}
       />
@@ -28,12 +30,16 @@ pub view OpenOffers(calendar: Calendar, title: Str, on.point: Text?) {
   </aside>
 }
 
-view OfferCard(offer: OfferSummary, standing: Standing, ...article) {
+view OfferCard(offer: OfferSummary, standing: Standing, is_left_behind: Bool, ...article) {
   <article class="card offer-card" class.short={standing.spare < 0} ...>
     <div class="top">
       <div>
         <h3><a href="/offers/{offer.id}">{offer.customer?.name else ""}</a></h3>
-        if not offer.is_mine { <small class="muted">{offer.negotiator}</small> }
+        if not offer.is_mine {
+          <small class="muted">
+            <Negotiator name={offer.negotiator} is_disabled={is_left_behind}/>
+          </small>
+        }
       </div>
       <StandingBadge standing={standing}/>
     </div>

@@ -8,6 +8,7 @@ import ../../src/overview { OfferDetail }
 import ./customer_fields { CustomerFields }
 import ./hour_picker { HourPicker }
 import ./layout { Shell }
+import ./offer_list { only_for_admins }
 import ./proposal { Picks, Proposal }
 
 view NewOfferScreen() at "/new-offer" in Shell {
@@ -62,10 +63,11 @@ view NewOffer(calendar: Calendar, known: Customer? = none) {
 view ChangeHoursScreen(id: Text) at "/offers/{id}/hours" in Shell {
   live offer = await Server.overview.offer(id)
   live calendar = await Server.overview.calendar()
+  live left_behind = await Server.overview.left_behind()
 
   <title>"Change the hours"</title>
   <main class="flow">
-    if why_fixed(@offer) is some(reason) {
+    if why_fixed(@offer, @left_behind) is some(reason) {
       <h1>{reason}</h1>
       <a href="/offers/{id}">"Go to the offer"</a>
     } else {
@@ -75,13 +77,11 @@ view ChangeHoursScreen(id: Text) at "/offers/{id}/hours" in Shell {
 }
 
 // Returns none if the viewer may change this offer's hours.
-fn why_fixed(offer: OfferDetail) -> Text? {
+fn why_fixed(offer: OfferDetail, left_behind: Set<Text>) -> Text? {
   if offer.status is not :open { return offer.status.explanation() }
-  if not offer.may_change {
-    return "Only {offer.negotiator} or an admin can change this offer."
-  }
-
-  none
+  if offer.may_change { return none }
+  if left_behind.has(offer.id) { return only_for_admins(offer.negotiator) }
+  "Only {offer.negotiator} or an admin can change this offer."
 }
 
 view ChangeHours(offer: OfferDetail, calendar: Calendar) {
