@@ -73,6 +73,15 @@ test "a short offer asks for another hour, and a rival is warned before taking i
   })
 }
 
+test "an hour that's in two of a colleague's offers names them once" {
+  play(() => {
+    Team { ann, bo, .. } = set_up_team()
+    _ = (offer(bo, "Birch", [9, 10, 11]), offer(bo, "Cobalt", [9, 10, 11]))
+    expect ann.open_tab("/offers/{offer(ann, "Acme", [9, 10, 13])}").texts(css(".choices small"))
+      == ["Also in 2 of Bo's offers", "Also in 2 of Bo's offers", "In no other offer"]
+  })
+}
+
 test "withdrawing asks first" {
   play(() => {
     Team { ann, .. } = set_up_team()
