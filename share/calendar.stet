@@ -4,7 +4,13 @@ import ./customer { Customer }
 import ./hour { Hour }
 
 // `customer` is none if the viewer may not know who that is.
-pub data OfferSummary { key id: Text, negotiator: Text, is_mine: Bool, customer: Customer? }
+pub data OfferSummary {
+  key id: Text,
+  negotiator_id: Text,
+  negotiator: Text,
+  is_mine: Bool,
+  customer: Customer?,
+}
 
 pub data BookedCall { key hour: Hour, offer: OfferSummary }
 
@@ -20,6 +26,22 @@ pub data Calendar {
 pub fn OfferSummary.in_words(self) -> Text {
   owner = if @is_mine { "your" } else { "{@negotiator}'s" }
   if @customer is some(customer) { "{owner} offer to {customer.name}" } else { "{owner} offer" }
+}
+
+// Names these offers, with each colleague once. It goes by their ids, since two may have one name.
+pub fn phrases_for(offers: [OfferSummary]) -> List<Text> {
+  offers
+    .group_by(offer => copy offer.negotiator_id)
+    .values()
+    .flat_map(group => phrases_for_one_person(group))
+}
+
+fn phrases_for_one_person(offers: [OfferSummary]) -> List<Text> {
+  if offers.size == 1 or offers[0].is_mine { return offers.map(offer => offer.in_words()) }
+
+  counted: Text = "{offers.size} of {offers[0].negotiator}'s offers"
+  customers = offers.filter_map(offer => offer.customer?.name)
+  [if customers.is_empty() { counted } else { "{counted} ({customers.join(" and ")})" }]
 }
 
 // Says who can add an hour to the offers that need one. Returns none if their negotiators all can.

@@ -2,7 +2,7 @@
 import calls
 import server/backend { Tx, User }
 import ../share/board { Board, max_offer_hours }
-import ../share/calendar { advice_if_disabled }
+import ../share/calendar { advice_if_disabled, phrases_for }
 import ../share/hour { Hour }
 import ./access
 import ./account
@@ -70,5 +70,5 @@ fn shortfall(board: Board, id: Str, now: Moment) -> Text {
 }
 
 fn offers_in_words(db: State, user: User, ids: [Text]) -> Text {
-  Set.of(ids.map(id => overview.summary(db, user, id).in_words())).into_list().join(" and ")
+  Set.of(phrases_for(ids.map(id => overview.summary(db, user, id)))).into_list().join(" and ")
 }

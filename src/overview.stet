@@ -42,6 +42,7 @@ pub fn summary(db: State, user: User, id: Str) -> OfferSummary {
   saved = db.offers.get(id) else panic("an offer is never removed")
   OfferSummary {
     id,
+    negotiator_id: saved.negotiator_id,
     negotiator: account.name_of(db, saved.negotiator_id),
     is_mine: saved.negotiator_id == user.id,
     customer: access.customer(db, user, id),

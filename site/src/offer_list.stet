@@ -1,11 +1,9 @@
 // Ways to name offers, of which the viewer may know just the negotiator.
 import avatar { Avatar }
 import locale
-import ../../share/calendar { OfferSummary }
+import ../../share/calendar { OfferSummary, phrases_for }
 
-pub fn in_words(offers: [OfferSummary]) -> Text {
-  locale.list(offers.map(offer => offer.in_words()))
-}
+pub fn in_words(offers: [OfferSummary]) -> Text { locale.list(phrases_for(offers)) }
 
 // `left_behind` has the ids of the open offers whose negotiators are disabled.
 pub view OfferList(offers: [OfferSummary], left_behind: Set<Text>) {
