@@ -128,6 +128,7 @@ test "only staff can tell that an offer's negotiator is disabled" with scenarios
     worlds => {
       Team { lee, ann, bo } = set_up_team()
       _ = team.offer(ann, "Acme", [9])
+      choose(ann, team.offer(ann, "Apex", [10]), 10)
       ann_id = id_of(lee, "Ann")
       _ = worlds.secretly_either(
         owner: lee,
@@ -136,7 +137,7 @@ test "only staff can tell that an offer's negotiator is disabled" with scenarios
         () => lee.post_call(Server.people.set_disabled(ann_id, false)),
       )
 
-      expect team.offer(bo, "Birch", [9, 10]) fails _
+      try_every_hour(bo)
       expect anonymous().send(Server.account.sign_in("ann@example.com", "a-wrong-one")) fails _
     },
     except: ["POST /_calls/account/sign_in"],
