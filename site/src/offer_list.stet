@@ -27,7 +27,7 @@ pub view OfferList(offers: [OfferSummary], left_behind: Set<Text>) {
 }
 
 pub view Negotiator(name: Str, is_disabled: Bool) {
-  {name}
+  <span>{name}</span>
   if is_disabled { " "<span class="badge danger">"Disabled"</span> }
 }
 
