@@ -65,12 +65,12 @@ test "each verdict stays in sight on both screens, however far they're scrolled"
 test "every screen that has a week names its time zone on a phone" {
   play(() => {
     acme = offer(set_up_team().ann, "Acme", [9])
-    tab = tab_in_zone("Ann", "America/Argentina/Buenos_Aires")
+    tab = tab_in_zone("Ann", "America/North_Dakota/New_Salem")
     tab.resize(390, 800)
     paths: List<Text> = ["/", "/new-offer", "/offers/{acme}/hours"]
     for path in paths {
       tab.visit(path)
-      expect is_in_sight(tab, css("small", text: "Times in America/Argentina/Buenos Aires"))
+      expect is_in_sight(tab, css("small", text: "Times in America/North Dakota/New Salem"))
       expect not tab.overflows_horizontally(css("html"))
     }
   })

@@ -22,7 +22,7 @@ pub view HourPicker(
 ) {
   var day: Date = proposed.hours.first().map(hour => local_day(hour)) else opening_day(calendar)
 
-  <div class="with-aside">
+  <div class="with-aside picker">
     <div>
       <WeekGrid calendar={calendar} day={@day} on.move={@day = value}>
         view cell(hour) {
@@ -56,7 +56,14 @@ pub view HourPicker(
       for hour in @picks.added.keys() if not calendar.is_free(hour) key hour {
         <p class="warning">"{hour_text(hour)} is no longer free, so it's been left out."</p>
       }
-      <Verdict calendar={calendar} proposed={proposed}/>
+      <div class="summary">
+        if proposed.can_be_saved() {
+          <span class="badge success">"Can be saved"</span>
+        } else {
+          <span class="badge">"Can't be saved"</span>
+        }
+        <Verdict calendar={calendar} proposed={proposed}/>
+      </div>
       children()
     </aside>
   </div>

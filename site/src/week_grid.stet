@@ -64,6 +64,6 @@ view WeekBar(monday: Date, today: Date, on.move: Date) {
     if monday > today {
       <button type="button" class="ghost small" on.click={on.move(today)}>"This week"</button>
     }
-    <small class="muted end wide-only">"Times in {zone_text(own_zone())}"</small>
+    <small class="muted end">"Times in {zone_text(own_zone())}"</small>
   </div>
 }
