@@ -1,11 +1,13 @@
-import server/scenarios { Checkpoint, TestClient, checkpoint, kill, last_as_reply, start, wait }
+import server/scenarios {
+  Checkpoint, TestClient, checkpoint, kill, last_as_reply, set_peer, start, wait,
+}
 import ./account { address_of, signed_in }
 import ./hours
 import ./main { play }
 import ./offers
 import ./outcomes
 import ./people { invited }
-import ./team { Team, choose, mail_from, march, offer, set_disabled, set_up_team, tuesday }
+import ./team { Mail, Team, choose, mail_from, march, offer, set_disabled, set_up_team, tuesday }
 
 with scenarios
 
@@ -168,5 +170,29 @@ test "an admin who posted the hour of a disabled colleague's call gets one mail 
     expect mail_from(() => set_disabled(lee, "Ann", true)).is_empty()
     expect mail_from(() => lee.send(Server.outcomes.cancel(acme)))
       == [("admin", "{canceled} for a disabled colleague's offer", acme)]
+  })
+}
+
+// Returns the mail that arrives once the relay is back, if it was down during `steps`.
+fn held_mail_from(steps: fn()) -> List<Mail> {
+  mail_from(() => {
+    set_peer("smtp", :down)
+    steps()
+    set_peer("smtp", :ok)
+    wait(15m)
+  })
+}
+
+test "mail that's still waiting when its negotiator is disabled goes to the admin" {
+  play(() => {
+    Team { lee, ann, .. } = set_up_team()
+    acme = offer(ann, "Acme", [9])
+    _ = mail_from(() => choose(ann, acme, 9))
+    sent = held_mail_from(() => {
+      lee.send(Server.outcomes.cancel(acme))
+      set_disabled(lee, "Ann", true)
+    })
+
+    expect sent == [("admin", "{canceled} for a disabled colleague's offer", acme)]
   })
 }
