@@ -1,3 +1,4 @@
+import tasks
 import server/scenarios {
   Checkpoint, TestClient, checkpoint, kill, last_as_reply, set_peer, start, wait,
 }
@@ -6,7 +7,7 @@ import ./hours
 import ./main { play }
 import ./offers
 import ./outcomes
-import ./people { invited }
+import ./people { id_of, invited }
 import ./team { Mail, Team, choose, mail_from, march, offer, set_disabled, set_up_team, tuesday }
 
 with scenarios
@@ -194,5 +195,42 @@ test "mail that's still waiting when its negotiator is disabled goes to the admi
     })
 
     expect sent == [("admin", "{canceled} for a disabled colleague's offer", acme)]
+  })
+}
+
+test "waiting mail reaches each admin once, and not the one who caused it" {
+  play(() => {
+    Team { lee, ann, .. } = set_up_team()
+    (admin, (al, _)) = (signed_in("admin"), invited("Al", :admin))
+    _ = each(lee, admin, al).send(Server.hours.post(tuesday([15])))
+    acme = offer(ann, "Acme", [15])
+    _ = mail_from(() => choose(ann, acme, 15))
+    (canceler, readers) = each((lee, "admin al"), (admin, "al lee"))
+    sent = held_mail_from(() => {
+      canceler.send(Server.outcomes.cancel(acme))
+      set_disabled(lee, "Ann", true)
+    })
+
+    expect sent.map(((reader, _, _)) => reader).join(" ") == readers
+  })
+}
+
+test "if an hour is taken back as its negotiator is disabled, either she or the admin is told" {
+  play(() => {
+    Team { lee, ann, .. } = set_up_team()
+    acme = offer(ann, "Acme", [9, 10])
+    racing = [
+      lee.new_call(Server.hours.take_back(march(2, 9))),
+      lee.new_call(Server.people.set_disabled(id_of(lee, "Ann"), true)),
+    ]
+
+    sent = mail_from(() => {
+      statuses = simulate(only: [], () => tasks.map_index(2, i => racing[i].send().status()))
+      expect statuses == [200, 200]
+    })
+
+    stand_in = "An hour in a disabled colleague's offer has been taken back"
+    expect sent == [("admin", still_open, acme), ("ann", taken_back, acme)]
+      or sent == [("admin", still_open, acme), ("admin", stand_in, acme)]
   })
 }
