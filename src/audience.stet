@@ -5,13 +5,13 @@ import ./roles { Role }
 pub data Occasion {
   negotiator: Member,
   posted_by: Text?,  // If it's a call that was booked or canceled, whoever posted its hour.
-  done_by: Text?,    // Someone who knows already, since they did it.
+  aware: List<Text>, // Those who did it, or have been mailed already.
 }
 
 // Returns the ids of those to mail. It's a Set, so nobody is mailed twice for having two reasons.
 pub fn readers(everyone: [Member], occasion: Occasion) -> Set<Text> {
   spec others =
-    everyone.filter(it => not it.disabled and not it.invited and it.id != occasion.done_by)
+    everyone.filter(it => not it.disabled and not it.invited and not occasion.aware.has(it.id))
 
   // No lawyer misses a call, and no negotiator misses what someone else did to their offer.
   claim every member in others {
@@ -29,7 +29,7 @@ pub fn readers(everyone: [Member], occasion: Occasion) -> Set<Text> {
     if member.role == Role.admin.rank() and occasion.negotiator.disabled { result.has(member.id) }
   }
 
-  // Nobody is sent a link that they can't open, or told of what they did themselves.
+  // Nobody is sent a link that they can't open, or told what they know already.
   claim every id in result {
     others.any(
       it => it.id == id and (id == occasion.negotiator.id or it.role >= Role.lawyer.rank())
@@ -40,7 +40,7 @@ pub fn readers(everyone: [Member], occasion: Occasion) -> Set<Text> {
 }
 
 fn Occasion.concerns(self, member: Member) -> Bool {
-  if member.disabled or member.invited or member.id == @done_by { return false }
+  if member.disabled or member.invited or @aware.has(member.id) { return false }
   if member.id == @negotiator.id or @has_stand_in(member) { return true }
   match roles.with_rank(member.role) {
     :negotiator => false

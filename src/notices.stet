@@ -32,7 +32,14 @@ table subject_of(news: News, is_standing_in: Bool) -> Str {
   :left_behind | _     => "A disabled colleague's offer is still open"
 }
 
-data Notice { user_id: Text, offer_id: Text, news: News, is_standing_in: Bool = false }
+data Notice {
+  user_id: Text,
+  offer_id: Text,
+  news: News,
+  is_standing_in: Bool = false,
+  aware: List<Text> = [],  // In the negotiator's mail, those that it mustn't be passed on to.
+}
+
 Notice is Json { is_saved = true }
 
 data Notices {}
@@ -43,7 +50,7 @@ Notices is jobs.Queue {
 }
 
 pub fn add_jobs(edit router: backend.Router) {
-  router.background(() => Notices {}.run_calls(database, :one_peer, send))
+  router.background(() => Notices {}.run(database, :one_peer, send, pass_on))
   router.background(() => jobs.every(database, "warn of short offers", 1h, warn_of_short_offers))
 }
 
@@ -55,12 +62,30 @@ pub fn tell(edit tx: Tx, db: State, offer_id: Str, news: News) {
     posted_by: poster_of_call(db, offer),
 
     // Whoever disables a negotiator may not know that they have open offers.
-    done_by: if news is :left_behind { none } else { tx.user_id },
+    aware: if news is :left_behind { [] } else { [tx.user_id] },
   }
 
-  for user_id in audience.readers(tx.members.list().items, occasion) {
+  queue_mail(edit tx, occasion, offer_id, news)
+}
+
+// A negotiator may be disabled while their mail is waiting. It then goes to the admins.
+fn pass_on(edit db: State, edit tx: Tx, notice: Notice, was_sent: Bool) {
+  Notice { user_id, offer_id, news, aware, .. } = notice
+  if was_sent or db.offers.get(offer_id)?.negotiator_id != user_id { return }
+  occasion = Occasion { negotiator: member_with(tx, user_id), posted_by: none, aware }
+  queue_mail(edit tx, occasion, offer_id, news)
+}
+
+fn queue_mail(edit tx: Tx, occasion: Occasion, offer_id: Str, news: News) {
+  readers = audience.readers(tx.members.list().items, occasion).into_list()
+  for user_id in readers {
     is_standing_in = occasion.has_stand_in(member_with(tx, user_id))
-    Notices {}.add(edit tx, user_id, Notice { user_id, offer_id, news, is_standing_in })
+    var notice = Notice { user_id, offer_id, news, is_standing_in }
+    if user_id == occasion.negotiator.id {
+      notice.aware = occasion.aware + readers.filter(other => other != user_id)
+    }
+
+    Notices {}.add(edit tx, user_id, notice)
   }
 }
 
@@ -84,13 +109,13 @@ fn warn_of_short_offers(edit db: State, edit tx: Tx) {
   db.warned_at = tx.now
 }
 
-// If this fails, it's called again later.
-fn send(job: jobs.Job<Notice>) {
+// Returns false if its reader can no longer sign in. If this fails, it's called again later.
+fn send(job: jobs.Job<Notice>) -> Bool {
   claim never uses access.customer
 
-  Notice { user_id, offer_id, news, is_standing_in } = job.value
-  member = database.members().get(user_id) else return
-  if member.disabled { return }
+  Notice { user_id, offer_id, news, is_standing_in, .. } = job.value
+  member = database.members().get(user_id) else return false
+  if member.disabled { return false }
 
   address = smtp.Address.parse_international(member.name)
     else fail jobs.give_up(error.other("that address can't be mailed"))
@@ -105,4 +130,5 @@ fn send(job: jobs.Job<Notice>) {
   }
 
   jobs.require_sent(mail.try_send_smtp(mailer.relay, job.idempotency_key, message))
+  true
 }
