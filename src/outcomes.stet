@@ -35,6 +35,9 @@ export mutation confirm(user: User, edit db: State, edit tx: Tx, id: Text, hour:
   db.offers.put(id, Offer { ..offer, status: :booked(hour), decided_by: tx.user_id })
   notices.tell(edit tx, db, id, :booked)
   for rival in stranded { notices.tell(edit tx, db, rival, :ran_out) }
+
+  // This is why the other offers may lose the hour.
+  prove db.has_call(id, hour) and db.is_booked(hour)
 }
 
 export mutation withdraw(user: User, edit db: State, edit tx: Tx, id: Text) {
