@@ -1,9 +1,10 @@
 #!/bin/sh
 # Runs the built server with a whole year of hours and 240 offers of the largest size, each with as
-# many rivals as it can have. Every customer then takes the first hour that's left for them.
+# many rivals as it can have. Their negotiator is disabled, and the admin books each customer the
+# first hour that's left for them.
 # It also sends the longest text that a request can hold, which mustn't keep the server busy.
 exec python3 - "$PROGRAM" <<'END'
-import datetime, json, os, socket, subprocess, sys, tempfile, time, urllib.error, urllib.request, uuid
+import datetime, json, os, re, socket, subprocess, sys, tempfile, time, urllib.error, urllib.request, uuid
 
 with socket.create_server(("127.0.0.1", 0)) as unused:
     port = unused.getsockname()[1]
@@ -11,7 +12,7 @@ site = f"http://127.0.0.1:{port}"
 browser = urllib.request.build_opener(urllib.request.ProxyHandler({}), urllib.request.HTTPCookieProcessor())
 
 
-def call(name, **arguments):
+def call(name, /, **arguments):
     headers = {"content-type": "application/json", "origin": site, "idempotency-key": str(uuid.uuid4())}
     body = json.dumps(arguments, ensure_ascii=False).encode()
     request = urllib.request.Request(f"{site}/_calls/{name}", body, headers)
@@ -26,15 +27,41 @@ def wait_for_server():
             time.sleep(0.1)
 
 
+def wait_for_mail(pattern, count):
+    for _ in range(600):
+        with open(log.name) as printed:
+            found = re.findall(pattern, printed.read())
+        if len(found) >= count:
+            break
+        time.sleep(0.1)
+    assert len(found) == count, pattern
+    return found
+
+
+def sign_in(name):
+    call("account/sign_in", email=f"{name}@example.com", password="a-long-password")
+
+
 def fill_and_book():
     tomorrow = datetime.datetime.now(datetime.timezone.utc) + datetime.timedelta(days=1)
     hours = [f"{tomorrow + datetime.timedelta(hours=n):%Y-%m-%dT%H}:00:00Z" for n in range(364 * 24)]
-    call("account/sign_in", email="admin@example.com", password="a-long-password")
+    sign_in("admin")
     assert call("hours/post", hours=hours) == len(hours)
 
+    call("people/invite", name="Ann", email="ann@example.com", role="negotiator")
+    call("reset/set_password", code=wait_for_mail(r"/reset#(\w+)", 1)[0], password="a-long-password")
+    sign_in("ann")
     days = [hours[start:start + 24] for start in range(0, 240, 24)]
     ids = [call("offers/make", hours=day, customer={"name": "Acme"}) for day in days for _ in day]
     assert len(call("overview/calendar")["offers"]) == 240
+
+    sign_in("admin")
+    [ann] = [person["id"] for person in call("people/list") if person["name"] == "Ann"]
+    call("people/set_disabled", id=ann, is_disabled=True)
+    wait_for_mail('to "admin@example.com": .*is still open', 240)
+    assert sorted(call("overview/left_behind")) == sorted(ids)
+    assert status_of("hours/take_back", dict(hour=hours[0])) == 400
+
     for offer_id, hour in zip(ids, hours):
         call("outcomes/confirm", id=offer_id, hour=hour)
     assert [booked["offer"]["id"] for booked in call("overview/calendar")["calls"]] == ids
@@ -65,9 +92,10 @@ def status_of(export, arguments):
         return refusal.code
 
 
-with tempfile.TemporaryDirectory() as data:
-    settings = dict(PORT=str(port), DATA=data, ADMIN_EMAIL="admin@example.com", ADMIN_PASSWORD="a-long-password")
-    with subprocess.Popen([sys.argv[1]], env=os.environ | settings) as server:
+with tempfile.TemporaryDirectory() as data, tempfile.NamedTemporaryFile() as log:
+    settings = dict(PORT=str(port), DATA=data, SMTP="log")
+    settings |= dict(ADMIN_EMAIL="admin@example.com", ADMIN_PASSWORD="a-long-password")
+    with subprocess.Popen([sys.argv[1]], env=os.environ | settings, stdout=log, stderr=log) as server:
         try:
             wait_for_server()
             fill_and_book()
