@@ -38,7 +38,7 @@ An hour is *free* if it's posted, isn't booked and hasn't begun. Two open offers
 - The first to confirm an hour gets it, even if it's a short offer's last.
 - Taking back many hours at once skips those that are offered or booked.
 - A negotiator who is made a lawyer can still change, confirm or withdraw the offers that they made.
-- A disabled negotiator's offers stay open and keep their hours, and only an admin changes them. The lawyer and admins see that the negotiator is disabled, on each such offer's screen and wherever it's listed. A lawyer who can't take back an hour that it needs is told to ask an admin.
+- A disabled negotiator's offers stay open and keep their hours, and only an admin changes them. The lawyer and admins see that the negotiator is disabled, on each such offer's screen and wherever it's listed. A lawyer who can't take back an hour that it needs is told to ask an admin. Negotiators aren't told who is disabled.
 - Where several of a colleague's offers are named together, the colleague is named once, with a count, as in "2 of Bo's offers". Someone who may know the customers sees those too.
 - On a phone, New offer and Change hours keep the free hours, the rivals and whether the hours can be saved in view. The week names its time zone on every screen.
 
