@@ -4,8 +4,8 @@ import ./roles { Role }
 
 pub data Occasion {
   negotiator: Member,
-  posted_by: Text?,  // If it's a call that was booked or canceled, whoever posted its hour.
-  aware: List<Text>, // Those who did it, or have been mailed already.
+  posted_by: Text?,   // If it's a call that was booked or canceled, whoever posted its hour.
+  aware: List<Text>,  // Those who did it, or have been mailed already.
 }
 
 // Returns the ids of those to mail. It's a Set, so nobody is mailed twice for having two reasons.
