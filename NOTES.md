@@ -8,22 +8,26 @@ An hour is *free* if it's posted, isn't booked and hasn't begun. Two open offers
 
 1. A new offer is covered, and so is one that has just been given another hour.
 2. Nothing that anyone does leaves a covered offer short, or a short one shorter.
-3. An hour has at most one call. If two negotiators confirm it, the first gets it.
+3. An hour has at most one call. The first to confirm it gets it, whether customer or negotiator.
 4. A call is booked only for a free hour that its customer was offered.
 5. An offer is booked or withdrawn once, and never reopens. A call may be canceled until it begins, and keeps its hour in the record.
 6. Only the lawyer or an admin posts an hour or takes one back.
-7. Nobody makes an offer in someone else's name, or takes one over. Only its negotiator or an admin changes, confirms or withdraws it.
+7. Nobody makes an offer in someone else's name, or takes one over. Only its negotiator or an admin changes, confirms or withdraws it, except that its customer may book it by its link.
 8. No negotiator learns who another's customer is.
 9. The board has every open offer and no other, with only hours that are posted, aren't booked and were offered to its customer. A call's hour stays posted.
 10. Every lawyer who can sign in is mailed of each call that someone else books or cancels.
 11. Nobody gets two mails about one offer for one event, and a refused change sends none.
-12. No mail names a customer.
+12. No mail names a customer, or has a customer's link.
+13. An offer has at most one link, which can't be guessed. Only its negotiator or an admin sees, makes, replaces or turns off that link.
+14. A link reaches only its own offer. Its holder learns nothing of any customer's name or note, other offers or the rest of the calendar, and can only book one of its free hours or ask for other times.
+15. Without an offer's present link, a visitor sees and changes nothing.
 
 | Who | May see | May do |
 |-|-|-|
 | A visitor | Nothing | Sign in, once they've been invited |
+| Whoever has an offer's link | Its negotiator's name, its time zone, and its free hours or how it ended | Book one of those hours, or ask for other times |
 | A negotiator | The calendar, their own offers, and who made each other open offer or call, with its hours | Make offers, and change, confirm, withdraw or cancel their own |
-| The lawyer | Everything | Post hours and take them back, cancel any call, and invite or disable negotiators |
+| The lawyer | Everything but other people's links | Post hours and take them back, cancel any call, and invite or disable negotiators |
 | An admin | Everything | All of that, for anyone's offer, and give out roles |
 
 ## Other rules
@@ -42,8 +46,20 @@ An hour is *free* if it's posted, isn't booked and hasn't begun. Two open offers
 - Where several of a colleague's offers are named together, the colleague is named once, with a count, as in "2 of Bo's offers". Someone who may know the customers sees those too.
 - On a phone, New offer and Change hours keep the free hours, the rivals and whether the hours can be saved in view. The week names its time zone on every screen.
 
+## The customer's link
+- An offer has no link until one is made, which it has to be open for. Making one where there is one already leaves that as it is. A link can be replaced or turned off even after its offer ends, but one that's turned off then can't be made again.
+- While there's a link, the message for the customer ends with "Choose one here:" and its address. That begins with SITE_URL, as a mail's link does.
+- A replaced, turned-off or made-up link says only "This link doesn't work".
+- The customer's page needs no sign-in, suits a phone and keeps up to date. It lists the free hours, earliest first, in the offer's time zone or else the device's, and names that zone. It gives no reason for an hour that has gone, and with none left says "No times are left".
+- Once the offer is booked, by anyone, the page shows the call's time, with "Add to my calendar" until it begins. Otherwise an ended offer says "This offer has been withdrawn" or "This call has been canceled".
+- The customer picks an hour and then confirms it, which is a booking like any other. On an open offer, any other time is refused with "That time is no longer available", whatever the cause.
+- Whatever is done by a link is the customer's doing, even in a browser where a colleague is signed in. The offer's screen says "Booked by the customer". To its rivals, the call is its negotiator's, as when an admin confirms it.
+- While the offer is open, the customer can ask for other times. It's then marked "Wants other times" for its negotiator, the lawyer and admins, on its screen and wherever it's listed. It keeps its hours, and can still be booked.
+- That mark goes only when the offer ends or gains a free hour that it didn't have, even in exchange for another. So it outlasts the link.
+- A disabled negotiator's links go on working, and the customer isn't told.
+
 ## Mail
-Each mail links to its offer. It goes only to people who can then sign in, so not to someone who is disabled or hasn't accepted their invitation. Apart from the mail on disabling, nobody is mailed about what they did themselves.
+Each mail links to its offer. It goes only to people who can then sign in, so not to someone who is disabled or hasn't accepted their invitation. Apart from the mail on disabling, nobody is mailed about what they did themselves. What's done by a link is nobody's own doing.
 
 | When | Who is mailed |
 |-|-|
@@ -51,6 +67,7 @@ Each mail links to its offer. It goes only to people who can then sign in, so no
 | An offer is withdrawn, or the clock leaves it short | Its negotiator |
 | An hour is taken back | The negotiator of each open offer that had it as a free hour |
 | A rival's customer books an offer's last free hour | Its negotiator |
+| A customer asks for other times, and their offer isn't marked already | Its negotiator |
 | Someone is disabled | Every admin, including the one who did it, once for each open offer of that person's |
 
 - While a negotiator is disabled, every admin gets their mail instead, and it says that the offer is a disabled colleague's. Once they're enabled again, they get their own.
