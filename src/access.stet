@@ -4,7 +4,7 @@ import server/backend { User }
 import server/private_rows
 import ../share/customer { Customer }
 import ./roles { Role }
-import ./state { Offer, State }
+import ./state { Link, Offer, State }
 
 // The lawyer and the admins are the staff, who keep the calendar and see every offer.
 pub fn is_staff(user: User) -> Bool { user.role >= Role.lawyer.rank() }
@@ -64,4 +64,15 @@ pub fn customer(db: State, user: User, offer_id: Str) -> Customer? {
   if stored.owner != user.id and not is_staff(user) { return none }
   saved = try stored.read(private_rows.read_as(stored.owner))
   Customer { name: saved.name, note: saved.note, zone: saved.zone }
+}
+
+// This is the only way to read a link's code.
+pub fn link_code(db: State, user: User, offer_id: Str) -> Text? {
+  claim if result is not none {
+    db.offers.row(offer_id)?.negotiator_id == user.id or user.role >= Role.admin.rank()
+  }
+
+  if not may(user, :change, try db.offers.get(offer_id)) { return none }
+  Link { code, .. } = try db.links.get(offer_id)
+  copy try code.read(private_rows.read_as(code.owner))
 }

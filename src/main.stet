@@ -18,8 +18,8 @@ import ./privacy  // so that its claims are proved
 import ./routes
 import ./state { database }
 
-// No query can look at a saved customer without asking access.customer.
-claim never uses private_rows.read_as except [access.customer]
+// No query can look at a saved customer or a link's code without asking access.stet.
+claim never uses private_rows.read_as except [access.customer, access.link_code]
 
 fn main() {
   system.private_file_modes()  // so that this machine's other users can't read what it saves

@@ -112,6 +112,7 @@ fn warn_of_short_offers(edit db: State, edit tx: Tx) {
 // Returns false if its reader can no longer sign in. If this fails, it's called again later.
 fn send(job: jobs.Job<Notice>) -> Bool {
   claim never uses access.customer
+  claim never uses access.link_code
 
   Notice { user_id, offer_id, news, is_standing_in, .. } = job.value
   member = database.members().get(user_id) else return false

@@ -73,6 +73,7 @@ pub data OfferDetail {
   offered: List<Hour>,
   status: Status,
   decided_by: Text?,
+  link_code: Text?,  // Only for those who may change the offer.
   may_change: Bool,
   may_cancel: Bool,
 }
@@ -87,6 +88,7 @@ export query offer(user: User, db: State, id: Text) -> OfferDetail {
     offered: saved.offered.keys().sorted(),
     status: saved.status,
     decided_by: saved.decided_by.map(decider => account.name_of(db, decider)),
+    link_code: access.link_code(db, user, id),
     may_change: access.may(user, :change, saved),
     may_cancel: access.may(user, :cancel, saved),
   }

@@ -5,6 +5,7 @@ import ./account
 import ./account_mail
 import ./history
 import ./hours
+import ./links
 import ./notices
 import ./offers
 import ./outcomes
@@ -26,6 +27,7 @@ pub fn add(edit router: backend.Router) {
   account.add_routes(edit router)
   history.add_routes(edit router)
   hours.add_routes(edit router)
+  links.add_routes(edit router)
   offers.add_routes(edit router)
   outcomes.add_routes(edit router)
   overview.add_routes(edit router)

@@ -38,12 +38,23 @@ pub OfferIndexes is store.Indexes<Text, Offer> {
 
 pub data SavedCustomer { name: CustomerName, note: Note, zone: Text? }
 
+// An offer's link. Whoever has the code is taken for its customer, so it's private, and is looked
+// up by its hash.
+pub data Link { hash: [u8; 32], code: Private<Text> }
+
+pub data LinkIndexes { hash: store.Index<[u8; 32]> }
+
+pub LinkIndexes is store.Indexes<Text, Link> {
+  fn add_keys(edit self, _id: Text, link: Link) { @hash.add_unique(link.hash) }
+}
+
 pub type State {
   // By user id. Show these to others, and not email addresses.
   pub names: store.Table<Text, UserName> = store.Table(),
   pub hours: store.Table<Hour, Posting> = store.Table(),
   pub offers: store.Table<Text, Offer, store.InMemory, OfferIndexes> = store.Table(),
   pub customers: store.Table<Text, Private<SavedCustomer>> = store.Table(),  // by the offer's id
+  pub links: store.Table<Text, Link, store.InMemory, LinkIndexes> = store.Table(),  // likewise
 
   // The guarantee is about all the open offers at once, so their hours are one value. It doesn't
   // grow with the years, since an offer leaves it when it's closed.
@@ -99,7 +110,7 @@ pub State is saved_state.Stored {
       proved require if before.is_valid() { after.is_valid() }
     }
 
-    State { names, hours, offers, customers, board, warned_at: _ } = after
+    State { names, hours, offers, customers, links, board, warned_at: _ } = after
     is_staff = tx.role >= Role.lawyer.rank()
     is_admin = tx.role >= Role.admin.rank()
 
@@ -145,6 +156,22 @@ pub State is saved_state.Stored {
       only_own_customers or is_admin,
     )
     proved require kept_customers
+
+    only_own_links =
+      links.all_changes(before.links, (id, _, _) => { offers.get(id)?.negotiator_id == tx.user_id })
+
+    kept_links = tx.keeps_rule(
+      "only its negotiator or an admin makes, replaces or turns off an offer's link",
+      only_own_links or is_admin,
+    )
+    proved require kept_links
+
+    made_while_open = links.all_changes(before.links, (id, old_link, _) => {
+      old_link is not none or offers.get(id)?.status == :open
+    })
+
+    kept_open = tx.keeps_rule("a link is only made for an open offer", made_while_open)
+    proved require kept_open
 
     kept_held = tx.keeps_rule(
       "only its negotiator or an admin chooses an offer's hours",

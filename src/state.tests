@@ -84,10 +84,11 @@ test "every offer has a customer, who can't be handed to a rival" {
   })
 }
 
-// Returns who may make this edit, of the negotiators Ann and Bo, the lawyer Lee and the admin Al.
+// Returns who may make this edit, of the negotiators Ann and Bo, the lawyer Lee, the admin Al
+// and a visitor, whose id is empty.
 fn who_may(before: State = sample_state(), make_edit: fn(edit State)) -> List<Text> {
   people: List<(Text, Role)> = [
-    ("ann", :negotiator), ("bo", :negotiator), ("lee", :lawyer), ("al", :admin),
+    ("ann", :negotiator), ("bo", :negotiator), ("lee", :lawyer), ("al", :admin), ("", :negotiator),
   ]
   var allowed = List<Text>()
   for (user_id, role) in people {
@@ -103,6 +104,22 @@ test "neither a rival nor the lawyer changes, confirms or withdraws an offer" {
   expect who_may(it => force_status(edit it, "acme", :booked(nine))) == ["ann", "al"]
   expect who_may(it => force_customer(edit it, "acme", "ann", "Apex")) == ["ann", "al"]
   expect who_may(it => add_offered(edit it, "acme", ten)) == ["ann", "al"]
+}
+
+fn force_link(edit current: State, id: Str, seed: u8) {
+  current.links.put(id, Link { hash: [seed; 32], code: Private("ann", "code {seed}") })
+}
+
+test "only its negotiator or an admin changes a link, and makes one only while the offer is open" {
+  expect who_may(it => force_link(edit it, "acme", 1)) == ["ann", "al"]
+  expect who_may(it => force_link(edit it, "nobody's", 1)).is_empty()
+
+  var ended = sample_state()
+  force_status(edit ended, "acme", :withdrawn)
+  expect who_may(before: ended, it => force_link(edit it, "acme", 1)).is_empty()
+  force_link(edit ended, "acme", 1)
+  expect who_may(before: ended, it => force_link(edit it, "acme", 2)) == ["ann", "al"]
+  expect who_may(before: ended, it => it.links.remove("acme")) == ["ann", "al"]
 }
 
 test "neither a rival nor the lawyer adds an hour to an offer, or drops one that's still free" {

@@ -7,6 +7,7 @@ import ../share/hour { Hour }
 import ./people { id_of, invited }
 import ./account { sign_in_by_form }
 import ./hours
+import ./links
 import ./offers
 import ./overview
 import ./outcomes
@@ -42,6 +43,16 @@ pub fn offer(negotiator: TestClient, name: CustomerName, hours: [Int]) -> Text {
 
 pub fn choose(negotiator: TestClient, offer_id: Str, hour: Int) {
   negotiator.send(Server.outcomes.confirm(offer_id, march(2, hour)))
+}
+
+// Makes the offer's link, and returns its code.
+pub fn link_for(negotiator: TestClient, offer_id: Str) -> Text {
+  negotiator.send(Server.links.make(offer_id))
+  code_of(negotiator, offer_id) else panic("it has no link")
+}
+
+pub fn code_of(viewer: TestClient, offer_id: Str) -> Text? {
+  viewer.send(Server.overview.offer(offer_id)).link_code
 }
 
 pub fn set_disabled(staff: TestClient, name: Str, is_disabled: Bool) {
