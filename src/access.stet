@@ -1,5 +1,6 @@
 // Who may see and do what. Queries and mutations ask here, and don't test the user themselves.
 import calls
+import sha256 { sha256 }
 import server/backend { User }
 import server/private_rows
 import ../share/customer { Customer }
@@ -75,4 +76,25 @@ pub fn link_code(db: State, user: User, offer_id: Str) -> Text? {
   if not may(user, :change, try db.offers.get(offer_id)) { return none }
   Link { code, .. } = try db.links.get(offer_id)
   copy try code.read(private_rows.read_as(code.owner))
+}
+
+// ## Whoever has a link
+
+// The offer whose present link has this code, and its id.
+pub fn offer_by_link(db: State, code: Str) -> (Text, Offer)? {
+  claim (result is none) == (every id: Text { not db.is_link_to(id, code) })
+  claim if result is some((id, saved)) {
+    db.is_link_to(id, code) and identical(db.offers.row(id), some(saved))
+  }
+
+  (id, _) = try db.links.find(it => it.hash, sha256(code))
+  saved = db.offers.get(id) else panic("an offer is never removed")
+  (id, saved)
+}
+
+// This is all that a link's holder may know of its customer.
+pub fn zone_by_link(db: State, code: Str) -> Text? {
+  (id, _) = try offer_by_link(db, code)
+  stored = try db.customers.get(id)
+  stored.read(private_rows.read_as(stored.owner))?.zone
 }

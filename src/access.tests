@@ -1,10 +1,12 @@
 import server/access_test
 import server/scenarios { Reply, TestClient, anonymous }
 import server/two_worlds
+import ../share/hour { Hour }
 import ./account { signed_in }
 import ./main { play }
 import ./people { id_of, invited }
 import ./team { Team, booked_calls, choose, set_up_team, tuesday }
+import ./by_link
 import ./hours
 import ./offers
 import ./overview
@@ -19,6 +21,7 @@ test "each route keeps users apart" with scenarios {
     :shared("/_calls/zones/matching"),
     :shared("/_calls/overview/calendar"),
     :shared("/_calls/overview/left_behind"),
+    :shared_input("/_calls/by_link/*", "code"),  // A link works for whoever has it.
   ])
 }
 
@@ -150,8 +153,9 @@ const only_for_admins = """
   /_calls/people/set_disabled
   """
 
-// With this many hours, the test can make offer after offer without leaving one short.
-const whole_day = List.filled_by(23, hour => Int(hour))
+// With this many hours, the test can make offer after offer without leaving one short. It may fill
+// one user's day before it sets up the next, so each has their own.
+fn day_of(name: Str) -> List<Hour> { List.filled_by(23, hour => team.march(name.size, hour)) }
 
 // This is called for each of two users, on one server. If the test can't make an export work, it
 // prints a line to add here, and a release waits for that.
@@ -160,13 +164,17 @@ fn set_up_users(name: Str) -> access_test.Customer {
   expect signed_out.post("/_calls/sign_out", "").status() == 204
   ((clerk, _), (leaver, leaver_id)) =
     (invited("clerk-{name}", :lawyer), invited("left-{name}", :lawyer))
-  _ = clerk.send(Server.hours.post(tuesday(whole_day)))
-  _ = team.offer(user, "{name} Ltd", whole_day)
-  user.send(Server.outcomes.withdraw(team.offer(user, "{name} Inc", whole_day)))
+  whole_day = day_of(name)
+  _ = clerk.send(Server.hours.post(whole_day))
+  open = user.send(Server.offers.make(whole_day, Customer { name: "{name} Ltd" }))
+  code = team.link_for(user, open)
+  _ = user.send(Server.by_link.offer(code))
+  unwanted = user.send(Server.offers.make(whole_day, Customer { name: "{name} Inc" }))
+  user.send(Server.outcomes.withdraw(unwanted))
   in_paris = Customer { name: "{name} SA", zone: "Europe/Paris" }
   call_hour = team.march(3, name.size)
   _ = clerk.send(Server.hours.post([call_hour]))
-  booked = user.send(Server.offers.make(tuesday(whole_day) + [call_hour], in_paris))
+  booked = user.send(Server.offers.make(whole_day + [call_hour], in_paris))
   _ = user.send(Server.offers.edit_customer(booked, calls.Edit.of(in_paris, Customer {
     ..in_paris,
     note: "{name}'s terms",

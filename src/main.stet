@@ -19,7 +19,11 @@ import ./routes
 import ./state { database }
 
 // No query can look at a saved customer or a link's code without asking access.stet.
-claim never uses private_rows.read_as except [access.customer, access.link_code]
+claim never uses private_rows.read_as except [
+  access.customer,
+  access.link_code,
+  access.zone_by_link,
+]
 
 fn main() {
   system.private_file_modes()  // so that this machine's other users can't read what it saves

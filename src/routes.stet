@@ -3,6 +3,7 @@ import server/backend
 import server/http
 import ./account
 import ./account_mail
+import ./by_link
 import ./history
 import ./hours
 import ./links
@@ -25,6 +26,7 @@ pub fn config() -> http.Config {
 // A file's add_routes serves its queries and mutations.
 pub fn add(edit router: backend.Router) {
   account.add_routes(edit router)
+  by_link.add_routes(edit router)
   history.add_routes(edit router)
   hours.add_routes(edit router)
   links.add_routes(edit router)

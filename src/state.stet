@@ -2,6 +2,7 @@
 // synced to a log on disk before the reply is sent.
 part state_proofs
 
+import sha256 { sha256 }
 import server/members
 import server/private_rows { Private }
 import server/saved_state

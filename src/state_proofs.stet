@@ -11,6 +11,10 @@ pub spec fn State.is_booked(self, hour: Hour) -> Bool {
   any id: Text { @has_call(id, hour) }
 }
 
+pub spec fn State.is_link_to(self, id: Text, code: Str) -> Bool {
+  @links.row(id)?.hash == sha256(code)
+}
+
 pub spec fn State.is_valid(self) -> Bool {
   @has_one_call_an_hour()
     and @calls_are_posted()

@@ -6,6 +6,7 @@ import ./layout { Layout }
 import ./account_screen
 import ./calendar_screen
 import ./calls_screen
+import ./customer_screen
 import ./history_screen
 import ./offer_screen
 import ./people_screen

@@ -6,6 +6,15 @@ import ../../share/hour { Hour }
 const max_line_bytes = 75
 
 pub fn for_call(id: Str, customer: Customer, hour: Hour, now: Moment) -> Text {
+  event(id, "Contract call with {customer.name}", customer.note, hour, now)
+}
+
+// The customer isn't sent the offer's id, but a site has only one call an hour.
+pub fn for_customer(negotiator: Str, hour: Hour, site: Str, now: Moment) -> Text {
+  event("{stamp(hour)}@{site}", "Contract call", "Arranged by {negotiator}", hour, now)
+}
+
+fn event(id: Str, title: Str, description: Str, hour: Hour, now: Moment) -> Text {
   lines: List<Text> = [
     "BEGIN:VCALENDAR",
     "VERSION:2.0",
@@ -15,8 +24,8 @@ pub fn for_call(id: Str, customer: Customer, hour: Hour, now: Moment) -> Text {
     "DTSTAMP:{stamp(now)}",
     "DTSTART:{stamp(hour)}",
     "DTEND:{stamp(hour + 1h)}",
-    "SUMMARY:Contract call with {escaped(customer.name)}",
-    "DESCRIPTION:{escaped(customer.note)}",
+    "SUMMARY:{escaped(title)}",
+    "DESCRIPTION:{escaped(description)}",
     "END:VEVENT",
     "END:VCALENDAR",
   ]

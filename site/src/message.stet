@@ -1,9 +1,8 @@
 // Words that a negotiator can paste into an email, with the hours in the customer's time zone.
 import icons { Icon }
-import locale
 import widgets/toasts
 import ../../share/hour { Hour }
-import ./times { own_zone, zone_text }
+import ./times { full_time, own_zone, zone_text }
 
 pub view MessageCard(hours: [Hour], zone: Text?) {
   live text = invitation(hours, zone else own_zone())
@@ -30,9 +29,7 @@ pub view MessageCard(hours: [Hour], zone: Text?) {
 }
 
 fn invitation(hours: [Hour], zone: Str) -> Text {
-  lines = hours.map(
-    hour => "• {locale.moment_date(hour, :full, zone)} at {locale.moment_time(hour, zone: zone)}"
-  )
+  lines = hours.map(hour => "• {full_time(hour, zone)}")
   which = if hours.size == 1 { "this time" } else { "one of these times" }
   """
     Our lawyer can join a one-hour call at {which} ({zone_text(zone)} time):

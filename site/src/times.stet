@@ -16,6 +16,11 @@ pub fn day_text(day: Date) -> Text {
 // As in "Tue, Mar 2, 9:00 AM".
 pub fn hour_text(hour: Moment) -> Text { "{day_text(local_day(hour))}, {locale.moment_time(hour)}" }
 
+// As in "Tuesday, March 2, 2027 at 9:00 AM", for a customer in this zone.
+pub fn full_time(hour: Moment, zone: Str) -> Text {
+  "{locale.moment_date(hour, :full, zone)} at {locale.moment_time(hour, zone: zone)}"
+}
+
 pub fn zone_text(name: Str) -> Text { name.replace("_", " ") }
 pub fn own_zone() -> Text { locale.zone_name() else "UTC" }
 

@@ -1,0 +1,84 @@
+// What a customer's link opens. It has no layout, so it's the same whoever is signed in, and isn't
+// hidden when their session ends.
+import browser
+import icons { Icon }
+import locale
+import router
+import ../../share/hour { Hour }
+import ../../src/by_link { LinkedOffer }
+import ./calendar_file
+import ./times { full_time, own_zone, zone_text }
+
+// The link is /choose#CODE. A browser doesn't send that part, so it stays out of access logs.
+view CustomerScreen() at "/choose" {
+  live code = router.fragment()
+  live reply = Server.by_link.offer(@code)
+
+  task live { await Server.follow_changes() }
+
+  <title>"Contract call"</title>
+  <main class="flow narrow">
+    match @reply {
+      some(some(offer)) => <Linked key={@code} offer={offer}/>
+      some(none) => <h1>"This link doesn't work"</h1>
+      none => if @reply.failure is some(error) { <p class="alert danger">{error.message}</p> }
+    }
+  </main>
+}
+
+view Linked(offer: LinkedOffer) {
+  live zone = offer.zone else own_zone()
+
+  <hgroup>
+    <h1>"Contract call"</h1>
+    <p>"An hour with our lawyer, arranged by {offer.negotiator}"</p>
+  </hgroup>
+  <div class="card stack">
+    match offer.status {
+      :open => <FreeHours free={offer.free} zone={@zone}/>
+      :booked(hour) => <Call offer={offer} hour={hour} zone={@zone}/>
+      :withdrawn => <h2>"This offer has been withdrawn"</h2>
+      :canceled(_) => <h2>"This call has been canceled"</h2>
+    }
+  </div>
+}
+
+view FreeHours(free: [Hour], zone: Str) {
+  if free.is_empty() {
+    <h2>"No times are left"</h2>
+    return
+  }
+
+  <hgroup>
+    <h2>"Choose a time"</h2>
+    <p>"These are in {zone_text(zone)} time."</p>
+  </hgroup>
+  for day, hours in free.group_by(hour => locale.moment_date(hour, :full, zone)) key day {
+    <h3>{day}</h3>
+    <div class="row">
+      for hour in hours key hour {
+        <time>{locale.moment_time(hour, zone: zone)}</time>
+      }
+    </div>
+  }
+}
+
+view Call(offer: LinkedOffer, hour: Hour, zone: Str) {
+  fn download() {
+    text = calendar_file.for_customer(offer.negotiator, hour, window.location.host, Clock.now())
+    Files.download(File([text], "contract-call.ics"))
+  }
+
+  <p class="status success">"Booked"</p>
+  <hgroup>
+    <h2>{full_time(hour, zone)}</h2>
+    <p>"{zone_text(zone)} time"</p>
+  </hgroup>
+  if not offer.has_call_begun {
+    <div class="row">
+      <button class="primary" on.click={download()}>
+        <Icon name={icons.calendar_plus}/>"Add to my calendar"
+      </button>
+    </div>
+  }
+}

@@ -1,0 +1,29 @@
+// What a customer sees and does by their offer's link. Nothing here asks who is signed in, since
+// it's all the customer's doing even in a colleague's browser.
+import server/backend { Now }
+import ../share/hour { Hour }
+import ../share/status { Status }
+import ./access
+import ./account
+import ./state { State }
+
+// This has no offer's id, since those are counted, and so tell of the others.
+pub data LinkedOffer {
+  negotiator: Text,
+  zone: Text?,
+  status: Status,
+  free: List<Hour>,  // Earliest first.
+  has_call_begun: Bool,
+}
+
+// Returns none if the link doesn't work.
+export query offer(db: State, now: Now, code: Text) -> LinkedOffer? by anyone {
+  (id, saved) = try access.offer_by_link(db, code)
+  LinkedOffer {
+    negotiator: account.name_of(db, saved.negotiator_id),
+    zone: access.zone_by_link(db, code),
+    status: saved.status,
+    free: db.board.free_hours(id, now),
+    has_call_begun: saved.status is :booked(hour) and hour <= now,
+  }
+}

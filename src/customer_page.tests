@@ -1,0 +1,127 @@
+// The page that a customer's link opens.
+import test_tabs { BrowserTab, css, open_blank_tab }
+import server/scenarios { anonymous, becomes_true, checkpoint, kill, start, stored_rows, wait }
+import ../share/customer { Customer }
+import ./account { signed_in }
+import ./hours
+import ./links
+import ./main { play }
+import ./offers
+import ./outcomes
+import ./team { Team, choose, code_of, link_for, march, offer, set_disabled, set_up_team, tuesday }
+
+with scenarios, test_tabs
+
+const in_paris = Customer { name: "Acme", note: "Stuck on liability", zone: "Europe/Paris" }
+
+fn customers_tab(code: Str, zone: Str = "UTC") -> BrowserTab {
+  tab = open_blank_tab(browser: "customer")
+  tab.set_time_zone(zone)
+  tab.visit("/choose#{code}")
+  tab
+}
+
+fn times(tab: BrowserTab) -> List<Text> { tab.texts(css("time")) }
+
+fn comes_to_show(tab: BrowserTab, text: Str) -> Bool {
+  becomes_true(5s, () => tab.is_visible(text))
+}
+
+fn says_only_that_it_does_not_work(tab: BrowserTab) -> Bool {
+  becomes_true(5s, () => tab.texts(css("body")) == ["This link doesn't work"])
+}
+
+test "a link lists the free hours by day, in the offer's time zone or else the device's" {
+  play(() => {
+    Team { ann, .. } = set_up_team()
+    (zone, named) = each(("Pacific/Honolulu", "Pacific/Honolulu"), (none, "Pacific/Tahiti"))
+    acme = ann.send(Server.offers.make(tuesday([11, 9, 10]), Customer { name: "Acme", zone }))
+    tab = customers_tab(link_for(ann, acme), if zone is none { named } else { "Asia/Tokyo" })
+    expect tab.texts(css("hgroup p"))
+      == ["An hour with our lawyer, arranged by Ann", "These are in {named} time."]
+    expect tab.texts(css("h3, time"))
+      == ["Monday, March 1, 2027", "11:00 PM", "Tuesday, March 2, 2027", "12:00 AM", "1:00 AM"]
+  })
+}
+
+test "opening a link changes nothing, and its code isn't logged" {
+  play(() => {
+    Team { ann, .. } = set_up_team()
+    since = checkpoint()
+    code = link_for(ann, offer(ann, "Acme", [9]))
+    wait(2m)  // The library saves when each session was last used, but not at once.
+    saved = stored_rows()
+    expect times(customers_tab(code)) == ["9:00 AM"]
+    wait(1m)
+    expect stored_rows() == saved and since.places_reached(code).is_empty()
+  })
+}
+
+test "hours go without a reload or a reason, as they're booked, taken back or begin" {
+  play(() => {
+    Team { lee, ann, bo } = set_up_team()
+    (acme, birch) = (offer(ann, "Acme", [9, 10, 11]), offer(bo, "Birch", [10, 12]))
+    wait(23h + 58m)
+    tab = customers_tab(link_for(ann, acme))
+    choose(bo, birch, 10)
+    expect becomes_true(5s, () => times(tab) == ["9:00 AM", "11:00 AM"])
+    lee.send(Server.hours.take_back(march(2, 11)))
+    expect becomes_true(5s, () => times(tab) == ["9:00 AM"])
+    wait(2m)
+    expect comes_to_show(tab, "No times are left") and times(tab).is_empty()
+    expect not tab.received_text().contains(birch) and not tab.received_text().contains(acme)
+  })
+}
+
+test "a call that the negotiator confirmed can be added to a calendar until it begins" {
+  play(() => {
+    Team { ann, .. } = set_up_team()
+    acme = ann.send(Server.offers.make(tuesday([9, 10]), in_paris))
+    wait(23h + 58m)
+    tab = customers_tab(link_for(ann, acme))
+    choose(ann, acme, 9)
+    expect comes_to_show(tab, "Tuesday, March 2, 2027 at 10:00 AM")
+    expect tab.is_visible("Europe/Paris time") and tab.is_visible("Add to my calendar")
+    wait(2m + 5s)
+    expect tab.is_visible("Tuesday, March 2, 2027 at 10:00 AM") and tab.count(css("button")) == 0
+  })
+}
+
+test "a link says how its offer ended" {
+  play(() => {
+    Team { ann, .. } = set_up_team()
+    (acme, apex) = (offer(ann, "Acme", [9]), offer(ann, "Apex", [10]))
+    tabs = [acme, apex].map(id => customers_tab(link_for(ann, id)))
+    ann.send(Server.outcomes.withdraw(acme))
+    choose(ann, apex, 10)
+    ann.send(Server.outcomes.cancel(apex))
+    expect comes_to_show(tabs[0], "This offer has been withdrawn")
+    expect comes_to_show(tabs[1], "This call has been canceled")
+    expect tabs.all(tab => tab.count(css("button, time")) == 0)
+  })
+}
+
+test "a replaced, turned-off or made-up link says only that it doesn't work" {
+  play(() => {
+    Team { ann, .. } = set_up_team()
+    acme = offer(ann, "Acme", [9])
+    first = link_for(ann, acme)
+    for made_up in ["", "0".repeat(32), first.first_bytes(31), "{first}0", acme] {
+      tab = customers_tab(made_up)
+      expect says_only_that_it_does_not_work(tab)
+      tab.close()
+    }
+
+    tab = customers_tab(first)
+    signed_in("admin").send(Server.links.replace(acme))
+    expect says_only_that_it_does_not_work(tab)
+
+    second = code_of(ann, acme) else panic("it has a link")
+    kill()
+    start([])
+    tab.visit("/choose#{second}")
+    expect becomes_true(5s, () => times(tab) == ["9:00 AM"])
+    ann.send(Server.links.turn_off(acme))
+    expect says_only_that_it_does_not_work(tab)
+  })
+}
