@@ -48,7 +48,7 @@ An hour is *free* if it's posted, isn't booked and hasn't begun. Two open offers
 
 ## The customer's link
 - An offer has no link until one is made, which it has to be open for. Making one where there is one already leaves that as it is. A link can be replaced or turned off even after its offer ends, but one that's turned off then can't be made again.
-- While there's a link, the message for the customer ends with "Choose one here:" and its address. That begins with SITE_URL, as a mail's link does.
+- While there's a link, the message for the customer ends with "Choose one here:" and its address. That begins with SITE_URL, or without that setting, with the address that the negotiator is using.
 - A replaced, turned-off or made-up link says only "This link doesn't work".
 - The customer's page needs no sign-in, suits a phone and keeps up to date. It lists the free hours, earliest first, in the offer's time zone or else the device's, and names that zone. It gives no reason for an hour that has gone, and with none left says "No times are left".
 - Once the offer is booked, by anyone, the page shows the call's time, with "Add to my calendar" until it begins. Otherwise an ended offer says "This offer has been withdrawn" or "This call has been canceled".

@@ -92,6 +92,12 @@ pub fn offer_by_link(db: State, code: Str) -> (Text, Offer)? {
   (id, saved)
 }
 
+pub fn open_offer_by_link(db: State, code: Str) -> (Text, Offer) {
+  (id, saved) = offer_by_link(db, code) else fail calls.not_found("This link doesn't work")
+  if saved.status is not :open { fail calls.invalid(saved.status.explanation()) }
+  (id, saved)
+}
+
 // This is all that a link's holder may know of its customer.
 pub fn zone_by_link(db: State, code: Str) -> Text? {
   (id, _) = try offer_by_link(db, code)

@@ -18,6 +18,7 @@ test "each route keeps users apart" with scenarios {
   set_time_limit(5m)
   access_test.run(play, set_up_users, [
     :shared("/_calls/reset/*"),
+    :shared("/_calls/links/site_url"),
     :shared("/_calls/zones/matching"),
     :shared("/_calls/overview/calendar"),
     :shared("/_calls/overview/left_behind"),
@@ -155,7 +156,7 @@ const only_for_admins = """
 
 // With this many hours, the test can make offer after offer without leaving one short. It may fill
 // one user's day before it sets up the next, so each has their own.
-fn day_of(name: Str) -> List<Hour> { List.filled_by(23, hour => team.march(name.size, hour)) }
+fn day_of(name: Str) -> List<Hour> { List.filled_by(24, hour => team.march(name.size, hour)) }
 
 // This is called for each of two users, on one server. If the test can't make an export work, it
 // prints a line to add here, and a release waits for that.
@@ -164,11 +165,15 @@ fn set_up_users(name: Str) -> access_test.Customer {
   expect signed_out.post("/_calls/sign_out", "").status() == 204
   ((clerk, _), (leaver, leaver_id)) =
     (invited("clerk-{name}", :lawyer), invited("left-{name}", :lawyer))
-  whole_day = day_of(name)
+  var whole_day = day_of(name)
   _ = clerk.send(Server.hours.post(whole_day))
   open = user.send(Server.offers.make(whole_day, Customer { name: "{name} Ltd" }))
   code = team.link_for(user, open)
   _ = user.send(Server.by_link.offer(code))
+  linked = user.send(Server.offers.make(whole_day, Customer { name: "{name} AG" }))
+  user.send(
+    Server.by_link.book(team.link_for(user, linked), whole_day.pop() else panic("it has 24"))
+  )
   unwanted = user.send(Server.offers.make(whole_day, Customer { name: "{name} Inc" }))
   user.send(Server.outcomes.withdraw(unwanted))
   in_paris = Customer { name: "{name} SA", zone: "Europe/Paris" }

@@ -1,10 +1,12 @@
 // What a customer sees and does by their offer's link. Nothing here asks who is signed in, since
 // it's all the customer's doing even in a colleague's browser.
-import server/backend { Now }
+import calls
+import server/backend { Now, Tx }
 import ../share/hour { Hour }
 import ../share/status { Status }
 import ./access
 import ./account
+import ./outcomes
 import ./state { State }
 
 // This has no offer's id, since those are counted, and so tell of the others.
@@ -26,4 +28,12 @@ export query offer(db: State, now: Now, code: Text) -> LinkedOffer? by anyone {
     free: db.board.free_hours(id, now),
     has_call_begun: saved.status is :booked(hour) and hour <= now,
   }
+}
+
+// This takes any moment, so that one that's not on the hour gets the same refusal as the rest.
+export mutation book(edit db: State, edit tx: Tx, code: Text, time: Moment) by anyone {
+  (id, saved) = access.open_offer_by_link(db, code)
+  hour = db.board.free_hours(id, tx.now).first_where(free => free == time)
+    else fail calls.invalid("That time is no longer available")
+  outcomes.book(edit db, edit tx, id, saved, hour, by: none)
 }

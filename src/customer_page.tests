@@ -8,7 +8,10 @@ import ./links
 import ./main { play }
 import ./offers
 import ./outcomes
-import ./team { Team, choose, code_of, link_for, march, offer, set_disabled, set_up_team, tuesday }
+import ./team {
+  Team, booked_calls, choose, choose_by_link, code_of, link_for, mail_from, march, offer,
+  set_disabled, set_up_team, tuesday,
+}
 
 with scenarios, test_tabs
 
@@ -80,8 +83,9 @@ test "a call that the negotiator confirmed can be added to a calendar until it b
     wait(23h + 58m)
     tab = customers_tab(link_for(ann, acme))
     choose(ann, acme, 9)
-    expect comes_to_show(tab, "Tuesday, March 2, 2027 at 10:00 AM")
-    expect tab.is_visible("Europe/Paris time") and tab.is_visible("Add to my calendar")
+    expect comes_to_show(tab, "Add to my calendar")
+    expect tab.texts(css(".card h2, .card hgroup p"))
+      == ["Tuesday, March 2, 2027 at 10:00 AM", "Europe/Paris time"]
     wait(2m + 5s)
     expect tab.is_visible("Tuesday, March 2, 2027 at 10:00 AM") and tab.count(css("button")) == 0
   })
@@ -123,5 +127,98 @@ test "a replaced, turned-off or made-up link says only that it doesn't work" {
     expect becomes_true(5s, () => times(tab) == ["9:00 AM"])
     ann.send(Server.links.turn_off(acme))
     expect says_only_that_it_does_not_work(tab)
+  })
+}
+
+const booked = "A contract call has been booked"
+
+fn book(tab: BrowserTab, time: Str) {
+  tab.click("Tuesday, March 2, 2027 at {time}")
+  tab.click("Book it")
+}
+
+fn has_secrets(text: Str) -> Bool { text.contains("Acme") or text.contains("liability") }
+
+test "a customer picks an hour and confirms it, once, whatever the network does" {
+  play(() => {
+    Team { ann, .. } = set_up_team()
+    acme = ann.send(Server.offers.make(tuesday([9, 10, 11]), in_paris))
+    code = link_for(ann, acme)
+    tab = customers_tab(code, "America/Chicago")
+    expect times(tab) == ["10:00 AM", "11:00 AM", "12:00 PM"]
+    expect tab.is_visible("These are in Europe/Paris time.") and tab.screen().contains("Ann")
+    tab.click("Tuesday, March 2, 2027 at 10:00 AM")
+    tab.click("Go back")
+    expect booked_calls(ann).is_empty()
+
+    sent = mail_from(() => {
+      tab.set_network(each(:ok, :lost_request(1), :lost_reply(1)))
+      book(tab, "11:00 AM")
+      wait(45s)
+    })
+
+    expect sent == [("ann", booked, acme), ("lee", booked, acme)]
+    expect booked_calls(ann) == [(10, acme)] and not tab.screen().contains("already")
+    expect ann.open_tab("/offers/{acme}").texts(css(".outcome p.status, .outcome h2"))
+      == ["Booked by the customer", "Tue, Mar 2, 10:00 AM"]
+
+    tab.click("Add to my calendar")
+    file = tab.downloads()[0].text()
+    expect file.contains("DTSTART:20270302T100000Z\r\nDTEND:20270302T110000Z\r\n")
+    expect not has_secrets(file)
+      and not has_secrets(tab.received_text())
+      and not file.contains(code)
+    expect choose_by_link(code, 9) fails e and e.message == "This offer has already been booked."
+  })
+}
+
+test "on a phone, an hour that a rival takes goes, and a customer who was too late is told" {
+  play(() => {
+    Team { ann, bo, .. } = set_up_team()
+    (acme, birch) = (offer(ann, "Acme", [9, 10]), offer(bo, "Birch", [10, 11]))
+    tab = customers_tab(link_for(ann, acme), "America/Chicago")
+    tab.resize(390, 800)
+    expect times(tab) == ["3:00 AM", "4:00 AM"] and not tab.overflows_horizontally(css("html"))
+    expect tab.is_visible("These are in America/Chicago time.")
+
+    tab.click("Tuesday, March 2, 2027 at 4:00 AM")
+    choose(bo, birch, 10)
+    expect becomes_true(5s, () => times(tab) == ["3:00 AM"])
+    tab.click("Book it")
+    expect comes_to_show(tab, "That time is no longer available")
+    wait(1s)
+    book(tab, "3:00 AM")
+    expect booked_calls(ann) == [(9, acme), (10, birch)]
+  })
+}
+
+test "a page that was open on a replaced link can't book" {
+  play(() => {
+    Team { ann, .. } = set_up_team()
+    acme = offer(ann, "Acme", [9])
+    tab = customers_tab(link_for(ann, acme))
+    tab.set_network(:late_request(1s))
+    book(tab, "9:00 AM")
+    ann.send(Server.links.replace(acme))
+    wait(5s)
+    expect tab.texts(css("main")) == ["This link doesn't work"] and booked_calls(ann).is_empty()
+  })
+}
+
+test "a negotiator who opens the link is just a visitor there, even once their session has ended" {
+  play(() => {
+    Team { lee, ann, .. } = set_up_team()
+    acme = ann.send(Server.offers.make(tuesday([9, 10]), in_paris))
+    code = link_for(ann, acme)
+    tab = ann.open_tab("/choose#{code}")
+    expect tab.screen() == customers_tab(code).screen() and not has_secrets(tab.received_text())
+
+    is_disabled = each(false, true)
+    _ = mail_from(() => set_disabled(lee, "Ann", is_disabled))
+    expect tab.screen() == customers_tab(code).screen()
+    readers = mail_from(() => book(tab, "10:00 AM")).map(((reader, _, _)) => reader)
+    expect readers == [if is_disabled { "admin" } else { "ann" }, "lee"]
+    expect tab.is_visible("Add to my calendar")
+    expect lee.open_tab("/offers/{acme}").is_visible("Booked by the customer")
   })
 }

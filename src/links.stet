@@ -1,6 +1,7 @@
 // An offer's private link, which lets its customer choose an hour without signing in.
 import calls
 import codec
+import settings
 import sha256 { sha256 }
 import server/backend { User }
 import server/private_rows { Private }
@@ -27,6 +28,13 @@ export mutation turn_off(user: User, edit db: State, id: Text) {
 
   _ = access.offer(db, user, id, :change)
   db.links.remove(id)
+}
+
+// Where a link begins, since a negotiator may reach this site by a name that a customer can't.
+// Returns none unless that's set to an address, and the page then uses its own.
+export query site_url(_: User) -> Text? {
+  url = try (settings.url("SITE_URL") catch _ { return none })
+  Text(Str(url).strip_suffix("/") else Str(url))
 }
 
 fn new_link(offer: Offer) -> Link {

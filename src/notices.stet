@@ -56,13 +56,18 @@ pub fn add_jobs(edit router: backend.Router) {
 
 // Call this once the offer has been changed. The mail is saved with that change, or not at all.
 pub fn tell(edit tx: Tx, db: State, offer_id: Str, news: News) {
+  // Whoever disables a negotiator may not know that they have open offers.
+  doer: Text? = if news is :left_behind { none } else { tx.user_id }
+  tell_all_but(doer, edit tx, db, offer_id, news)
+}
+
+// `doer` is none for what's done by a link, whoever is signed in on that browser.
+pub fn tell_all_but(doer: Text?, edit tx: Tx, db: State, offer_id: Str, news: News) {
   offer = db.offers.get(offer_id) else panic("an offer is never removed")
   occasion = Occasion {
     negotiator: member_with(tx, offer.negotiator_id),
     posted_by: poster_of_call(db, offer),
-
-    // Whoever disables a negotiator may not know that they have open offers.
-    aware: if news is :left_behind { [] } else { [tx.user_id] },
+    aware: if doer is some(user_id) { [user_id] } else { [] },
   }
 
   queue_mail(edit tx, occasion, offer_id, news)

@@ -24,6 +24,12 @@ export mutation confirm(user: User, edit db: State, edit tx: Tx, id: Text, hour:
   offer = access.open_offer_to_change(db, user, id)
   guarantee.check_free(db, hour, tx.now)
   if not db.board.holds(id, hour) { fail calls.invalid("That hour isn't part of this offer.") }
+  book(edit db, edit tx, id, offer, hour, by: tx.user_id)
+}
+
+// `by` is whoever confirmed it, or none if the customer did by their link.
+pub fn book(edit db: State, edit tx: Tx, id: Str, offer: Offer, hour: Hour, by: Text?) {
+  proved require db.board.holds(id, hour) and hour > tx.now
 
   // Only a rival that the clock has left short can be down to this one hour.
   stranded =
@@ -32,9 +38,9 @@ export mutation confirm(user: User, edit db: State, edit tx: Tx, id: Text, hour:
   // There's no need to ask whether the other offers can spare it.
   proof board.booking_hurts_nobody(db.board, id, hour, tx.now)
   db.board = db.board.after_booking(id, hour)
-  db.offers.put(id, Offer { ..offer, status: :booked(hour), decided_by: tx.user_id })
-  notices.tell(edit tx, db, id, :booked)
-  for rival in stranded { notices.tell(edit tx, db, rival, :ran_out) }
+  db.offers.put(id, Offer { ..offer, status: :booked(hour), decided_by: by })
+  notices.tell_all_but(by, edit tx, db, id, :booked)
+  for rival in stranded { notices.tell_all_but(by, edit tx, db, rival, :ran_out) }
 
   // This is why the other offers may lose the hour.
   prove db.has_call(id, hour) and db.is_booked(hour)

@@ -72,8 +72,8 @@ pub data OfferDetail {
   made_at: Moment,
   offered: List<Hour>,
   status: Status,
-  decided_by: Text?,
-  link_code: Text?,  // Only for those who may change the offer.
+  decided_by: Text?,  // None if it's open, or its customer booked it.
+  link_code: Text?,   // Only for those who may change the offer.
   may_change: Bool,
   may_cancel: Bool,
 }

@@ -1,15 +1,16 @@
 // Two calls that want the same hour, sent at once. An admin sends both, since a scene with nobody
 // to invite is shorter, and so runs in more orders. `stet test --for 1m` tries many more.
 import tasks
-import server/scenarios { Call, TestClient }
+import server/scenarios { Call, TestClient, anonymous }
 import ../share/customer { Customer }
 import ./account { signed_in }
+import ./by_link
 import ./hours
 import ./main { play }
 import ./offers
 import ./outcomes
 import ./overview
-import ./team { booked_calls, march, offer, open_offers, tuesday }
+import ./team { booked_calls, choose_by_link, link_for, march, offer, open_offers, tuesday }
 
 with scenarios
 
@@ -86,5 +87,37 @@ test "an offer is either booked or withdrawn" {
 
     expect booked_calls(admin).has((9, acme)) == is_booked
     expect open_offers(admin).is_empty()
+  })
+}
+
+test "an hour goes to one customer, by link or by hand, and the other can book what's left" {
+  play(() => {
+    admin = admin_with_hours()
+    (acme, birch) = (offer(admin, "Acme", [9, 10]), offer(admin, "Birch", [9, 10]))
+    (for_acme, for_birch) = (link_for(admin, acme), link_for(admin, birch))
+    is_acmes = first_wins(
+      anonymous().new_call(Server.by_link.book(for_acme, nine)),
+      each(
+        anonymous().new_call(Server.by_link.book(for_birch, nine)),
+        admin.new_call(Server.outcomes.confirm(birch, nine)),
+      ),
+    )
+
+    choose_by_link(if is_acmes { for_birch } else { for_acme }, 10)
+    expect booked_calls(admin)
+      == if is_acmes { [(9, acme), (10, birch)] } else { [(9, birch), (10, acme)] }
+  })
+}
+
+test "an offer has one call if its customer and its negotiator book different hours" {
+  play(() => {
+    admin = admin_with_hours()
+    acme = offer(admin, "Acme", [9, 10])
+    is_by_link = first_wins(
+      anonymous().new_call(Server.by_link.book(link_for(admin, acme), nine)),
+      admin.new_call(Server.outcomes.confirm(acme, march(2, 10))),
+    )
+
+    expect booked_calls(admin) == [(if is_by_link { 9 } else { 10 }, acme)]
   })
 }

@@ -25,7 +25,7 @@ pub data Offer {
   offered: Set<Hour>,
   made_at: Moment,
   status: Status = :open,
-  decided_by: Text? = none,  // Whoever gave it that status.
+  decided_by: Text? = none,  // Whoever gave it that status, or none if its customer booked it.
 }
 
 pub data OfferIndexes { booked_hour: store.Index<Hour> }
@@ -137,13 +137,16 @@ pub State is saved_state.Stored {
       tx.keeps_rule("nobody makes an offer in someone else's name, or takes one over", in_own_name)
     proved require kept_names
 
-    only_own_offers = offers.all_changes(before.offers, (_, old_offer, new_offer) => {
+    // A rule can't see the request, so by_link.stet claims that its caller had the link.
+    only_own_offers = offers.all_changes(before.offers, (id, old_offer, new_offer) => {
       offer = old_offer else return true
-      offer.negotiator_id == tx.user_id or (is_staff and offer.is_just_canceled_in(new_offer))
+      offer.negotiator_id == tx.user_id
+        or (is_staff and offer.is_just_canceled_in(new_offer))
+        or (before.links.has(id) and offer.is_customers_doing(new_offer))
     })
 
     kept_offers = tx.keeps_rule(
-      "only its negotiator or an admin changes an offer, though the lawyer may cancel its call",
+      "only its negotiator or an admin changes an offer, but for its link or the lawyer's canceling",
       only_own_offers or is_admin,
     )
     proved require kept_offers
@@ -285,10 +288,12 @@ fn State.owners_match(self, id: Str) -> Bool {
 }
 
 // Whether everyone else's offers have the hours that they had, apart from one that's now booked
-// or taken back.
+// or taken back, and an offer that's now booked itself.
 fn State.leaves_others_hours(self, before: State, user_id: Str) -> Bool {
   claim result == (every id: Text, hour: Hour {
-    if before.board.offers.has(id) and @offers.row(id)?.negotiator_id != user_id {
+    if before.board.offers.has(id)
+        and @offers.row(id)?.negotiator_id != user_id
+        and @offers.row(id)?.status is not some(:booked(_)) {
       @board.offers.has(id)
         and (@board.holds(id, hour) == before.board.holds(id, hour)
           or (before.board.holds(id, hour) and (@hours.row(hour) is none or @is_booked(hour))))
@@ -296,7 +301,8 @@ fn State.leaves_others_hours(self, before: State, user_id: Str) -> Bool {
   })
 
   before.board.offers.all((id, held) => {
-    if @offers.get(id)?.negotiator_id == user_id { return true }
+    offer = @offers.get(id)
+    if offer?.negotiator_id == user_id or offer?.status is some(:booked(_)) { return true }
     left = @board.offers.get(id) else return false
     left.all(hour => held.has(hour)) and held.all(hour => left.has(hour) or not @is_available(hour))
   })
@@ -306,4 +312,11 @@ fn State.leaves_others_hours(self, before: State, user_id: Str) -> Bool {
 fn Offer.is_just_canceled_in(self, edited: Offer?) -> Bool {
   @status is :booked(hour)
     and edited == Offer { ..self, status: :canceled(hour), decided_by: edited?.decided_by }
+}
+
+// Whether `edited` is this offer as its customer has booked it, with nothing else changed.
+fn Offer.is_customers_doing(self, edited: Offer?) -> Bool {
+  @status == :open
+    and edited?.status is some(:booked(hour))
+    and edited == Offer { ..self, status: :booked(hour), decided_by: none }
 }

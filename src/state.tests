@@ -122,6 +122,31 @@ test "only its negotiator or an admin changes a link, and makes one only while t
   expect who_may(before: ended, it => it.links.remove("acme")) == ["ann", "al"]
 }
 
+test "anyone else may only book an offer that has a link, as its customer, and change no more" {
+  (nine, ten) = (march(2, 9), march(2, 10))
+  var linked = sample_state()
+  force_link(edit linked, "acme", 1)
+  expect who_may(before: linked, it => force_status(edit it, "acme", :booked(nine)))
+    == ["ann", "bo", "lee", "al", ""]
+  expect who_may(before: linked, it => force_status(edit it, "acme", :booked(ten))).is_empty()
+  expect who_may(before: linked, it => force_status(edit it, "acme", :withdrawn)) == ["ann", "al"]
+
+  may_do_more = who_may(before: linked, current => {
+    force_status(edit current, "acme", :booked(nine))
+    add_offered(edit current, "acme", ten)
+  })
+
+  may_sign_it = who_may(before: linked, current => {
+    force_status(edit current, "acme", :booked(nine))
+    _ = current.offers.update("acme", offer => { offer.decided_by = "ann" })
+  })
+
+  expect may_do_more == ["ann", "al"] and may_sign_it == ["ann", "al"]
+  force_status(edit linked, "acme", :booked(nine))
+  expect who_may(before: linked, it => force_status(edit it, "acme", :canceled(nine)))
+    == ["ann", "lee", "al"]
+}
+
 test "neither a rival nor the lawyer adds an hour to an offer, or drops one that's still free" {
   var both = sample_state()
   remake_acme(edit both, :open)

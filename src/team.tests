@@ -1,11 +1,12 @@
 // What the scenes share. Each begins on Monday, March 1, 2027, just after 09:00 UTC.
 import test_tabs { BrowserTab, open_blank_tab }
 import time
-import server/scenarios { TestClient, checkpoint, last_as_reply, wait }
+import server/scenarios { TestClient, anonymous, checkpoint, last_as_reply, wait }
 import ../share/customer { Customer, CustomerName }
 import ../share/hour { Hour }
 import ./people { id_of, invited }
 import ./account { sign_in_by_form }
+import ./by_link
 import ./hours
 import ./links
 import ./offers
@@ -53,6 +54,10 @@ pub fn link_for(negotiator: TestClient, offer_id: Str) -> Text {
 
 pub fn code_of(viewer: TestClient, offer_id: Str) -> Text? {
   viewer.send(Server.overview.offer(offer_id)).link_code
+}
+
+pub fn choose_by_link(code: Str, hour: Int) {
+  anonymous().send(Server.by_link.book(code, march(2, hour)))
 }
 
 pub fn set_disabled(staff: TestClient, name: Str, is_disabled: Bool) {

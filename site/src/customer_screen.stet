@@ -4,6 +4,7 @@ import browser
 import icons { Icon }
 import locale
 import router
+import widgets/dialog
 import ../../share/hour { Hour }
 import ../../src/by_link { LinkedOffer }
 import ./calendar_file
@@ -19,15 +20,23 @@ view CustomerScreen() at "/choose" {
   <title>"Contract call"</title>
   <main class="flow narrow">
     match @reply {
-      some(some(offer)) => <Linked key={@code} offer={offer}/>
+      some(some(offer)) => <Linked key={@code} code={@code} offer={offer}/>
       some(none) => <h1>"This link doesn't work"</h1>
       none => if @reply.failure is some(error) { <p class="alert danger">{error.message}</p> }
     }
   </main>
 }
 
-view Linked(offer: LinkedOffer) {
+view Linked(code: Str, offer: LinkedOffer) {
   live zone = offer.zone else own_zone()
+  var picked: Hour? = none
+
+  action book(hour: Hour) {
+    skip if running
+
+    @picked = none
+    await Server.by_link.book(code, hour)
+  }
 
   <hgroup>
     <h1>"Contract call"</h1>
@@ -35,15 +44,29 @@ view Linked(offer: LinkedOffer) {
   </hgroup>
   <div class="card stack">
     match offer.status {
-      :open => <FreeHours free={offer.free} zone={@zone}/>
+      :open => <FreeHours free={offer.free} zone={@zone} on.pick={@picked = value}/>
       :booked(hour) => <Call offer={offer} hour={hour} zone={@zone}/>
       :withdrawn => <h2>"This offer has been withdrawn"</h2>
       :canceled(_) => <h2>"This call has been canceled"</h2>
     }
   </div>
+
+  // This stays open if its hour goes, so that the customer is told so when they confirm.
+  if @picked is some(hour) and offer.status is :open {
+    <dialog.Dialog aria-label="Confirm the time" on.close={@picked = none}>
+      <div class="stack">
+        <h2>"Book {full_time(hour, @zone)}?"</h2>
+        <p class="muted">"That's {zone_text(@zone)} time."</p>
+        <div class="row">
+          <button class="end" autofocus on.click={@picked = none}>"Go back"</button>
+          <button class="primary" on.click={book(hour)}>"Book it"</button>
+        </div>
+      </div>
+    </dialog.Dialog>
+  }
 }
 
-view FreeHours(free: [Hour], zone: Str) {
+view FreeHours(free: [Hour], zone: Str, on.pick: Hour) {
   if free.is_empty() {
     <h2>"No times are left"</h2>
     return
@@ -57,7 +80,9 @@ view FreeHours(free: [Hour], zone: Str) {
     <h3>{day}</h3>
     <div class="row">
       for hour in hours key hour {
-        <time>{locale.moment_time(hour, zone: zone)}</time>
+        <button aria-label={full_time(hour, zone)} on.click={on.pick(hour)}>
+          <time>{locale.moment_time(hour, zone: zone)}</time>
+        </button>
       }
     </div>
   }

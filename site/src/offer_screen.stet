@@ -1,12 +1,15 @@
 // One offer, where its negotiator records what the customer chose.
+import browser
 import locale
 import widgets/dialog
+import ../../src/links
 import ../../src/outcomes
 import ../../src/overview { OfferDetail }
 import ./choices { Choices }
 import ./cover { Cover, ShortWarning }
 import ./customer_dialog { CustomerDialog }
 import ./layout { Shell }
+import ./link_card { LinkCard }
 import ./message { MessageCard }
 import ./offer_list { only_for_admins }
 import ./outcome { Outcome }
@@ -15,8 +18,14 @@ view OfferScreen(id: Text) at "/offers/{id}" in Shell {
   live offer = await Server.overview.offer(id)
   live calendar = await Server.overview.calendar()
   live left_behind = await Server.overview.left_behind()
+  live site_url = await Server.links.site_url()
+  live link = @offer.link_code.map(code => "{@site_url else @origin}/choose#{code}")
   live free = @calendar.board.free_hours(id, @calendar.now)
   var is_editing = false
+  var origin = ""
+
+  // The server draws this screen too, and has no window.
+  task find_origin { @origin = window.origin }
 
   <title>{@offer.customer.name}</title>
   <main class="flow">
@@ -48,10 +57,13 @@ view OfferScreen(id: Text) at "/offers/{id}" in Shell {
           <ShortWarning id={id} calendar={@calendar}/>
           <Choices offer={@offer} calendar={@calendar}/>
           if @offer.may_change and not @free.is_empty() {
-            <MessageCard hours={@free} zone={@offer.customer.zone}/>
+            <MessageCard hours={@free} zone={@offer.customer.zone} link={@link}/>
           }
         } else {
           <Outcome offer={@offer} now={@calendar.now}/>
+        }
+        if @link is not none or (@offer.may_change and @offer.status is :open) {
+          <LinkCard offer_id={id} link={@link}/>
         }
       </div>
       <aside class="stack">

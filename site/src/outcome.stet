@@ -8,7 +8,7 @@ import ./calendar_file
 import ./times { hour_text, their_time }
 
 pub view Outcome(offer: OfferDetail, now: Hour) {
-  live decider = offer.decided_by else ""
+  live decider = offer.decided_by else "the customer"
 
   fn download(hour: Hour) {
     text = calendar_file.for_call(offer.id, offer.customer, hour, Clock.now())

@@ -1,0 +1,92 @@
+import server/scenarios { anonymous, wait }
+import ../share/customer { Customer }
+import ./hours
+import ./links
+import ./main { play }
+import ./offers
+import ./team {
+  Team, booked_calls, choose, choose_by_link, link_for, mail_from, march, offer, open_offers,
+  set_up_team, tuesday,
+}
+
+with scenarios
+
+const booked = "A contract call has been booked"
+
+test "any time but a free hour of the offer gets the same refusal, and sends no mail" {
+  play(() => {
+    Team { lee, ann, bo } = set_up_team()
+    _ = lee.send(Server.hours.post([march(1, 10)]))
+    acme = ann.send(Server.offers.make([march(1, 10)] + tuesday([9, 10, 12, 13, 14]), Customer {
+      name: "Acme",
+    }))
+
+    (code, birch, cobalt) =
+      (link_for(ann, acme), offer(bo, "Birch", [10, 11]), offer(bo, "Cobalt", [13, 14]))
+    choose(bo, birch, 10)
+    choose(bo, cobalt, 14)
+    bo.send(Server.outcomes.cancel(cobalt))
+    lee.send(Server.hours.take_back(march(2, 12)))
+    ann.send(Server.offers.change_hours(acme, [], tuesday([13])))
+    wait(1h)
+
+    odd_times: List<Moment> = [
+      march(1, 10),
+      march(2, 9) + 30m,
+      Moment.epoch(),
+      march(2, 9) + 24h * 36_500,
+    ]
+    sent = mail_from(() => {
+      for time in odd_times + List.filled_by(6, later => march(2, 10) + 1h * later) {
+        expect anonymous().send(Server.by_link.book(code, time)) fails e
+          and e.kind is :invalid
+          and e.message == "That time is no longer available"
+      }
+    })
+
+    expect sent.is_empty()
+    choose_by_link(code, 9)
+    expect booked_calls(lee) == [(9, acme), (10, birch)]
+  })
+}
+
+test "a link that doesn't work books nothing, even for the offer's own negotiator" {
+  play(() => {
+    Team { ann, .. } = set_up_team()
+    (acme, apex) = (offer(ann, "Acme", [9, 10]), offer(ann, "Apex", [9, 10]))
+    (replaced, turned_off) = (link_for(ann, acme), link_for(ann, apex))
+    ann.send(Server.links.replace(acme))
+    ann.send(Server.links.turn_off(apex))
+    for sender in [anonymous(), ann] {
+      for code in [replaced, turned_off, acme, ""] {
+        expect sender.send(Server.by_link.book(code, march(2, 9))) fails e
+          and e.message == "This link doesn't work"
+      }
+    }
+
+    expect open_offers(ann) == [[9, 10], [9, 10]]
+  })
+}
+
+test "a short offer's last hour goes to whoever books it first, and its negotiator is told" {
+  play(() => {
+    Team { lee, ann, bo } = set_up_team()
+    (acme, birch) = (offer(ann, "Acme", [9, 10]), offer(bo, "Birch", [10, 11]))
+    (for_acme, for_birch) = (link_for(ann, acme), link_for(bo, birch))
+    wait(24h + 30m)
+    expect anonymous().send(Server.by_link.offer(for_acme))?.free == tuesday([10])
+    if each(true, false) {
+      choose_by_link(for_acme, 10)
+      expect booked_calls(lee) == [(10, acme)] and open_offers(lee) == [[11]]
+      return
+    }
+
+    // Being signed in on the customer's browser doesn't cost anyone their mail.
+    browser = each(anonymous(), ann, bo, lee)
+    expect mail_from(() => browser.send(Server.by_link.book(for_birch, march(2, 10)))) == [
+      ("ann", "Your offer has no hours left", acme),
+      ("bo", booked, birch),
+      ("lee", booked, birch),
+    ]
+  })
+}
