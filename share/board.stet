@@ -60,7 +60,11 @@ pub fn Board.hurts(self, id: Str, before: Board, now: Moment) -> Bool {
   spare < 0
     and (not before.offers.has(id)
       or spare < before.spare(id, now)
-      or @free_hours(id, now).any(hour => not before.holds(id, hour)))
+      or @gives_new_hour(id, before, now))
+}
+
+pub fn Board.gives_new_hour(self, id: Str, before: Board, now: Moment) -> Bool {
+  @free_hours(id, now).any(hour => not before.holds(id, hour))
 }
 
 pub fn Board.hurts_nobody(self, before: Board, now: Moment) -> Bool {

@@ -170,6 +170,7 @@ fn set_up_users(name: Str) -> access_test.Customer {
   open = user.send(Server.offers.make(whole_day, Customer { name: "{name} Ltd" }))
   code = team.link_for(user, open)
   _ = user.send(Server.by_link.offer(code))
+  user.send(Server.by_link.ask_for_other_times(code))
   linked = user.send(Server.offers.make(whole_day, Customer { name: "{name} AG" }))
   user.send(
     Server.by_link.book(team.link_for(user, linked), whole_day.pop() else panic("it has 24"))

@@ -6,8 +6,9 @@ import ../share/hour { Hour }
 import ../share/status { Status }
 import ./access
 import ./account
+import ./notices
 import ./outcomes
-import ./state { State }
+import ./state { Offer, State }
 
 // This has no offer's id, since those are counted, and so tell of the others.
 pub data LinkedOffer {
@@ -16,6 +17,7 @@ pub data LinkedOffer {
   status: Status,
   free: List<Hour>,  // Earliest first.
   has_call_begun: Bool,
+  has_asked: Bool,  // For other times.
 }
 
 // Returns none if the link doesn't work.
@@ -27,6 +29,7 @@ export query offer(db: State, now: Now, code: Text) -> LinkedOffer? by anyone {
     status: saved.status,
     free: db.board.free_hours(id, now),
     has_call_begun: saved.status is :booked(hour) and hour <= now,
+    has_asked: saved.wants_other_times,
   }
 }
 
@@ -36,4 +39,11 @@ export mutation book(edit db: State, edit tx: Tx, code: Text, time: Moment) by a
   hour = db.board.free_hours(id, tx.now).first_where(free => free == time)
     else fail calls.invalid("That time is no longer available")
   outcomes.book(edit db, edit tx, id, saved, hour, by: none)
+}
+
+export mutation ask_for_other_times(edit db: State, edit tx: Tx, code: Text) by anyone {
+  (id, saved) = access.open_offer_by_link(db, code)
+  if saved.wants_other_times { return }
+  db.offers.put(id, Offer { ..saved, wants_other_times: true })
+  notices.tell_all_but(none, edit tx, db, id, :other_times)
 }

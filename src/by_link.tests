@@ -4,9 +4,10 @@ import ./hours
 import ./links
 import ./main { play }
 import ./offers
+import ./outcomes
 import ./team {
-  Team, booked_calls, choose, choose_by_link, link_for, mail_from, march, offer, open_offers,
-  set_up_team, tuesday,
+  Team, ask_by_link, code_of, set_disabled, booked_calls, choose, choose_by_link, link_for,
+  mail_from, march, offer, open_offers, set_up_team, tuesday,
 }
 
 with scenarios
@@ -50,7 +51,7 @@ test "any time but a free hour of the offer gets the same refusal, and sends no 
   })
 }
 
-test "a link that doesn't work books nothing, even for the offer's own negotiator" {
+test "a link that doesn't work does nothing, even for the offer's own negotiator" {
   play(() => {
     Team { ann, .. } = set_up_team()
     (acme, apex) = (offer(ann, "Acme", [9, 10]), offer(ann, "Apex", [9, 10]))
@@ -60,6 +61,8 @@ test "a link that doesn't work books nothing, even for the offer's own negotiato
     for sender in [anonymous(), ann] {
       for code in [replaced, turned_off, acme, ""] {
         expect sender.send(Server.by_link.book(code, march(2, 9))) fails e
+          and e.message == "This link doesn't work"
+        expect sender.send(Server.by_link.ask_for_other_times(code)) fails e
           and e.message == "This link doesn't work"
       }
     }
@@ -88,5 +91,62 @@ test "a short offer's last hour goes to whoever books it first, and its negotiat
       ("bo", booked, birch),
       ("lee", booked, birch),
     ]
+  })
+}
+
+const other_times = "Your customer needs other times"
+
+fn shown(code: Str) -> LinkedOffer {
+  anonymous().send(Server.by_link.offer(code)) else panic("the link doesn't work")
+}
+
+test "asking for other times mails once, until the offer gains an hour" {
+  play(() => {
+    Team { ann, .. } = set_up_team()
+    acme = offer(ann, "Acme", [9, 10])
+    first = link_for(ann, acme)
+    browser = each(anonymous(), ann)
+    expect mail_from(() => {
+      for _ in 0..2 { browser.send(Server.by_link.ask_for_other_times(first)) }
+    }) == [("ann", other_times, acme)]
+
+    expect shown(first).has_asked and shown(first).free == tuesday([9, 10])
+
+    // An hour that it has already is no gain.
+    ann.send(Server.offers.change_hours(acme, tuesday([9]), tuesday([9, 10])))
+    ann.send(Server.links.replace(acme))
+    second = code_of(ann, acme) else panic("it has a link")
+    expect mail_from(() => ask_by_link(second)).is_empty() and shown(second).has_asked
+
+    ann.send(Server.offers.change_hours(acme, tuesday([13]), []))
+    expect not shown(second).has_asked and shown(second).free == tuesday([9, 13])
+    expect mail_from(() => ask_by_link(second)) == [("ann", other_times, acme)]
+    choose_by_link(second, 13)
+    expect not shown(second).has_asked
+    expect ask_by_link(second) fails e and e.kind is :invalid
+  })
+}
+
+test "a disabled negotiator's link goes on working, and the admin gets their mail" {
+  play(() => {
+    Team { lee, ann, .. } = set_up_team()
+    acme = offer(ann, "Acme", [9, 10])
+    code = link_for(ann, acme)
+    as_it_was = shown(code)
+    _ = mail_from(() => set_disabled(lee, "Ann", true))
+    expect shown(code) == as_it_was
+
+    expect mail_from(() => ask_by_link(code))
+      == [("admin", "The customer of a disabled colleague's offer needs other times", acme)]
+    expect mail_from(() => choose_by_link(code, 9))
+      == [("admin", "{booked} for a disabled colleague's offer", acme), ("lee", booked, acme)]
+
+    lee.send(Server.outcomes.cancel(acme))
+    expect shown(code).status == :canceled(march(2, 9))
+    for hour in [9, 10] {
+      expect choose_by_link(code, hour) fails e and e.kind is :invalid
+    }
+
+    expect ask_by_link(code) fails e and e.kind is :invalid
   })
 }

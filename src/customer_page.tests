@@ -222,3 +222,28 @@ test "a negotiator who opens the link is just a visitor there, even once their s
     expect lee.open_tab("/offers/{acme}").is_visible("Booked by the customer")
   })
 }
+
+test "a customer with no times left can ask for others, and their link doesn't reach a new offer" {
+  play(() => {
+    Team { ann, bo, .. } = set_up_team()
+    (acme, birch) = (offer(ann, "Acme", [9, 10]), offer(bo, "Birch", [10, 11]))
+    wait(24h + 30m)
+    tab = customers_tab(link_for(ann, acme))
+    expect times(tab) == ["10:00 AM"] and tab.texts(css("[role=status]")).join("") == ""
+    choose_by_link(link_for(bo, birch), 10)
+    expect comes_to_show(tab, "No times are left")
+    wait(5s)
+    expect mail_from(() => tab.click("Ask for other times"))
+      == [("ann", "Your customer needs other times", acme)]
+    expect tab.has_text(css("main"), "You've asked for other times.")
+
+    ann.send(Server.outcomes.withdraw(acme))
+    office = ann.open_tab("/offers/{acme}")
+    office.click("Offer new times")
+    office.click("Tue, Mar 2, 12:00 PM: Free")
+    office.click("Make the offer")
+    expect office.is_visible("Make a link")
+    expect comes_to_show(tab, "This offer has been withdrawn")
+    expect tab.count(css("button, time")) == 0 and not tab.screen().contains("asked")
+  })
+}

@@ -13,7 +13,15 @@ import ./audience { Occasion }
 import ./mail_settings
 import ./state { Offer, State, database }
 
-pub type News = short | booked | withdrawn | canceled | taken_back | ran_out | left_behind
+pub type News =
+  | short
+  | booked
+  | withdrawn
+  | canceled
+  | taken_back
+  | ran_out
+  | left_behind
+  | other_times
 
 // An admin is standing in if the offer's negotiator is disabled.
 table subject_of(news: News, is_standing_in: Bool) -> Str {
@@ -30,6 +38,8 @@ table subject_of(news: News, is_standing_in: Bool) -> Str {
   :ran_out     | false => "Your offer has no hours left"
   :ran_out     | true  => "A disabled colleague's offer has no hours left"
   :left_behind | _     => "A disabled colleague's offer is still open"
+  :other_times | false => "Your customer needs other times"
+  :other_times | true  => "The customer of a disabled colleague's offer needs other times"
 }
 
 data Notice {

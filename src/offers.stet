@@ -44,6 +44,8 @@ export mutation change_hours(
   var offer = access.open_offer_to_change(db, user, id)
   for hour in added { guarantee.check_free(db, hour, tx.now) }
 
+  if added.any(hour => not db.board.holds(id, hour)) { offer.wants_other_times = false }
+
   kept = db.board.free_hours(id, tx.now).filter(hour => not dropped.has(hour))
   guarantee.set_hours(edit db, user, id, kept + added, tx.now)
   offer.offered.remove_all(Set.of(dropped))

@@ -38,7 +38,7 @@ pub fn book(edit db: State, edit tx: Tx, id: Str, offer: Offer, hour: Hour, by: 
   // There's no need to ask whether the other offers can spare it.
   proof board.booking_hurts_nobody(db.board, id, hour, tx.now)
   db.board = db.board.after_booking(id, hour)
-  db.offers.put(id, Offer { ..offer, status: :booked(hour), decided_by: by })
+  db.offers.put(id, offer.ended(:booked(hour), by))
   notices.tell_all_but(by, edit tx, db, id, :booked)
   for rival in stranded { notices.tell_all_but(by, edit tx, db, rival, :ran_out) }
 
@@ -56,7 +56,7 @@ export mutation withdraw(user: User, edit db: State, edit tx: Tx, id: Text) {
   offer = access.open_offer_to_change(db, user, id)
   proof board.withdrawing_hurts_nobody(db.board, id, tx.now)
   db.board = db.board.without_offer(id)
-  db.offers.put(id, Offer { ..offer, status: :withdrawn, decided_by: tx.user_id })
+  db.offers.put(id, offer.ended(:withdrawn, by: tx.user_id))
   notices.tell(edit tx, db, id, :withdrawn)
 }
 

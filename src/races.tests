@@ -10,7 +10,9 @@ import ./main { play }
 import ./offers
 import ./outcomes
 import ./overview
-import ./team { booked_calls, choose_by_link, link_for, march, offer, open_offers, tuesday }
+import ./team {
+  booked_calls, choose_by_link, link_for, mail_from, march, offer, open_offers, tuesday,
+}
 
 with scenarios
 
@@ -119,5 +121,20 @@ test "an offer has one call if its customer and its negotiator book different ho
     )
 
     expect booked_calls(admin) == [(if is_by_link { 9 } else { 10 }, acme)]
+  })
+}
+
+test "a customer who asks for other times twice at once causes one mail" {
+  play(() => {
+    admin = admin_with_hours()
+    acme = offer(admin, "Acme", [9])
+    code = link_for(admin, acme)
+    racing = List.filled_by(2, _ => anonymous().new_call(Server.by_link.ask_for_other_times(code)))
+    sent = mail_from(() => {
+      expect simulate(only: [], () => tasks.map_index(2, i => racing[i].send().status()))
+        == [200, 200]
+    })
+
+    expect sent == [("admin", "Your customer needs other times", acme)]
   })
 }

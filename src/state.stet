@@ -26,6 +26,11 @@ pub data Offer {
   made_at: Moment,
   status: Status = :open,
   decided_by: Text? = none,  // Whoever gave it that status, or none if its customer booked it.
+  wants_other_times: Bool = false,
+}
+
+pub fn Offer.ended(self, status: Status, by: Text?) -> Offer {
+  Offer { ..self, status, decided_by: by, wants_other_times: false }
 }
 
 pub data OfferIndexes { booked_hour: store.Index<Hour> }
@@ -177,6 +182,19 @@ pub State is saved_state.Stored {
     kept_open = tx.keeps_rule("a link is only made for an open offer", made_while_open)
     proved require kept_open
 
+    marks_last = offers.all_changes(before.offers, (id, old_offer, new_offer) => {
+      offer = new_offer else return true
+      if offer.status != :open { return not offer.wants_other_times }
+      offer.wants_other_times
+        or old_offer?.wants_other_times != true
+        or board.gives_new_hour(id, before.board, tx.now)
+    })
+
+    tx.guard_rule(
+      "an offer wants other times until it gains an hour, and not once it has ended",
+      marks_last,
+    )
+
     kept_held = tx.keeps_rule(
       "only its negotiator or an admin chooses an offer's hours",
       after.leaves_others_hours(before, tx.user_id) or is_admin,
@@ -314,9 +332,12 @@ fn Offer.is_just_canceled_in(self, edited: Offer?) -> Bool {
     and edited == Offer { ..self, status: :canceled(hour), decided_by: edited?.decided_by }
 }
 
-// Whether `edited` is this offer as its customer has booked it, with nothing else changed.
+// Whether `edited` is this offer once its customer has booked it or asked for other times, with
+// nothing else changed.
 fn Offer.is_customers_doing(self, edited: Offer?) -> Bool {
-  @status == :open
-    and edited?.status is some(:booked(hour))
-    and edited == Offer { ..self, status: :booked(hour), decided_by: none }
+  @status == :open and match edited?.status {
+    some(:booked(hour)) => edited
+      == Offer { ..self, status: :booked(hour), decided_by: none, wants_other_times: false }
+    else => edited == Offer { ..self, wants_other_times: true }
+  }
 }

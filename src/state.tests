@@ -147,6 +147,22 @@ test "anyone else may only book an offer that has a link, as its customer, and c
     == ["ann", "lee", "al"]
 }
 
+fn force_mark(edit current: State, is_marked: Bool) {
+  _ = current.offers.update("acme", offer => { offer.wants_other_times = is_marked })
+}
+
+test "others mark an offer only if it has a link, and the mark goes only with a new hour or its end" {
+  var linked = sample_state()
+  expect who_may(before: linked, it => force_mark(edit it, true)) == ["ann", "al"]
+  force_link(edit linked, "acme", 1)
+  expect who_may(before: linked, it => force_mark(edit it, true)).size == 5
+
+  force_mark(edit linked, true)
+  expect who_may(before: linked, it => force_mark(edit it, false)).is_empty()
+  expect who_may(before: linked, it => remake_acme(edit it, :open)) == ["ann", "al"]
+  expect who_may(before: linked, it => force_status(edit it, "acme", :withdrawn)).is_empty()
+}
+
 test "neither a rival nor the lawyer adds an hour to an offer, or drops one that's still free" {
   var both = sample_state()
   remake_acme(edit both, :open)

@@ -60,6 +60,8 @@ pub fn choose_by_link(code: Str, hour: Int) {
   anonymous().send(Server.by_link.book(code, march(2, hour)))
 }
 
+pub fn ask_by_link(code: Str) { anonymous().send(Server.by_link.ask_for_other_times(code)) }
+
 pub fn set_disabled(staff: TestClient, name: Str, is_disabled: Bool) {
   staff.send(Server.people.set_disabled(id_of(staff, name), is_disabled))
 }

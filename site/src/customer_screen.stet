@@ -51,6 +51,19 @@ view Linked(code: Str, offer: LinkedOffer) {
     }
   </div>
 
+  if offer.status is :open {
+    <div class="row">
+      <button on.click={await Server.by_link.ask_for_other_times(code)}>
+        "Ask for other times"
+      </button>
+      <p role="status">
+        if offer.has_asked {
+          "You've asked for other times. Any new ones will appear here."
+        }
+      </p>
+    </div>
+  }
+
   // This stays open if its hour goes, so that the customer is told so when they confirm.
   if @picked is some(hour) and offer.status is :open {
     <dialog.Dialog aria-label="Confirm the time" on.close={@picked = none}>
