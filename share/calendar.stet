@@ -3,13 +3,15 @@ import ./board { Board }
 import ./customer { Customer }
 import ./hour { Hour }
 
-// `customer` is none if the viewer may not know who that is.
+// `customer` is none if the viewer may not know who that is, and then they aren't told what the
+// customer wants either.
 pub data OfferSummary {
   key id: Text,
   negotiator_id: Text,
   negotiator: Text,
   is_mine: Bool,
   customer: Customer?,
+  wants_other_times: Bool = false,
 }
 
 pub data BookedCall { key hour: Hour, offer: OfferSummary }

@@ -14,6 +14,7 @@ pub data ListedOffer {
   customer: Text,
   negotiator: Text,
   stage: Stage,
+  wants_other_times: Bool,
   call: Hour?,
   made_at: Moment,
 }
@@ -30,7 +31,15 @@ fn listed(db: State, user: User, id: Str) -> ListedOffer? {
   offer = db.offers.get(id) else panic("every customer has an offer")
   (stage, call) = stage_and_call(offer.status)
   negotiator = account.name_of(db, offer.negotiator_id)
-  ListedOffer { id, customer: customer.name, negotiator, stage, call, made_at: offer.made_at }
+  ListedOffer {
+    id,
+    customer: customer.name,
+    negotiator,
+    stage,
+    wants_other_times: offer.wants_other_times,
+    call,
+    made_at: offer.made_at,
+  }
 }
 
 // A table sorts and filters by these separately.

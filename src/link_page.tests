@@ -1,9 +1,14 @@
 // An offer's link, as its negotiator and their colleagues see it.
 import test_tabs { BrowserTab, css }
-import server/scenarios { becomes_true }
+import server/scenarios { TestClient, becomes_true }
 import ./account { signed_in }
+import ./links
 import ./main { play }
-import ./team { Team, choose, code_of, link_for, offer, set_up_team }
+import ./offers
+import ./outcomes
+import ./team {
+  Team, ask_by_link, choose_by_link, tuesday, choose, code_of, link_for, offer, set_up_team,
+}
 
 with scenarios, test_tabs
 
@@ -75,5 +80,71 @@ test "an offer that has ended shows its link until that's turned off, and then o
     tab.click("Turn off")
     tab.click("Turn it off")
     expect not tab.is_visible("The customer's link") and not tab.is_visible("Make a link")
+  })
+}
+
+const mark = "Wants other times"
+
+// Whether Ann's offer is marked on its screen, among its rival's rivals, in the table, beside the
+// calendar and in its hour's dialog. No other offer may be.
+fn marks(viewer: TestClient, own_screen: Str, rivals_screen: Str) -> List<Bool> {
+  tab = viewer.open_tab("/offers/{own_screen}")
+  var seen: List<Bool> = [tab.count(css("main .badge", text: mark)) == 1]
+  for (path, listing) in [
+    ("/offers/{rivals_screen}", ".cover li"),
+    ("/offers", "tbody tr"),
+    ("/", ".offer-card"),
+  ] {
+    tab.visit(path)
+    seen.push(has_mark(tab, listing))
+  }
+
+  tab.click("Tue, Mar 2, 9:00 AM: 2 offers")
+  seen.push(has_mark(tab, "dialog li"))
+  tab.close()
+  seen
+}
+
+fn has_mark(tab: BrowserTab, listing: Str) -> Bool {
+  marked = tab.texts(css(listing)).filter(text => text.contains(mark))
+  expect marked.all(text => text.contains("Acme"))
+  marked.size == 1
+}
+
+test "its negotiator and staff see that an offer wants other times, wherever it's listed" {
+  play(() => {
+    Team { lee, ann, bo } = set_up_team()
+    (acme, apex) = (offer(ann, "Acme", [9, 10, 11]), offer(ann, "Apex", [9, 12]))
+    birch = offer(bo, "Birch", [10, 14])
+    ask_by_link(link_for(ann, acme))
+    ann.send(Server.links.turn_off(acme))
+    viewer = each(ann, lee, signed_in("admin"))
+    expect marks(viewer, acme, apex) == [true; 5]
+
+    rival = bo.open_tab("/offers/{birch}")
+    expect not rival.screen().contains(mark)
+    rival.visit("/")
+    rival.click("Tue, Mar 2, 10:00 AM: 2 offers")
+    expect not rival.screen().contains(mark)
+
+    ann.send(Server.offers.change_hours(acme, tuesday([13]), tuesday([11])))
+    expect marks(viewer, acme, apex) == [false; 5]
+  })
+}
+
+test "the mark goes however the offer ends" {
+  play(() => {
+    Team { ann, .. } = set_up_team()
+    acme = offer(ann, "Acme", [9])
+    (code, tab) = (link_for(ann, acme), ann.open_tab("/offers"))
+    ask_by_link(code)
+    expect becomes_true(5s, () => tab.screen().contains(mark))
+    match each(0..3) {
+      0 => choose_by_link(code, 9)
+      1 => choose(ann, acme, 9)
+      else => ann.send(Server.outcomes.withdraw(acme))
+    }
+
+    expect becomes_true(5s, () => not tab.screen().contains(mark))
   })
 }

@@ -46,6 +46,7 @@ pub fn summary(db: State, user: User, id: Str) -> OfferSummary {
     negotiator: account.name_of(db, saved.negotiator_id),
     is_mine: saved.negotiator_id == user.id,
     customer: access.customer(db, user, id),
+    wants_other_times: saved.wants_other_times and access.may(user, :read, saved),
   }
 }
 
@@ -73,7 +74,8 @@ pub data OfferDetail {
   offered: List<Hour>,
   status: Status,
   decided_by: Text?,  // None if it's open, or its customer booked it.
-  link_code: Text?,   // Only for those who may change the offer.
+  wants_other_times: Bool,
+  link_code: Text?,  // Only for those who may change the offer.
   may_change: Bool,
   may_cancel: Bool,
 }
@@ -88,6 +90,7 @@ export query offer(user: User, db: State, id: Text) -> OfferDetail {
     offered: saved.offered.keys().sorted(),
     status: saved.status,
     decided_by: saved.decided_by.map(decider => account.name_of(db, decider)),
+    wants_other_times: saved.wants_other_times,
     link_code: access.link_code(db, user, id),
     may_change: access.may(user, :change, saved),
     may_cancel: access.may(user, :cancel, saved),

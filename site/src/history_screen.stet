@@ -5,7 +5,7 @@ import ../../src/account
 import ../../src/history { Stage }
 import ../../src/overview
 import ./layout { Shell }
-import ./offer_list { Negotiator }
+import ./offer_list { Negotiator, WantsOtherTimes }
 
 view HistoryScreen() at "/offers" in Shell {
   live me = await Server.account.me()
@@ -33,7 +33,10 @@ view HistoryScreen() at "/offers" in Shell {
             name={offer.negotiator}
             is_disabled={@left_behind.has(offer.id)}
           />
-          "stage" => <StageBadge stage={offer.stage}/>
+          "stage" => {
+            <StageBadge stage={offer.stage}/>
+            if offer.wants_other_times { " "<WantsOtherTimes/> }
+          }
           "made_at" => "{locale.moment_date(offer.made_at)}"
           else => "{@table.cell_text(offer, field)}"
         }

@@ -21,6 +21,7 @@ pub view OfferList(offers: [OfferSummary], left_behind: Set<Text>) {
             <Negotiator name={offer.negotiator} is_disabled={left_behind.has(offer.id)}/>
           </small>
         </div>
+        if offer.wants_other_times { <WantsOtherTimes/> }
       </li>
     }
   </ul>
@@ -30,6 +31,8 @@ pub view Negotiator(name: Str, is_disabled: Bool) {
   <span>{name}</span>
   if is_disabled { " "<span class="badge danger">"Disabled"</span> }
 }
+
+pub view WantsOtherTimes() { <span class="badge warning">"Wants other times"</span> }
 
 pub fn only_for_admins(negotiator: Str) -> Text {
   "{negotiator} is disabled, so only an admin can change this offer."

@@ -11,7 +11,7 @@ import ./customer_dialog { CustomerDialog }
 import ./layout { Shell }
 import ./link_card { LinkCard }
 import ./message { MessageCard }
-import ./offer_list { only_for_admins }
+import ./offer_list { WantsOtherTimes, only_for_admins }
 import ./outcome { Outcome }
 
 view OfferScreen(id: Text) at "/offers/{id}" in Shell {
@@ -53,6 +53,12 @@ view OfferScreen(id: Text) at "/offers/{id}" in Shell {
         if @offer.status is :open {
           if @left_behind.has(id) {
             <div class="alert warning">{only_for_admins(@offer.negotiator)}</div>
+          }
+          if @offer.wants_other_times {
+            <div class="row">
+              <WantsOtherTimes/>
+              <small class="muted">"The customer asked by their link."</small>
+            </div>
           }
           <ShortWarning id={id} calendar={@calendar}/>
           <Choices offer={@offer} calendar={@calendar}/>

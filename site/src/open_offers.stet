@@ -1,6 +1,6 @@
 // The cards beside the calendar, which show what's left of each open offer.
 import ../../share/calendar { Calendar, OfferSummary }
-import ./offer_list { Negotiator }
+import ./offer_list { Negotiator, WantsOtherTimes }
 import ./standing { Meter, Standing, StandingBadge }
 import ./times { hour_text }
 
@@ -43,6 +43,7 @@ view OfferCard(offer: OfferSummary, standing: Standing, is_left_behind: Bool, ..
       </div>
       <StandingBadge standing={standing}/>
     </div>
+    if offer.wants_other_times { <div><WantsOtherTimes/></div> }
     <Meter standing={standing}/>
     <ul aria-label="Choices that remain">
       for hour in standing.free key hour { <li>{hour_text(hour)}</li> }
