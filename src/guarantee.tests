@@ -1,15 +1,17 @@
 // Compares the server with a plain model of the spec, which shares no code with it.
 import calls
-import server/scenarios { TestClient, kill, start, wait }
+import server/scenarios { TestClient, anonymous, kill, start, wait }
 import ../share/hour { Hour }
 import ../share/status { Status }
 import ./account { signed_in }
+import ./by_link
 import ./hours
+import ./links
 import ./main { play }
 import ./offers
 import ./outcomes
 import ./overview
-import ./team { Team, choose, march, offer, set_up_team, tuesday }
+import ./team { Team, choose, code_of, march, offer, set_up_team, tuesday }
 
 type Person = ann | bo | lee | admin
 type Slot = Int where 9 <= it <= 15  // An hour of Tuesday. The last isn't posted at first.
@@ -26,14 +28,26 @@ type Step =
   | post(Slot, Slot)
   | take_back(Slot)
   | clear(Slot, Slot, Slot)
+  | link(Age, LinkChange)
+  | book_by_link(Age, Slot)
+  | ask_by_link(Age)
   | let_an_hour_pass
+
+type LinkChange = make | replace | turn_off
 
 // ## The model
 
 type Stage = open | booked(Int) | withdrawn | canceled(Int)
 
 // `left` has the hours that its customer can still choose from.
-data ModelOffer { owner: Person, offered: List<Int>, left: List<Int>, stage: Stage = :open }
+data ModelOffer {
+  owner: Person,
+  offered: List<Int>,
+  left: List<Int>,
+  stage: Stage = :open,
+  has_link: Bool = false,
+  is_marked: Bool = false,
+}
 
 data Model {
   posted: List<Int> = [9, 10, 11, 12, 13, 14],
@@ -45,14 +59,18 @@ fn Step.age(self) -> Age? {
   match self {
     :add(age, _) | :drop(age, _) | :swap(age, _, _) => age
     :confirm(age, _) | :withdraw(age) | :cancel(age) => age
+    :link(age, _) | :book_by_link(age, _) | :ask_by_link(age) => age
     else => none
   }
 }
+
+fn Step.is_by_link(self) -> Bool { self is :book_by_link(_, _) | :ask_by_link(_) }
 
 fn position(age: Age, offer_count: Int) -> Int { offer_count - 1 - age % offer_count }
 
 fn Model.who_may(self, step: Step) -> List<Person> {
   if step is :make(_, _, _) { return [:ann, :bo, :admin] }
+  if step.is_by_link() { return Person.all }  // It doesn't matter whose browser it is.
   age = step.age() else return [:lee, :admin]
   owner = @offers[position(age, @offers.size)].owner
   if step is :cancel(_) { [owner, :lee, :admin] } else { [owner, :admin] }
@@ -79,20 +97,30 @@ fn Model.use_up(edit self, slot: Int) {
   for edit each_offer in @offers { each_offer.left.retain(it => it != slot) }
 }
 
+fn Model.lacks_link_for(self, step: Step) -> Bool {
+  step.is_by_link()
+    and step.age() is some(age)
+    and not @offers[position(age, @offers.size)].has_link
+}
+
 // Returns none if the step should be refused, even to someone who may take it.
 fn Model.after(self, person: Person, step: Step) -> Model? {
+  if @lacks_link_for(step) { return none }
+
   var next = copy self
   is_possible = match step {
     :make(a, b, c) => next.make(person, [a, b, c])
     :add(age, slot) => next.change(age, [slot], [])
     :drop(age, slot) => next.change(age, [], [slot])
     :swap(age, added, dropped) => next.change(age, [added], [dropped])
-    :confirm(age, slot) => next.confirm(age, slot)
+    :confirm(age, slot) | :book_by_link(age, slot) => next.confirm(age, slot)
     :withdraw(age) => next.close(age, :withdrawn)
     :cancel(age) => next.cancel(age)
     :post(a, b) => next.post([a, b])
     :take_back(slot) => next.take_back(slot)
     :clear(a, b, c) => next.clear([a, b, c])
+    :link(age, change) => next.link(age, change)
+    :ask_by_link(age) => next.ask(age)
     :let_an_hour_pass => {
       next.clock += 1
       next.use_up(@clock + 1)
@@ -103,13 +131,15 @@ fn Model.after(self, person: Person, step: Step) -> Model? {
   if not is_possible { return none }
 
   // These are never refused for another offer's sake.
-  if step is :confirm(_, _) | :withdraw(_) | :cancel(_) | :post(_, _) | :clear(_, _, _) {
+  if step.is_by_link()
+      or step is :confirm(_, _) | :withdraw(_) | :cancel(_) | :post(_, _) | :clear(_, _, _) {
     return next
   }
 
   for at in 0..next.offers.size {
     had = @offers.get(at)?.left else []
     has_new_hour = next.offers[at].left.any(slot => not had.has(slot))
+    if has_new_hour { next.offers[at].is_marked = false }
     may_miss = if has_new_hour { 0 } else { @hours_missing(at) }
     if next.hours_missing(at) > may_miss { return none }
   }
@@ -140,6 +170,7 @@ fn Model.confirm(edit self, age: Age, slot: Int) -> Bool {
 fn Model.close(edit self, age: Age, stage: Stage) -> Bool {
   edit closed = @offers[position(age, @offers.size)]
   closed.left.clear()
+  closed.is_marked = false
   replace(edit closed.stage, stage) == :open
 }
 
@@ -148,6 +179,22 @@ fn Model.cancel(edit self, age: Age) -> Bool {
   :booked(slot) = @offers[at].stage else return false
   @offers[at].stage = :canceled(slot)
   slot > @clock
+}
+
+fn Model.link(edit self, age: Age, change: LinkChange) -> Bool {
+  edit linked = @offers[position(age, @offers.size)]
+  had_link = replace(edit linked.has_link, change != :turn_off)
+  match change {
+    :make => linked.stage == :open
+    :replace => had_link
+    :turn_off => true
+  }
+}
+
+fn Model.ask(edit self, age: Age) -> Bool {
+  edit asking = @offers[position(age, @offers.size)]
+  asking.is_marked = true
+  asking.stage == :open
 }
 
 fn Model.post(edit self, slots: [Int]) -> Bool {
@@ -173,8 +220,11 @@ fn in_order(slots: [Int]) -> List<Int> { Set.of(slots).keys().sorted() }
 
 // ## The server
 
-// `clients` are in Person's order, and `ids` has the offers' ids in the model's.
-data Office { clients: List<TestClient>, ids: List<Text> = [] }
+// `clients` are in Person's order, and `ids` has the offers' ids in the model's. `codes` has
+// the last link that each offer had, even if that's been turned off.
+data Office { clients: List<TestClient>, ids: List<Text> = [], codes: Map<Text, Text> = Map() }
+
+fn Office.code(self, id: Str) -> Text { @codes.get(id) else "" }
 
 fn Office.id(self, age: Age) -> Text { @ids[position(age, @ids.size)] }
 
@@ -192,6 +242,17 @@ fn Office.send(edit self, person: Person, step: Step) {
     :post(a, b) => _ = client.send(Server.hours.post(tuesday([a, b])))
     :take_back(slot) => client.send(Server.hours.take_back(march(2, slot)))
     :clear(a, b, c) => _ = client.send(Server.hours.clear(tuesday([a, b, c])))
+    :link(age, :turn_off) => client.send(Server.links.turn_off(@id(age)))
+    :link(age, change) => {
+      id = @id(age)
+      client.send(if change is :make { Server.links.make(id) } else { Server.links.replace(id) })
+      code = code_of(client, id) else panic("it has a link")
+      if code != @code(id) { expect client.send(Server.by_link.offer(@code(id))) is none }
+      expect change is :make or code != @code(id)
+      @codes[id] = code
+    }
+    :book_by_link(age, slot) => client.send(Server.by_link.book(@code(@id(age)), march(2, slot)))
+    :ask_by_link(age) => client.send(Server.by_link.ask_for_other_times(@code(@id(age))))
     :let_an_hour_pass => wait(1h)
   }
 }
@@ -213,6 +274,8 @@ fn Office.expect_same_as(self, model: Model) {
   seen = lee.send(Server.overview.calendar())
   expect seen.posted.keys() == tuesday(model.posted)
   expect seen.offers.map(it => (copy it.id, seen.board.free_hours(it.id, seen.now))) == open
+  expect seen.offers.map(it => it.wants_other_times)
+    == model.offers.filter(it => it.stage is :open).map(it => it.is_marked)
   expect seen.calls.map(call => (call.hour, copy call.offer.id)) == booked.sorted()
 }
 
@@ -226,6 +289,13 @@ fn Office.expect_same_offer(self, model: Model, at: Int) {
     :booked(slot) => :booked(march(2, slot))
     :withdrawn => :withdrawn
     :canceled(slot) => :canceled(march(2, slot))
+  }
+
+  shown = anonymous().send(Server.by_link.offer(@code(@ids[at])))
+  expect (shown is not none) == modeled.has_link
+  if shown is some(linked) {
+    expect linked.status == detail.status and linked.negotiator == detail.negotiator
+    expect linked.free == tuesday(modeled.left) and linked.has_asked == modeled.is_marked
   }
 }
 
@@ -254,7 +324,8 @@ fn compare(steps: [(Taker, Step)]) -> List<Step> {
       expect office.refusal(person, step) is none
       model = next
     } else {
-      expect office.refusal(person, step) == :invalid
+      expect office.refusal(person, step)
+        == if model.lacks_link_for(step) { :not_found } else { :invalid }
       refused.push(step)
     }
 
@@ -271,7 +342,7 @@ fn compare(steps: [(Taker, Step)]) -> List<Step> {
   refused
 }
 
-test "the server allows just what the spec does" (steps: [(Taker, Step); 60]) with scenarios {
+test "the server allows just what the spec does" (steps: [(Taker, Step); 75]) with scenarios {
   set_time_limit(5m)
   play(() => { _ = compare(steps) })
 }
@@ -319,5 +390,33 @@ test "the server and the model agree about an offer that the clock has left shor
     ])
 
     expect refused == [:take_back(10), :make(10, 13, 14), :swap(1, 11, 10), :confirm(1, 10)]
+  })
+}
+
+test "the server and the model agree as a link is made, used, turned off and replaced"
+    with scenarios {
+  play(() => {
+    refused = compare([
+      (0, :make(9, 10, 11)),
+      (0, :ask_by_link(0)),
+      (0, :link(0, :make)),
+      (0, :ask_by_link(0)),
+      (0, :add(0, 9)),
+      (0, :link(0, :turn_off)),
+      (0, :book_by_link(0, 9)),
+      (1, :link(0, :make)),
+      (0, :swap(0, 12, 11)),
+      (1, :make(9, 10, 10)),
+      (1, :ask_by_link(1)),
+      (0, :confirm(0, 9)),
+      (0, :cancel(0)),
+      (1, :book_by_link(1, 9)),
+      (0, :add(1, 9)),
+      (2, :book_by_link(1, 9)),
+      (0, :link(1, :replace)),
+      (0, :link(1, :make)),
+    ])
+
+    expect refused == [:ask_by_link(0), :book_by_link(0, 9), :book_by_link(1, 9), :link(1, :make)]
   })
 }

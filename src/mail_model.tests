@@ -5,6 +5,7 @@ import server/scenarios { TestClient, wait }
 import ../share/calendar { Calendar }
 import ../share/hour { Hour }
 import ./account { address_of, signed_in }
+import ./by_link
 import ./history { ListedOffer }
 import ./hours
 import ./main { play }
@@ -13,7 +14,7 @@ import ./outcomes
 import ./overview
 import ./people { Person, id_of, invited }
 import ./roles { Role }
-import ./team { Mail, Team, choose, mail_from, march, offer, set_up_team, tuesday }
+import ./team { Mail, Team, choose, link_for, mail_from, march, offer, set_up_team, tuesday }
 
 with scenarios
 
@@ -26,6 +27,8 @@ type Step =
   | make(Slot, Slot, Slot)
   | add(Pick, Slot)
   | confirm(Pick, Pick)
+  | book_by_link(Pick, Pick)
+  | ask_by_link(Pick)
   | withdraw(Pick)
   | cancel(Pick)
   | post(Slot)
@@ -47,7 +50,15 @@ fn Seen.person(self, name: Str) -> Person {
 fn Seen.free_hours(self, id: Str) -> List<Hour> { @calendar.board.free_hours(id, @calendar.now) }
 fn Seen.is_short(self, id: Str) -> Bool { @calendar.board.spare(id, @calendar.now) < 0 }
 
-type Event = booked | canceled | withdrawn | fell_short | lost_an_hour | ran_out | left_behind
+type Event =
+  | booked
+  | canceled
+  | withdrawn
+  | fell_short
+  | lost_an_hour
+  | ran_out
+  | left_behind
+  | asked
 
 table subject(event: Event, is_stand_in: Bool) -> Str {
   :booked       | false => "A contract call has been booked"
@@ -63,6 +74,8 @@ table subject(event: Event, is_stand_in: Bool) -> Str {
   :lost_an_hour | true  => "An hour in a disabled colleague's offer has been taken back"
   :ran_out      | true  => "A disabled colleague's offer has no hours left"
   :left_behind  | _     => "A disabled colleague's offer is still open"
+  :asked        | false => "Your customer needs other times"
+  :asked        | true  => "The customer of a disabled colleague's offer needs other times"
 }
 
 fn what_befell(listed: ListedOffer, before: Seen, after: Seen) -> Event? {
@@ -79,6 +92,8 @@ fn what_befell(listed: ListedOffer, before: Seen, after: Seen) -> Event? {
       and not before.person(listed.negotiator).is_disabled {
     return :left_behind
   }
+
+  if listed.wants_other_times and not was.wants_other_times { return :asked }
 
   had = before.free_hours(listed.id)
   if had.any(hour => not after.calendar.posted.has(hour)) { return :lost_an_hour }
@@ -125,14 +140,19 @@ fn Office.look(self) -> Seen {
   }
 }
 
+fn Office.link_to(self, id: Str) -> Text { link_for(@clients[Int(Name.admin)], id) }
+
 fn pick<T: Copy>(choices: [T], choice: Pick) -> T? {
   if choices.is_empty() { none } else { choices[choice % choices.size] }
 }
 
 fn Seen.offer_for(self, step: Step) -> ListedOffer? {
   match step {
-    :add(choice, _) | :confirm(choice, _) | :withdraw(choice) =>
-      pick(@offers.filter(it => it.stage is :open), choice)
+    :add(choice, _)
+      | :confirm(choice, _)
+      | :withdraw(choice)
+      | :book_by_link(choice, _)
+      | :ask_by_link(choice) => pick(@offers.filter(it => it.stage is :open), choice)
     :cancel(choice) => pick(@offers.filter(it => it.stage is :booked), choice)
     else => none
   }
@@ -147,6 +167,7 @@ fn Seen.takers(self, step: Step) -> List<Name> {
       :make(_, _, _) => person.role is not :lawyer
       :add(_, _) | :confirm(_, _) | :withdraw(_) | :set_role(_, _) =>
         is_owner or person.role is :admin
+      :book_by_link(_, _) | :ask_by_link(_) => true  // The customer is using their browser.
       else => is_owner or person.role is not :negotiator
     }
   })
@@ -160,6 +181,10 @@ fn Office.send(edit self, taker: Name, step: Step, seen: Seen) {
     :add(_, slot) => client.send(Server.offers.change_hours(id, tuesday([slot]), []))
     :confirm(_, choice) =>
       client.send(Server.outcomes.confirm(id, pick(seen.free_hours(id), choice) else march(2, 9)))
+    :book_by_link(_, choice) => client.send(
+      Server.by_link.book(@link_to(id), pick(seen.free_hours(id), choice) else march(2, 9))
+    )
+    :ask_by_link(_) => client.send(Server.by_link.ask_for_other_times(@link_to(id)))
     :withdraw(_) => client.send(Server.outcomes.withdraw(id))
     :cancel(_) => client.send(Server.outcomes.cancel(id))
     :post(slot) => _ = client.send(Server.hours.post(tuesday([slot])))
@@ -198,7 +223,8 @@ fn compare(steps: [(Pick, Step)]) -> List<Step> {
       if not before.calendar.posted.has(hour) { posters[hour] = taker.name }
     }
 
-    actor = if step is :let_an_hour_pass { "" } else { taker.name }
+    is_nobodys = step is :let_an_hour_pass | :book_by_link(_, _) | :ask_by_link(_)
+    actor = if is_nobodys { "" } else { taker.name }
     expect sent == mail_due(before, after, actor, posters)
     before = after
   }
@@ -212,7 +238,7 @@ const first_offers: List<(Pick, Step)> = [
   (0, :make(9, 10, 10)), (1, :make(10, 11, 12)), (2, :make(13, 14, 14)),
 ]
 
-test "each step mails just those who should hear of it, once each" (steps: [(Pick, Step); 30]) {
+test "each step mails just those who should hear of it, once each" (steps: [(Pick, Step); 35]) {
   set_time_limit(5m)
   play(() => { _ = compare(first_offers + steps) })
 }
@@ -231,6 +257,7 @@ test "each kind of mail goes to the right people, whoever causes it and whatever
       (0, change),
       (taker, :take_back(11)),
       (taker, :take_back(9)),
+      (taker, :ask_by_link(0)),
       (0, :let_an_hour_pass),
       (taker, :confirm(1, 0)),  // Bo's customer takes the last hour of Ann's first offer.
       (taker, :cancel(0)),
