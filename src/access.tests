@@ -11,6 +11,7 @@ import ./hours
 import ./offers
 import ./overview
 import ./outcomes
+import ./links
 
 // This fails if a user can see or change what's another's, or use what's only for staff. It finds
 // each export by itself.
@@ -146,6 +147,56 @@ test "only staff can tell that an offer's negotiator is disabled" with scenarios
     },
     except: ["POST /_calls/account/sign_in"],
   )
+}
+
+test "a link's holder can't tell anyone's name or note, or what else is on the calendar"
+    with scenarios {
+  set_time_limit(5m)
+  two_worlds.run(
+    play,
+    worlds => {
+      Team { lee, ann, bo } = set_up_team()
+      (acme, birch) = (team.offer(ann, "Acme", [9, 10]), team.offer(bo, "Birch", [11, 12]))
+      code = team.link_for(ann, acme)
+      _ = worlds.secretly(owner: lee, outsiders: [anonymous()], () => {
+        renamed = Customer { name: "Apex", note: "Liability cap" }
+        _ = ann.send(
+          Server.offers.edit_customer(acme, calls.Edit.of(Customer { name: "Acme" }, renamed))
+        )
+        _ = team.offer(bo, "Cobalt", [9, 13, 14])
+        choose(bo, birch, 11)
+        team.set_disabled(lee, "Ann", true)
+        lee.post_call(Server.hours.post(tuesday([15])))
+      })
+
+      expect anonymous().send(Server.by_link.offer(code))?.free == tuesday([9, 10])
+      for hour in 11..=16 { expect team.choose_by_link(code, hour) fails _ }
+      team.ask_by_link(code)
+      team.choose_by_link(code, 9)
+      expect anonymous().send(Server.account.sign_in("ann@example.com", "a-wrong-one")) fails _
+    },
+    except: ["POST /_calls/account/sign_in"],
+  )
+}
+
+test "a rival can't tell that a customer wants other times" with scenarios {
+  set_time_limit(5m)
+  two_worlds.run(play, worlds => {
+    Team { ann, bo, .. } = set_up_team()
+    (acme, birch) = (team.offer(ann, "Acme", [9, 10]), team.offer(bo, "Birch", [10, 11]))
+    code = team.link_for(ann, acme)
+    _ = worlds.secretly(
+      owner: ann,
+      outsiders: [bo],
+      () => ann.post_call(Server.by_link.ask_for_other_times(code)),
+    )
+
+    expect bo.send(Server.offers.change_hours(acme, tuesday([12]), [])) fails _
+    bo.send(Server.offers.change_hours(birch, tuesday([9]), []))
+
+    // two_worlds hands Bo every word in the scene, which includes the link's code.
+    ann.send(Server.links.turn_off(acme))
+  })
 }
 
 // List what a lower role may use after `except`, so that a route that's added later is refused too.

@@ -2,7 +2,7 @@ import test_tabs { css }
 import server/scenarios
 import ./account { signed_in }
 import ./main { play }
-import ./team { Team, choose, offer, set_up_team }
+import ./team { Team, ask_by_link, choose, link_for, offer, set_up_team }
 
 with scenarios, test_tabs
 
@@ -18,7 +18,10 @@ test "every screen fits a phone" {
   set_time_limit(3m)
   play(() => {
     id = busy_tuesday()
-    tab = signed_in("admin").open_tab("/")
+    admin = signed_in("admin")
+    code = link_for(admin, id)
+    ask_by_link(code)
+    tab = admin.open_tab("/")
     tab.resize(360, 800)
     paths: List<Text> = [
       "/",
@@ -28,6 +31,7 @@ test "every screen fits a phone" {
       "/new-offer",
       "/offers/{id}",
       "/offers/{id}/hours",
+      "/choose#{code}",
     ]
     for path in paths {
       tab.visit(path)
@@ -40,7 +44,8 @@ test "clicking and typing at random doesn't break the page" {
   set_time_limit(3m)
   play(() => {
     id = busy_tuesday()
-    paths: List<Text> = ["/", "/offers/{id}", "/offers/{id}/hours"]
-    signed_in("admin").open_tab(paths[each(0..3)]).run_random_steps(40)
+    admin = signed_in("admin")
+    paths: List<Text> = ["/", "/offers/{id}", "/offers/{id}/hours", "/choose#{link_for(admin, id)}"]
+    admin.open_tab(paths[each(0..4)]).run_random_steps(40)
   })
 }

@@ -1,7 +1,7 @@
 #!/bin/sh
 # Runs the built server with a whole year of hours and 240 offers of the largest size, each with as
-# many rivals as it can have. Their negotiator is disabled, and the admin books each customer the
-# first hour that's left for them.
+# many rivals as it can have. Their negotiator is disabled, and each customer is booked the
+# first hour that's left for them. One in ten asks for other times by a link, and then books by it.
 # It also sends the longest text that a request can hold, which mustn't keep the server busy.
 exec python3 - "$PROGRAM" <<'END'
 import datetime, json, os, re, socket, subprocess, sys, tempfile, time, urllib.error, urllib.request, uuid
@@ -11,12 +11,15 @@ with socket.create_server(("127.0.0.1", 0)) as unused:
 site = f"http://127.0.0.1:{port}"
 browser = urllib.request.build_opener(urllib.request.ProxyHandler({}), urllib.request.HTTPCookieProcessor())
 
+visitor = urllib.request.build_opener(urllib.request.ProxyHandler({}))
+
 
 def call(name, /, **arguments):
     headers = {"content-type": "application/json", "origin": site, "idempotency-key": str(uuid.uuid4())}
     body = json.dumps(arguments, ensure_ascii=False).encode()
     request = urllib.request.Request(f"{site}/_calls/{name}", body, headers)
-    return json.loads(browser.open(request, timeout=30).read() or "null")
+    sender = visitor if name.startswith("by_link/") else browser
+    return json.loads(sender.open(request, timeout=30).read() or "null")
 
 
 def wait_for_server():
@@ -54,6 +57,11 @@ def fill_and_book():
     days = [hours[start:start + 24] for start in range(0, 240, 24)]
     ids = [call("offers/make", hours=day, customer={"name": "Acme"}) for day in days for _ in day]
     assert len(call("overview/calendar")["offers"]) == 240
+    codes = {}
+    for offer_id in ids[::10]:
+        call("links/make", id=offer_id)
+        codes[offer_id] = call("overview/offer", id=offer_id)["link_code"]
+    assert all(len(call("by_link/offer", code=code)["free"]) == 24 for code in codes.values())
 
     sign_in("admin")
     [ann] = [person["id"] for person in call("people/list") if person["name"] == "Ann"]
@@ -62,8 +70,15 @@ def fill_and_book():
     assert sorted(call("overview/left_behind")) == sorted(ids)
     assert status_of("hours/take_back", dict(hour=hours[0])) == 400
 
+    for code in codes.values():
+        call("by_link/ask_for_other_times", code=code)
+    wait_for_mail('to "admin@example.com": .*needs other times', 24)
+
     for offer_id, hour in zip(ids, hours):
-        call("outcomes/confirm", id=offer_id, hour=hour)
+        if offer_id in codes:
+            call("by_link/book", code=codes[offer_id], time=hour)
+        else:
+            call("outcomes/confirm", id=offer_id, hour=hour)
     assert [booked["offer"]["id"] for booked in call("overview/calendar")["calls"]] == ids
 
 
@@ -77,6 +92,10 @@ def send_long_text():
         ("offers/make", dict(hours=[spare_hour], customer=dict(name="Acme", zone=text)), 400),
         ("overview/offer", dict(id=text), 404),
         ("outcomes/withdraw", dict(id=text), 404),
+        ("links/make", dict(id=text), 404),
+        ("by_link/offer", dict(code=text), 200),
+        ("by_link/book", dict(code=text, time=spare_hour), 404),
+        ("by_link/ask_for_other_times", dict(code=text), 404),
     ]:
         began = time.monotonic()
         for _ in range(10):
