@@ -13,6 +13,8 @@ import server/http
 import server/private_rows
 import server/saved_state
 import ./access
+import ./by_link
+import ./outcomes
 import ./people
 import ./privacy  // so that its claims are proved
 import ./routes
@@ -24,6 +26,9 @@ claim never uses private_rows.read_as except [
   access.link_code,
   access.zone_by_link,
 ]
+
+// The rules let anyone book an offer that has a link, so only code that checks its caller may.
+claim never uses outcomes.book except [outcomes.confirm, by_link.book]
 
 fn main() {
   system.private_file_modes()  // so that this machine's other users can't read what it saves

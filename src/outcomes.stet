@@ -30,6 +30,7 @@ export mutation confirm(user: User, edit db: State, edit tx: Tx, id: Text, hour:
 // `by` is whoever confirmed it, or none if the customer did by their link.
 pub fn book(edit db: State, edit tx: Tx, id: Str, offer: Offer, hour: Hour, by: Text?) {
   proved require db.board.holds(id, hour) and hour > tx.now
+  claim if succeeds { db.has_call(id, hour) }
 
   // Only a rival that the clock has left short can be down to this one hour.
   stranded =

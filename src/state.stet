@@ -183,6 +183,7 @@ pub State is saved_state.Stored {
     proved require kept_open
 
     marks_last = offers.all_changes(before.offers, (id, old_offer, new_offer) => {
+      if old_offer?.status != :open { return true }
       offer = new_offer else return true
       if offer.status != :open { return not offer.wants_other_times }
       offer.wants_other_times
@@ -190,10 +191,11 @@ pub State is saved_state.Stored {
         or board.gives_new_hour(id, before.board, tx.now)
     })
 
-    tx.guard_rule(
-      "an offer wants other times until it gains an hour, and not once it has ended",
+    kept_marks = tx.keeps_rule(
+      "an offer stops wanting other times when it ends, and otherwise only by gaining an hour",
       marks_last,
     )
+    proved require kept_marks
 
     kept_held = tx.keeps_rule(
       "only its negotiator or an admin chooses an offer's hours",
@@ -236,10 +238,10 @@ pub State is saved_state.Stored {
     State { hours, offers, customers, .. } = after
 
     // A start has no rows before it, so a server only starts on valid ones, whoever saved them.
-    checks.guard_rule(
-      "the saved rows are valid",
-      before.offers.size() > 0 or after.has_valid_rows(),
-    )
+    if before.offers.size() == 0 and not after.has_valid_rows() {
+      checks.guard_rule("the saved rows are valid", false)
+    }
+
     proved require if before.is_valid() and checks.have_passed() { after.is_valid() }
 
     // These three check the same of each change, without reading the offers that ended long ago.
