@@ -63,6 +63,9 @@ def fill_and_book():
         codes[offer_id] = call("overview/offer", id=offer_id)["link_code"]
     assert all(len(call("by_link/offer", code=code)["free"]) == 24 for code in codes.values())
 
+    # The server isn't sent a link's code, so what it draws mustn't call the link broken.
+    assert b"This link" not in visitor.open(f"{site}/choose").read()
+
     sign_in("admin")
     [ann] = [person["id"] for person in call("people/list") if person["name"] == "Ann"]
     call("people/set_disabled", id=ann, is_disabled=True)

@@ -14,14 +14,17 @@ import ./times { full_time, own_zone, zone_text }
 view CustomerScreen() at "/choose" {
   live code = router.fragment()
   live reply = Server.by_link.offer(@code)
+  var is_in_browser = false
 
+  // The server draws this screen first. It isn't sent the code, so it mustn't judge the link.
+  task arrive { @is_in_browser = true }
   task live { await Server.follow_changes() }
 
   <title>"Contract call"</title>
   <main class="flow narrow">
     match @reply {
       some(some(offer)) => <Linked key={@code} code={@code} offer={offer}/>
-      some(none) => <h1>"This link doesn't work"</h1>
+      some(none) => if @is_in_browser { <h1>"This link doesn't work"</h1> }
       none => if @reply.failure is some(error) { <p class="alert danger">{error.message}</p> }
     }
   </main>
