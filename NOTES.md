@@ -1,7 +1,7 @@
 # Notes
 
 ## Open questions
-There are none.
+- When a canceled call's hour can't go back to all the offers that lost it, which should get it? The ticket gives it to all of them, but that can break rules 1 and 2: offers that get it become each other's rivals, and one that the clock has left short may be short even with it. Those rules win. For now the oldest offer is tried first, and one that's passed over isn't mailed.
 
 ## Rules that always hold
 An hour is *free* if it's posted, isn't booked and hasn't begun. Two open offers are *rivals* if they share a free hour. An offer is *covered* if it has more free hours than rivals, and otherwise it's *short*.
@@ -12,7 +12,7 @@ An hour is *free* if it's posted, isn't booked and hasn't begun. Two open offers
 4. A call is booked only for a free hour that its customer was offered.
 5. An offer is booked or withdrawn once, and never reopens. A call may be canceled until it begins, and keeps its hour in the record.
 6. Only the lawyer or an admin posts an hour or takes one back.
-7. Nobody makes an offer in someone else's name, or takes one over. Only its negotiator or an admin changes, confirms or withdraws it, except that its customer may book it by its link.
+7. Nobody makes an offer in someone else's name, or takes one over. Only its negotiator or an admin changes, confirms or withdraws it, except that its customer may book it by its link, and anyone's canceling may give it back an hour.
 8. No negotiator learns who another's customer is.
 9. The board has every open offer and no other, with only hours that are posted, aren't booked and were offered to its customer. A call's hour stays posted.
 10. Every lawyer who can sign in is mailed of each call that someone else books or cancels.
@@ -21,6 +21,8 @@ An hour is *free* if it's posted, isn't booked and hasn't begun. Two open offers
 13. An offer has at most one link, which can't be guessed. Only its negotiator or an admin sees, makes, replaces or turns off that link.
 14. A link reaches only its own offer. Its holder learns nothing of any customer's name or note, other offers or the rest of the calendar, and can only book one of its free hours or ask for other times.
 15. Without an offer's present link, a visitor sees and changes nothing.
+16. An hour only comes back to an offer that lost it to the call that's being canceled.
+17. Canceling a call is never refused for another offer's sake.
 
 | Who | May see | May do |
 |-|-|-|
@@ -35,7 +37,6 @@ An hour is *free* if it's posted, isn't booked and hasn't begun. Two open offers
 - Hours begin on the hour in UTC, so they never overlap. Each person sees them in their device's time zone, which in India is at half past.
 - An hour can be posted up to 366 days ahead.
 - An offer has at most 24 free hours.
-- A canceled call's hour is free again, but doesn't return to the offers that lost it, since that could leave them short.
 - The lawyer can't take back an hour that has a call or that an offer needs, which includes any offer's last free hour, and is told whom to ask. Posting an hour again doesn't put it back in an offer.
 - The clock may leave an offer short, and it then stays open. It's flagged from a day before.
 - A short offer gets new hours only if they cover it. So one that needs two more can't be given just one, unless it also drops an hour that it shares.
@@ -46,6 +47,13 @@ An hour is *free* if it's posted, isn't booked and hasn't begun. Two open offers
 - Where several of a colleague's offers are named together, the colleague is named once, with a count, as in "2 of Bo's offers". Someone who may know the customers sees those too.
 - On a phone, New offer and Change hours keep the free hours, the rivals and whether the hours can be saved in view. The week names its time zone on every screen.
 
+## A canceled call's hour
+- It's free again, and as the call is canceled it goes back to the open offers that lost it to that booking, even if their other hours have changed since.
+- It doesn't go back to an offer that has dropped it, before the booking or after, or that already has 24 free hours.
+- The offers are tried oldest first. Each gets the hour only if it, and those that have got it already, are then covered. So they all get it whenever they all can.
+- An offer that's passed over says "Free again, but no longer in this offer". It doesn't get the hour later, unless someone adds it by hand.
+- The hour of a call that was booked before the app kept track of who lost it is simply free again.
+
 ## The customer's link
 - An offer has no link until one is made, which it has to be open for. Making one where there is one already leaves that as it is. A link can be replaced or turned off even after its offer ends, but one that's turned off then can't be made again.
 - While there's a link, the message for the customer ends with "Choose one here:" and its address. That begins with SITE_URL, or without that setting, with the address that the negotiator is using.
@@ -55,7 +63,7 @@ An hour is *free* if it's posted, isn't booked and hasn't begun. Two open offers
 - The customer picks an hour and then confirms it, which is a booking like any other. On an open offer, any other time is refused with "That time is no longer available", whatever the cause.
 - Whatever is done by a link is the customer's doing, even in a browser where a colleague is signed in. The offer's screen says "Booked by the customer". To its rivals, the call is its negotiator's, as when an admin confirms it.
 - While the offer is open, the customer can ask for other times. It's then marked "Wants other times" for its negotiator, the lawyer and admins, on its screen and wherever it's listed. It keeps its hours, and can still be booked.
-- That mark goes only when the offer ends or gains a free hour that it didn't have, even in exchange for another. So it outlasts the link.
+- That mark goes only when the offer ends or gains a free hour that it didn't have, even in exchange for another. An hour that comes back from a canceled call doesn't count. So the mark outlasts the link.
 - A disabled negotiator's links go on working, and the customer isn't told.
 
 ## Mail
@@ -66,6 +74,7 @@ Each mail links to its offer. It goes only to people who can then sign in, so no
 | A call is booked or canceled | Its negotiator, everyone who then has the lawyer's role, and whoever posted the hour if they're then an admin |
 | An offer is withdrawn, or the clock leaves it short | Its negotiator |
 | An hour is taken back | The negotiator of each open offer that had it as a free hour |
+| A canceled call's hour comes back to an offer | Its negotiator |
 | A rival's customer books an offer's last free hour | Its negotiator |
 | A customer asks for other times, and their offer isn't marked already | Its negotiator |
 | Someone is disabled | Every admin, including the one who did it, once for each open offer of that person's |
