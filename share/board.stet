@@ -86,6 +86,28 @@ pub fn Board.offers_needing(self, hour: Hour, now: Moment) -> List<Text> {
   @offers.keys().filter(id => after.hurts(id, self, now) or @free_hours(id, now) == [hour])
 }
 
+// Which of the offers that lost an hour to a call get it back when that's canceled. It makes rivals
+// of those that do, so it may not be all of them, and then the earlier in `losers` come first.
+pub fn Board.getting_back(self, losers: [Text], hour: Hour, now: Moment) -> List<Text> {
+  var chosen = List<Text>()
+  for id in losers {
+    proposed = (copy chosen) + [id]
+    if @has_room(id, now) and @can_share(proposed, hour, now) { chosen = proposed }
+  }
+
+  chosen
+}
+
+fn Board.has_room(self, id: Str, now: Moment) -> Bool {
+  @offers.has(id) and @free_hours(id, now).size < max_offer_hours
+}
+
+// Whether every offer that has this hour would be covered, were it given to these.
+fn Board.can_share(self, ids: [Text], hour: Hour, now: Moment) -> Bool {
+  after = @with_hour(ids, hour)
+  after.offers.keys().all(id => not after.holds(id, hour) or after.spare(id, now) >= 0)
+}
+
 // ## Changes
 // Each returns a new board, so that the caller can see whom it would hurt.
 
@@ -111,6 +133,21 @@ pub fn Board.without_offer(self, id: Str) -> Board {
 
   var offers = copy @offers
   offers.swap_remove(id)
+  Board { offers }
+}
+
+pub fn Board.with_hour(self, ids: [Text], added: Hour) -> Board {
+  claim every id: Text { result.offers.has(id) == @offers.has(id) }
+  claim every id: Text, hour: Hour {
+    result.holds(id, hour)
+      == (@holds(id, hour) or (hour == added and ids.has(id) and @offers.has(id)))
+  }
+
+  var offers = copy @offers
+  for id, edit hours in offers {
+    if ids.has(id) { hours.add(added) }
+  }
+
   Board { offers }
 }
 

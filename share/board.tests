@@ -37,6 +37,37 @@ test "an offer that the clock has left short stops only what would make it short
   expect board.with_offer("new", [at(2), at(5), at(6)]).hurt_offers(board, at(1)) == ["0"]
 }
 
+// Every offer on this board has lost hour 50 to a call.
+fn getting_back(offers: [List<Int>], now: Moment = midnight) -> List<Text> {
+  board = board_of(offers)
+  board.getting_back(board.offers.keys(), at(50), now)
+}
+
+test "an hour goes back to all who lost it, unless they'd then have too many rivals" {
+  expect getting_back([]).is_empty()
+  expect getting_back([[1], [2]]) == ["0", "1"]
+  expect getting_back([[1, 2], [3, 4], [5, 6]]) == ["0", "1", "2"]
+  expect getting_back([[1], [2], [3]]) == ["0", "1"]
+
+  // The third could spare two rivals, but the first couldn't.
+  expect getting_back([[1], [2, 3], [4, 5]]) == ["0", "1"]
+
+  // One that's passed over doesn't stop a later one.
+  expect getting_back([[1, 2], [3, 4], [5], [6, 7]]) == ["0", "1", "3"]
+}
+
+test "a short offer gets an hour back only if that covers it" {
+  expect getting_back([[1], [1]], now: at(1)) == ["0"]
+  expect getting_back([[2], [2], [2, 3, 4]]) == ["2"]
+}
+
+test "an offer that has ended or is full doesn't get an hour back, and past hours don't fill it" {
+  full = List.filled_by(24, hour => hour + 1)
+  expect getting_back([full]).is_empty()
+  expect getting_back([full], now: at(1)) == ["0"]
+  expect board_of([[1]]).getting_back(["ended"], at(50), midnight).is_empty()
+}
+
 type Small = Int where 1 <= it <= 8
 
 test "whichever customers choose first, and whatever they choose, each gets an hour of their own" (
@@ -56,5 +87,17 @@ test "whichever customers choose first, and whatever they choose, each gets an h
     chosen = choices[Int(picks[turn * 2 + 1]) % choices.size]
     expect booked.add(chosen)
     board = board.after_booking(id, chosen)
+  }
+}
+
+test "giving an hour back hurts nobody, and would if one more offer got it" (
+  wanted: List<List<Small>>,
+  clock: Small,
+) {
+  (board, now) = (board_of(wanted.map(hours => hours.map(hour => Int(hour)))), at(clock - 1))
+  chosen = board.getting_back(board.offers.keys(), at(50), now)
+  expect board.with_hour(chosen, at(50)).hurts_nobody(board, now)
+  for id in board.offers.keys() {
+    expect chosen.has(id) or not board.with_hour(chosen + [id], at(50)).hurts_nobody(board, now)
   }
 }
