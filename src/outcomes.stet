@@ -32,14 +32,15 @@ pub fn book(edit db: State, edit tx: Tx, id: Str, offer: Offer, hour: Hour, by: 
   proved require db.board.holds(id, hour) and hour > tx.now
   claim if succeeds { db.has_call(id, hour) }
 
+  taken_from = db.board.rivals(id, tx.now).filter(rival => db.board.holds(rival, hour)).sorted()
+
   // Only a rival that the clock has left short can be down to this one hour.
-  stranded =
-    db.board.rivals(id, tx.now).filter(rival => db.board.free_hours(rival, tx.now) == [hour])
+  stranded = taken_from.filter(rival => db.board.free_hours(rival, tx.now) == [hour])
 
   // There's no need to ask whether the other offers can spare it.
   proof board.booking_hurts_nobody(db.board, id, hour, tx.now)
   db.board = db.board.after_booking(id, hour)
-  db.offers.put(id, offer.ended(:booked(hour), by))
+  db.offers.put(id, Offer { ..offer.ended(:booked(hour), by), taken_from })
   notices.tell_all_but(by, edit tx, db, id, :booked)
   for rival in stranded { notices.tell_all_but(by, edit tx, db, rival, :ran_out) }
 

@@ -27,6 +27,7 @@ pub data Offer {
   status: Status = :open,
   decided_by: Text? = none,  // Whoever gave it that status, or none if its customer booked it.
   wants_other_times: Bool = false,
+  taken_from: List<Text> = [],  // The offers that lost its call's hour to it, oldest first.
 }
 
 pub fn Offer.ended(self, status: Status, by: Text?) -> Offer {
@@ -197,6 +198,21 @@ pub State is saved_state.Stored {
     )
     proved require kept_marks
 
+    names_losers = offers.all_changes(before.offers, (id, old_offer, new_offer) => {
+      offer = new_offer else return true
+      if old_offer?.status == :open and offer.status is :booked(hour) {
+        return offer.taken_from.all(other => other != id and before.board.holds(other, hour))
+      }
+
+      offer.taken_from == (old_offer?.taken_from else [])
+    })
+
+    kept_losers = tx.keeps_rule(
+      "an offer is only recorded as losing an hour to a call if it had that hour at the booking",
+      names_losers,
+    )
+    proved require kept_losers
+
     kept_held = tx.keeps_rule(
       "only its negotiator or an admin chooses an offer's hours",
       after.leaves_others_hours(before, tx.user_id) or is_admin,
@@ -337,9 +353,15 @@ fn Offer.is_just_canceled_in(self, edited: Offer?) -> Bool {
 // Whether `edited` is this offer once its customer has booked it or asked for other times, with
 // nothing else changed.
 fn Offer.is_customers_doing(self, edited: Offer?) -> Bool {
-  @status == :open and match edited?.status {
-    some(:booked(hour)) => edited
-      == Offer { ..self, status: :booked(hour), decided_by: none, wants_other_times: false }
-    else => edited == Offer { ..self, wants_other_times: true }
+  offer = edited else return false
+  @status == :open and match offer.status {
+    :booked(hour) => offer == Offer {
+      ..self,
+      status: :booked(hour),
+      decided_by: none,
+      wants_other_times: false,
+      taken_from: offer.taken_from,
+    }
+    else => offer == Offer { ..self, wants_other_times: true }
   }
 }

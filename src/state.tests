@@ -343,6 +343,30 @@ test "a booked hour has to leave every offer, and can't be offered again" {
   expect not is_allowed("bo", before: booked, it => force_offer(edit it, "birch", "bo", [9]))
 }
 
+fn force_taken_from(edit current: State, id: Str, losers: [Text]) {
+  _ = current.offers.update(id, offer => { offer.taken_from = losers })
+}
+
+// Bo books 9:00 for Birch, and records that these offers lost it.
+fn book_birch(edit current: State, losers: [Text]) {
+  force_status(edit current, "birch", :booked(march(2, 9)))
+  force_taken_from(edit current, "birch", losers)
+  current.board = current.board.without_hour(march(2, 9))
+}
+
+test "a call is only recorded as taking its hour from offers that had it, and only as it's booked" {
+  var rivals = state_with_rivals()
+  force_offer(edit rivals, "delta", "ann", [10])
+  expect who_may(before: rivals, it => book_birch(edit it, ["acme"])) == ["bo", "al"]
+  expect who_may(before: rivals, it => book_birch(edit it, ["acme", "delta"])).is_empty()
+  expect who_may(before: rivals, it => book_birch(edit it, ["birch"])).is_empty()
+  expect who_may(before: rivals, it => force_taken_from(edit it, "birch", ["acme"])).is_empty()
+
+  book_birch(edit rivals, ["acme"])
+  expect who_may(before: rivals, it => force_taken_from(edit it, "birch", ["delta"])).is_empty()
+  expect who_may(before: rivals, it => force_taken_from(edit it, "birch", [])).is_empty()
+}
+
 test "no one change books an hour by canceling the call that got there first" {
   nine = march(2, 9)
   var drifted = state_with_rivals()
