@@ -27,6 +27,8 @@ test "any time but a free hour of the offer gets the same refusal, and sends no 
     choose(bo, birch, 10)
     choose(bo, cobalt, 14)
     bo.send(Server.outcomes.cancel(cobalt))
+    lee.send(Server.hours.take_back(march(2, 14)))
+    _ = lee.send(Server.hours.post(tuesday([14])))
     lee.send(Server.hours.take_back(march(2, 12)))
     ann.send(Server.offers.change_hours(acme, [], tuesday([13])))
     wait(1h)

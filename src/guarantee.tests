@@ -39,11 +39,13 @@ type LinkChange = make | replace | turn_off
 
 type Stage = open | booked(Int) | withdrawn | canceled(Int)
 
-// `left` has the hours that its customer can still choose from.
+// `left` has the hours that its customer can still choose from, and `lost_to_calls` those that a
+// call has now, and that it hasn't dropped.
 data ModelOffer {
   owner: Person,
   offered: List<Int>,
   left: List<Int>,
+  lost_to_calls: List<Int> = [],
   stage: Stage = :open,
   has_link: Bool = false,
   is_marked: Bool = false,
@@ -158,11 +160,16 @@ fn Model.change(edit self, age: Age, added: [Int], dropped: [Int]) -> Bool {
   edit changed = @offers[position(age, @offers.size)]
   changed.offered = in_order(changed.offered.filter(slot => not dropped.has(slot)) + added)
   changed.left = in_order(changed.left.filter(slot => not dropped.has(slot)) + added)
+  changed.lost_to_calls.retain(slot => not dropped.has(slot))
   are_free and changed.stage == :open and not changed.left.is_empty()
 }
 
 fn Model.confirm(edit self, age: Age, slot: Int) -> Bool {
   if not @offers[position(age, @offers.size)].left.has(slot) { return false }
+  for edit each_offer in @offers {
+    if each_offer.left.has(slot) { each_offer.lost_to_calls.push(slot) }
+  }
+
   @use_up(slot)
   @close(age, :booked(slot))
 }
@@ -178,7 +185,23 @@ fn Model.cancel(edit self, age: Age) -> Bool {
   at = position(age, @offers.size)
   :booked(slot) = @offers[at].stage else return false
   @offers[at].stage = :canceled(slot)
+  for other in 0..@offers.size { @give_back(other, slot) }
   slot > @clock
+}
+
+// There are too few slots for an offer to be full.
+fn Model.give_back(edit self, at: Int, slot: Int) {
+  if @offers[at].stage != :open or not @offers[at].lost_to_calls.has(slot) { return }
+  @offers[at].lost_to_calls.retain(it => it != slot)
+
+  var next = copy self
+  next.offers[at].left = in_order(@offers[at].left + [slot])
+  for other in 0..@offers.size {
+    may_miss = if other == at { 0 } else { @hours_missing(other) }
+    if next.hours_missing(other) > may_miss { return }
+  }
+
+  self = next
 }
 
 fn Model.link(edit self, age: Age, change: LinkChange) -> Bool {
@@ -361,6 +384,8 @@ test "the server and the model agree as one hour is booked, canceled, cleared an
       (1, :cancel(1)),
       (0, :cancel(1)),
       (0, :clear(9, 9, 15)),
+      (0, :drop(0, 9)),
+      (0, :clear(9, 9, 15)),
       (0, :add(0, 9)),
       (0, :post(9, 10)),
       (0, :confirm(0, 9)),
@@ -393,6 +418,28 @@ test "the server and the model agree about an offer that the clock has left shor
   })
 }
 
+test "the server and the model agree about an hour that only one offer can have back"
+    with scenarios {
+  play(() => {
+    refused = compare([
+      (0, :make(9, 10, 11)),
+      (1, :make(9, 10, 11)),
+      (2, :make(9, 11, 12)),
+      (0, :confirm(0, 11)),
+      (0, :let_an_hour_pass),
+      (0, :swap(1, 13, 10)),
+      (0, :let_an_hour_pass),
+      (1, :cancel(0)),  // The first offer has no other hour, so it can't share this one.
+      (0, :confirm(1, 11)),
+      (0, :confirm(2, 11)),
+      (0, :cancel(2)),  // The second offer didn't lose it to this call.
+      (0, :confirm(1, 11)),
+    ])
+
+    expect refused == [:confirm(1, 11), :confirm(1, 11)]
+  })
+}
+
 test "the server and the model agree as a link is made, used, turned off and replaced"
     with scenarios {
   play(() => {
@@ -410,6 +457,7 @@ test "the server and the model agree as a link is made, used, turned off and rep
       (1, :ask_by_link(1)),
       (0, :confirm(0, 9)),
       (0, :cancel(0)),
+      (0, :drop(1, 9)),
       (1, :book_by_link(1, 9)),
       (0, :add(1, 9)),
       (2, :book_by_link(1, 9)),

@@ -47,8 +47,11 @@ test "the second to confirm an hour is told who got it, and what's left" {
 test "an offer says how it lost each hour" {
   play(() => {
     Team { lee, ann, bo } = set_up_team()
-    (acme, birch) = (offer(ann, "Acme", [9, 10, 11, 12]), offer(bo, "Birch", [11, 13]))
+    (acme, birch) = (offer(ann, "Acme", [9, 10, 11, 12]), offer(bo, "Birch", [13, 14]))
     lee.send(Server.hours.take_back(march(2, 10)))
+    lee.send(Server.hours.take_back(march(2, 11)))
+    _ = lee.send(Server.hours.post(tuesday([11])))
+    bo.send(Server.offers.change_hours(birch, tuesday([11]), []))
     choose(bo, birch, 11)
     bo.send(Server.outcomes.cancel(birch))
     wait(24h)

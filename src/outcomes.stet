@@ -62,8 +62,8 @@ export mutation withdraw(user: User, edit db: State, edit tx: Tx, id: Text) {
   notices.tell(edit tx, db, id, :withdrawn)
 }
 
-// The call's hour is free again. It doesn't go back to the offers that lost it, since it could make
-// rivals of them all and so leave them short.
+// The call's hour is free again, and goes back to the offers that lost it, as far as the guarantee
+// allows.
 export mutation cancel(user: User, edit db: State, edit tx: Tx, id: Text) {
   claim if (old db).offers.row(id) is some(row)
       and (row.negotiator_id == user.id or user.role == Role.lawyer.rank()) {
@@ -75,6 +75,11 @@ export mutation cancel(user: User, edit db: State, edit tx: Tx, id: Text) {
   offer = access.offer(db, user, id, :cancel)
   :booked(hour) = offer.status else fail calls.invalid(offer.status.explanation())
   if hour <= tx.now { fail calls.invalid("That call has already begun.") }
+
+  // A screen that was out of date may have dropped the hour since it was booked.
+  losers = offer.taken_from.filter(loser => db.was_offered(loser, hour))
+  regaining = db.board.getting_back(losers, hour, tx.now)
+  db.board = db.board.with_hour(regaining, hour)
   db.offers.put(id, Offer { ..offer, status: :canceled(hour), decided_by: tx.user_id })
   notices.tell(edit tx, db, id, :canceled)
 }

@@ -78,16 +78,15 @@ test "an offer ends only once, and withdrawing one makes room for another" {
   })
 }
 
-test "a canceled call's hour is free again, but isn't given back to the offers that lost it" {
+test "a canceled call's hour is free again, and goes back to the offers that lost it" {
   play(() => {
     Team { lee, ann, bo } = set_up_team()
-    (acme, birch) = (offer(ann, "Acme", [9, 10]), offer(bo, "Birch", [9, 10]))
+    (acme, _) = (offer(ann, "Acme", [9, 10]), offer(bo, "Birch", [9, 10]))
     choose(ann, acme, 9)
     lee.send(Server.outcomes.cancel(acme))
-    expect booked_calls(lee).is_empty() and open_offers(lee) == [[10]]
-    expect choose(bo, birch, 9) fails e and e.message == "That hour isn't part of this offer."
+    expect booked_calls(lee).is_empty() and open_offers(lee) == [[9, 10]]
 
-    cobalt = offer(bo, "Cobalt", [9])
+    cobalt = offer(bo, "Cobalt", [9, 11])
     choose(bo, cobalt, 9)
     expect ann.send(Server.outcomes.cancel(acme)) fails e and e.message.contains("been canceled")
     expect booked_calls(lee) == [(9, cobalt)]

@@ -87,7 +87,7 @@ fn State.is_available(self, hour: Hour) -> Bool {
   @hours.has(hour) and @booking_at(hour) is none
 }
 
-fn State.was_offered(self, id: Str, hour: Hour) -> Bool {
+pub fn State.was_offered(self, id: Str, hour: Hour) -> Bool {
   @offers.get(id) is some(offer) and offer.offered.has(hour)
 }
 
@@ -214,7 +214,7 @@ pub State is saved_state.Stored {
     proved require kept_losers
 
     kept_held = tx.keeps_rule(
-      "only its negotiator or an admin chooses an offer's hours",
+      "only its negotiator or an admin chooses an offer's hours, but for one that a call gives back",
       after.leaves_others_hours(before, tx.user_id) or is_admin,
     )
     proved require kept_held
@@ -324,7 +324,7 @@ fn State.owners_match(self, id: Str) -> Bool {
 }
 
 // Whether everyone else's offers have the hours that they had, apart from one that's now booked
-// or taken back, and an offer that's now booked itself.
+// or taken back, one that comes back from a canceled call, and an offer that's now booked itself.
 fn State.leaves_others_hours(self, before: State, user_id: Str) -> Bool {
   claim result == (every id: Text, hour: Hour {
     if before.board.offers.has(id)
@@ -332,7 +332,8 @@ fn State.leaves_others_hours(self, before: State, user_id: Str) -> Bool {
         and @offers.row(id)?.status is not some(:booked(_)) {
       @board.offers.has(id)
         and (@board.holds(id, hour) == before.board.holds(id, hour)
-          or (before.board.holds(id, hour) and (@hours.row(hour) is none or @is_booked(hour))))
+          or (before.board.holds(id, hour) and (@hours.row(hour) is none or @is_booked(hour)))
+          or (@board.holds(id, hour) and @may_get_back(id, hour, before)))
     }
   })
 
@@ -340,8 +341,15 @@ fn State.leaves_others_hours(self, before: State, user_id: Str) -> Bool {
     offer = @offers.get(id)
     if offer?.negotiator_id == user_id or offer?.status is some(:booked(_)) { return true }
     left = @board.offers.get(id) else return false
-    left.all(hour => held.has(hour)) and held.all(hour => left.has(hour) or not @is_available(hour))
+    left.all(hour => held.has(hour) or @may_get_back(id, hour, before))
+      and held.all(hour => left.has(hour) or not @is_available(hour))
   })
+}
+
+// Whether this offer lost the hour to a call that has been canceled since `before`.
+fn State.may_get_back(self, id: Str, hour: Hour, before: State) -> Bool {
+  (call_id, call) = before.booking_at(hour) else return false
+  call.taken_from.has(id) and @offers.get(call_id)?.status == :canceled(hour)
 }
 
 // Whether `edited` is this offer with its call canceled, and nothing else changed.

@@ -367,6 +367,27 @@ test "a call is only recorded as taking its hour from offers that had it, and on
   expect who_may(before: rivals, it => force_taken_from(edit it, "birch", [])).is_empty()
 }
 
+fn cancel_birch(edit current: State, regaining: [Text], hour: Int = 9) {
+  force_status(edit current, "birch", :canceled(march(2, 9)))
+  current.board = current.board.with_hour(regaining, march(2, hour))
+}
+
+test "whoever cancels a call may give its hour to an offer that lost it, and no other hour" {
+  var booked = state_with_rivals()
+  booked.hours.insert(march(2, 11), Posting { posted_by: "lee" })
+  add_offered(edit booked, "acme", march(2, 11))
+  var unrecorded = copy booked
+  book_birch(edit booked, ["acme"])
+  book_birch(edit unrecorded, [])
+  expect who_may(before: booked, it => cancel_birch(edit it, ["acme"])) == ["bo", "lee", "al"]
+  expect who_may(before: booked, it => cancel_birch(edit it, ["acme"], hour: 11)) == ["al"]
+  expect who_may(before: unrecorded, it => cancel_birch(edit it, ["acme"])) == ["al"]
+
+  // Nor may they give it later.
+  cancel_birch(edit booked, [])
+  expect who_may(before: booked, it => cancel_birch(edit it, ["acme"])) == ["ann", "al"]
+}
+
 test "no one change books an hour by canceling the call that got there first" {
   nine = march(2, 9)
   var drifted = state_with_rivals()
