@@ -59,23 +59,26 @@ type Event =
   | ran_out
   | left_behind
   | asked
+  | got_an_hour_back
 
 table subject(event: Event, is_stand_in: Bool) -> Str {
-  :booked       | false => "A contract call has been booked"
-  :canceled     | false => "A contract call has been canceled"
-  :withdrawn    | false => "Your offer has been withdrawn"
-  :fell_short   | false => "Your offer needs another hour"
-  :lost_an_hour | false => "An hour in your offer has been taken back"
-  :ran_out      | false => "Your offer has no hours left"
-  :booked       | true  => "A contract call has been booked for a disabled colleague's offer"
-  :canceled     | true  => "A contract call has been canceled for a disabled colleague's offer"
-  :withdrawn    | true  => "A disabled colleague's offer has been withdrawn"
-  :fell_short   | true  => "A disabled colleague's offer needs another hour"
-  :lost_an_hour | true  => "An hour in a disabled colleague's offer has been taken back"
-  :ran_out      | true  => "A disabled colleague's offer has no hours left"
-  :left_behind  | _     => "A disabled colleague's offer is still open"
-  :asked        | false => "Your customer needs other times"
-  :asked        | true  => "The customer of a disabled colleague's offer needs other times"
+  :booked           | false => "A contract call has been booked"
+  :canceled         | false => "A contract call has been canceled"
+  :withdrawn        | false => "Your offer has been withdrawn"
+  :fell_short       | false => "Your offer needs another hour"
+  :lost_an_hour     | false => "An hour in your offer has been taken back"
+  :ran_out          | false => "Your offer has no hours left"
+  :booked           | true  => "A contract call has been booked for a disabled colleague's offer"
+  :canceled         | true  => "A contract call has been canceled for a disabled colleague's offer"
+  :withdrawn        | true  => "A disabled colleague's offer has been withdrawn"
+  :fell_short       | true  => "A disabled colleague's offer needs another hour"
+  :lost_an_hour     | true  => "An hour in a disabled colleague's offer has been taken back"
+  :ran_out          | true  => "A disabled colleague's offer has no hours left"
+  :left_behind      | _     => "A disabled colleague's offer is still open"
+  :asked            | false => "Your customer needs other times"
+  :asked            | true  => "The customer of a disabled colleague's offer needs other times"
+  :got_an_hour_back | false => "An hour is back in your offer"
+  :got_an_hour_back | true  => "An hour is back in a disabled colleague's offer"
 }
 
 fn what_befell(listed: ListedOffer, before: Seen, after: Seen) -> Event? {
@@ -97,6 +100,9 @@ fn what_befell(listed: ListedOffer, before: Seen, after: Seen) -> Event? {
 
   had = before.free_hours(listed.id)
   if had.any(hour => not after.calendar.posted.has(hour)) { return :lost_an_hour }
+  if after.free_hours(listed.id).any(hour => before.calendar.call_at(hour) is not none) {
+    return :got_an_hour_back
+  }
 
   // Whatever took them, unless it was the clock.
   had_some_to_come = had.any(hour => hour > after.calendar.now)

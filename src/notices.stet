@@ -22,6 +22,7 @@ pub type News =
   | ran_out
   | left_behind
   | other_times
+  | given_back
 
 // An admin is standing in if the offer's negotiator is disabled.
 table subject_of(news: News, is_standing_in: Bool) -> Str {
@@ -40,6 +41,8 @@ table subject_of(news: News, is_standing_in: Bool) -> Str {
   :left_behind | _     => "A disabled colleague's offer is still open"
   :other_times | false => "Your customer needs other times"
   :other_times | true  => "The customer of a disabled colleague's offer needs other times"
+  :given_back  | false => "An hour is back in your offer"
+  :given_back  | true  => "An hour is back in a disabled colleague's offer"
 }
 
 data Notice {

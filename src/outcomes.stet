@@ -82,4 +82,5 @@ export mutation cancel(user: User, edit db: State, edit tx: Tx, id: Text) {
   db.board = db.board.with_hour(regaining, hour)
   db.offers.put(id, Offer { ..offer, status: :canceled(hour), decided_by: tx.user_id })
   notices.tell(edit tx, db, id, :canceled)
+  for other in regaining { notices.tell(edit tx, db, other, :given_back) }
 }
