@@ -247,3 +247,49 @@ test "a customer with no times left can ask for others, and their link doesn't r
     expect tab.count(css("button, time")) == 0 and not tab.screen().contains("asked")
   })
 }
+
+test "a canceled call's hour comes back to every screen without a reload, and can be booked" {
+  play(() => {
+    Team { lee, ann, bo } = set_up_team()
+    (acme, birch) = (offer(ann, "Acme", [9, 10]), offer(bo, "Birch", [10, 11]))
+    code = link_for(ann, acme)
+    _ = mail_from(() => choose(bo, birch, 10))
+    (tab, anns, bos) =
+      (customers_tab(code), ann.open_tab("/offers/{acme}"), bo.open_tab("/offers/{birch}"))
+    lees = lee.open_tab("/")
+    expect times(tab) == ["9:00 AM"]
+    expect anns.texts(css(".choices small")) == ["In no other offer", "Booked by Bo"]
+
+    bos.click("Cancel the call")
+    expect bos.has_text(css("dialog"), "may go back to offers that lost it")
+    expect mail_from(() => bos.click("Cancel it")) == [
+      ("ann", "An hour is back in your offer", acme),
+      ("lee", "A contract call has been canceled", birch),
+    ]
+    expect times(tab) == ["9:00 AM", "10:00 AM"] and bos.is_visible("Canceled by Bo")
+    expect anns.texts(css(".choices strong")) == ["Tue, Mar 2, 9:00 AM", "Tue, Mar 2, 10:00 AM"]
+    expect anns.has_text(css(".quoted"), "March 2, 2027 at 9:00 AM")
+      and anns.has_text(css(".quoted"), "March 2, 2027 at 10:00 AM")
+    expect lees.texts(css(".tile strong")) == ["1 offer", "1 offer", "Free", "Free", "Free", "Free"]
+
+    book(tab, "10:00 AM")
+    expect booked_calls(ann) == [(10, acme)]
+  })
+}
+
+test "a customer who had no times left gets the canceled hour, and books it" {
+  play(() => {
+    Team { ann, bo, .. } = set_up_team()
+    (acme, birch) = (offer(ann, "Acme", [9, 10]), offer(bo, "Birch", [10, 11]))
+    code = link_for(ann, acme)
+    wait(24h + 30m)
+    tab = customers_tab(code)
+    choose(bo, birch, 10)
+    expect comes_to_show(tab, "No times are left")
+    wait(10m)
+    bo.send(Server.outcomes.cancel(birch))
+    expect becomes_true(5s, () => times(tab) == ["10:00 AM"])
+    book(tab, "10:00 AM")
+    expect booked_calls(ann) == [(10, acme)]
+  })
+}

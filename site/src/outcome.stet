@@ -54,7 +54,7 @@ view CancelButton(offer: OfferDetail) {
     on.click={
       is_sure = await dialog.confirm(
         "Cancel the call with {offer.customer.name}?",
-        detail: "Its hour will be free for anyone to offer.",
+        detail: "Its hour will be free for anyone to offer, and may go back to offers that lost it.",
         accept: "Cancel it",
         decline: "Keep it",
         is_destructive: true,
