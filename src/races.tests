@@ -11,7 +11,8 @@ import ./offers
 import ./outcomes
 import ./overview
 import ./team {
-  booked_calls, choose_by_link, link_for, mail_from, march, offer, open_offers, tuesday,
+  Team, booked_calls, choose, choose_by_link, link_for, mail_from, march, offer, open_offers,
+  set_up_team, tuesday,
 }
 
 with scenarios
@@ -136,5 +137,36 @@ test "a customer who asks for other times twice at once causes one mail" {
     })
 
     expect sent == [("admin", "Your customer needs other times", acme)]
+  })
+}
+
+test "a call that's canceled twice at once gives its hour back once, with one mail" {
+  play(() => {
+    Team { lee, ann, bo } = set_up_team()
+    (acme, birch) = (offer(ann, "Acme", [9, 10]), offer(bo, "Birch", [9, 10]))
+    _ = mail_from(() => choose(bo, birch, 9))
+    canceling = Server.outcomes.cancel(birch)
+    sent = mail_from(() => {
+      _ = first_wins(lee.new_call(canceling), bo.new_call(canceling))
+    })
+
+    expect sent.filter(mail => mail.0 == "ann") == [("ann", "An hour is back in your offer", acme)]
+    expect open_offers(lee) == [[9, 10]]
+  })
+}
+
+test "an hour that's dropped as its call is canceled stays out of the offer" {
+  play(() => {
+    admin = admin_with_hours()
+    (acme, birch) = (offer(admin, "Acme", [9, 10]), offer(admin, "Birch", [9, 10]))
+    choose(admin, birch, 9)
+    racing = [
+      admin.new_call(Server.outcomes.cancel(birch)),
+      admin.new_call(Server.offers.change_hours(acme, [], [nine])),
+    ]
+
+    expect simulate(only: [], () => tasks.map_index(2, i => racing[i].send().status()))
+      == [200, 200]
+    expect open_offers(admin) == [[10]] and booked_calls(admin).is_empty()
   })
 }
