@@ -2,6 +2,7 @@
 # Runs the built server with a whole year of hours and 240 offers of the largest size, each with as
 # many rivals as it can have. Their negotiator is disabled, and each customer is booked the
 # first hour that's left for them. One in ten asks for other times by a link, and then books by it.
+# Before that, a call is booked and canceled, and the most offers that can lose an hour get it back.
 # It also sends the longest text that a request can hold, which mustn't keep the server busy.
 exec python3 - "$PROGRAM" <<'END'
 import datetime, json, os, re, socket, subprocess, sys, tempfile, time, urllib.error, urllib.request, uuid
@@ -76,6 +77,17 @@ def fill_and_book():
     for code in codes.values():
         call("by_link/ask_for_other_times", code=code)
     wait_for_mail('to "admin@example.com": .*needs other times', 24)
+
+    call("outcomes/confirm", id=ids[1], hour=hours[0])
+    assert len(call("by_link/offer", code=codes[ids[0]])["free"]) == 23
+    began = time.monotonic()
+    call("outcomes/cancel", id=ids[1])
+    took = time.monotonic() - began
+    print(f"Canceling took {took * 1000:.0f} ms.")
+    assert took < 5, "canceling is slow"
+    held = call("overview/calendar")["board"]["offers"]
+    assert len(held) == 239 and all(len(each) == 24 for each in held.values())
+    ids[1] = call("offers/make", hours=days[0], customer={"name": "Acme"})
 
     for offer_id, hour in zip(ids, hours):
         if offer_id in codes:
