@@ -86,26 +86,16 @@ pub fn Board.offers_needing(self, hour: Hour, now: Moment) -> List<Text> {
   @offers.keys().filter(id => after.hurts(id, self, now) or @free_hours(id, now) == [hour])
 }
 
-// Which of the offers that lost an hour to a call get it back when that's canceled. It makes rivals
-// of those that do, so it may not be all of them, and then the earlier in `losers` come first.
-pub fn Board.getting_back(self, losers: [Text], hour: Hour, now: Moment) -> List<Text> {
-  var chosen = List<Text>()
-  for id in losers {
-    proposed = (copy chosen) + [id]
-    if @has_room(id, now) and @can_share(proposed, hour, now) { chosen = proposed }
-  }
-
-  chosen
-}
-
 fn Board.has_room(self, id: Str, now: Moment) -> Bool {
   @offers.has(id) and @free_hours(id, now).size < max_offer_hours
 }
 
-// Whether every offer that has this hour would be covered, were it given to these.
-fn Board.can_share(self, ids: [Text], hour: Hour, now: Moment) -> Bool {
-  after = @with_hour(ids, hour)
-  after.offers.keys().all(id => not after.holds(id, hour) or after.spare(id, now) >= 0)
+pub fn Board.covers_holders_of(self, hour: Hour, now: Moment) -> Bool {
+  claim result == (every id: Text {
+    if @holds(id, hour) { @free_hours(id, now).size > @rivals(id, now).size }
+  })
+
+  @offers.keys().all(id => not @holds(id, hour) or @spare(id, now) >= 0)
 }
 
 // ## Changes
@@ -136,18 +126,15 @@ pub fn Board.without_offer(self, id: Str) -> Board {
   Board { offers }
 }
 
-pub fn Board.with_hour(self, ids: [Text], added: Hour) -> Board {
-  claim every id: Text { result.offers.has(id) == @offers.has(id) }
-  claim every id: Text, hour: Hour {
-    result.holds(id, hour)
-      == (@holds(id, hour) or (hour == added and ids.has(id) and @offers.has(id)))
+pub fn Board.with_hour(self, id: Str, added: Hour) -> Board {
+  claim every other: Text { result.offers.has(other) == @offers.has(other) }
+  claim every other: Text, hour: Hour {
+    result.holds(other, hour)
+      == (@holds(other, hour) or (other == id and hour == added and @offers.has(id)))
   }
 
   var offers = copy @offers
-  for id, edit hours in offers {
-    if ids.has(id) { hours.add(added) }
-  }
-
+  if edit offers.get(id) is some(hours) { hours.add(added) }
   Board { offers }
 }
 
@@ -167,4 +154,48 @@ pub fn Board.after_booking(self, id: Str, hour: Hour) -> Board {
   claim every other: Text { not result.holds(other, hour) }
 
   @without_offer(id).without_hour(hour)
+}
+
+// Gives a canceled call's hour back to the offers that lost it. It makes rivals of those that get
+// it, so that may not be all of them, and then the earlier in `losers` come first.
+pub fn Board.after_canceling(self, losers: [Text], hour: Hour, now: Moment) -> Board {
+  claim result.hurts_nobody(self, now)
+  claim every id: Text { result.offers.has(id) == @offers.has(id) }
+  claim result.adds_only(hour, self)
+  claim every id: Text {
+    if result.holds(id, hour) and not @holds(id, hour) { losers.has(id) and @has_room(id, now) }
+  }
+
+  claim every id in losers {
+    if @has_room(id, now) { result.holds(id, hour) or result.cannot_give(id, hour, now) }
+  }
+
+  var board = copy self
+  for at, id in losers {
+    invariant identical(board, self) or board.covers_holders_of(hour, now)
+    invariant every other: Text { board.offers.has(other) == @offers.has(other) }
+    invariant board.adds_only(hour, self)
+    invariant every other: Text {
+      if board.holds(other, hour) and not @holds(other, hour) {
+        losers.has(other) and @has_room(other, now)
+      }
+    }
+
+    invariant every other in losers[..at] {
+      if @has_room(other, now) {
+        board.holds(other, hour) or board.cannot_give(other, hour, now)
+      }
+    }
+
+    if not @has_room(id, now) { continue }
+    proposed = board.with_hour(id, hour)
+    if proposed.covers_holders_of(hour, now) {
+      board = proposed
+    } else {
+      prove board.cannot_give(id, hour, now) by { sharing_gets_no_easier(proposed, hour, now) }
+    }
+  }
+
+  proof sharing_hurts_nobody(self, board, hour, now)
+  board
 }

@@ -40,7 +40,8 @@ test "an offer that the clock has left short stops only what would make it short
 // Every offer on this board has lost hour 50 to a call.
 fn getting_back(offers: [List<Int>], now: Moment = midnight) -> List<Text> {
   board = board_of(offers)
-  board.getting_back(board.offers.keys(), at(50), now)
+  after = board.after_canceling(board.offers.keys(), at(50), now)
+  board.offers.keys().filter(id => after.holds(id, at(50)))
 }
 
 test "an hour goes back to all who lost it, unless they'd then have too many rivals" {
@@ -65,7 +66,7 @@ test "an offer that has ended or is full doesn't get an hour back, and past hour
   full = List.filled_by(24, hour => hour + 1)
   expect getting_back([full]).is_empty()
   expect getting_back([full], now: at(1)) == ["0"]
-  expect board_of([[1]]).getting_back(["ended"], at(50), midnight).is_empty()
+  expect board_of([[1]]).after_canceling(["ended"], at(50), midnight) == board_of([[1]])
 }
 
 type Small = Int where 1 <= it <= 8
@@ -95,9 +96,9 @@ test "giving an hour back hurts nobody, and would if one more offer got it" (
   clock: Small,
 ) {
   (board, now) = (board_of(wanted.map(hours => hours.map(hour => Int(hour)))), at(clock - 1))
-  chosen = board.getting_back(board.offers.keys(), at(50), now)
-  expect board.with_hour(chosen, at(50)).hurts_nobody(board, now)
+  after = board.after_canceling(board.offers.keys(), at(50), now)
+  expect after.hurts_nobody(board, now)
   for id in board.offers.keys() {
-    expect chosen.has(id) or not board.with_hour(chosen + [id], at(50)).hurts_nobody(board, now)
+    expect after.holds(id, at(50)) or not after.with_hour(id, at(50)).hurts_nobody(board, now)
   }
 }

@@ -1,4 +1,4 @@
-// Why a confirmation or a withdrawal never has to be refused for another offer's sake.
+// Why a confirmation, a withdrawal or a canceling never has to be refused for another offer's sake.
 part of board
 
 pub proof fn booking_hurts_nobody(board: Board, id: Text, hour: Hour, now: Moment) {
@@ -21,6 +21,59 @@ pub proof fn withdrawing_hurts_nobody(board: Board, id: Text, now: Moment) {
     after.spare(other, now) >= board.spare(other, now)
   } by {
     pigeonhole(after.rivals(other, now), it => it, board.rivals(other, now))
+  }
+}
+
+// Whether this board is `before`, with the hour added to any number of offers.
+pub spec fn Board.adds_only(self, hour: Hour, before: Board) -> Bool {
+  every id: Text, held: Hour {
+    @holds(id, held) == before.holds(id, held) or (held == hour and @holds(id, held))
+  }
+}
+
+// Whether giving this offer the hour would leave short one that has it, whoever else got it too.
+pub spec fn Board.cannot_give(self, id: Text, hour: Hour, now: Moment) -> Bool {
+  every wider: Board {
+    if wider.adds_only(hour, self) and wider.holds(id, hour) {
+      not wider.covers_holders_of(hour, now)
+    }
+  }
+}
+
+// It's enough to look at the offers that have the hour, since no other gains a rival.
+proof fn sharing_hurts_nobody(before: Board, after: Board, hour: Hour, now: Moment) {
+  require after.adds_only(hour, before)
+  require every id: Text { after.offers.has(id) == before.offers.has(id) }
+  require identical(after, before) or after.covers_holders_of(hour, now)
+  claim after.hurts_nobody(before, now)
+
+  prove every id in after.offers.keys() {
+    after.holds(id, hour) or after.spare(id, now) >= before.spare(id, now)
+  } by {
+    if not after.holds(id, hour) {
+      pigeonhole(before.free_hours(id, now), it => it, after.free_hours(id, now))
+      pigeonhole(after.rivals(id, now), it => it, before.rivals(id, now))
+    }
+  }
+}
+
+// Giving an hour to more offers never helps one that has it. So an offer that has been passed over
+// needn't be tried again.
+proof fn sharing_gets_no_easier(board: Board, hour: Hour, now: Moment) {
+  require not board.covers_holders_of(hour, now)
+  claim every wider: Board {
+    if wider.adds_only(hour, board) { not wider.covers_holders_of(hour, now) }
+  }
+
+  prove every wider: Board, id: Text {
+    if wider.adds_only(hour, board) and board.holds(id, hour) {
+      wider.spare(id, now) <= board.spare(id, now)
+    }
+  } by {
+    if wider.adds_only(hour, board) and board.holds(id, hour) {
+      pigeonhole(wider.free_hours(id, now), it => it, board.free_hours(id, now))
+      pigeonhole(board.rivals(id, now), it => it, wider.rivals(id, now))
+    }
   }
 }
 

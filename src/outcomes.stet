@@ -2,7 +2,7 @@
 // shown: a call from a screen that's out of date finds the wrong status, and is refused.
 import calls
 import server/backend { Tx, User }
-import ../share/board
+import ../share/board { max_offer_hours }
 import ../share/hour { Hour }
 import ./access
 import ./guarantee
@@ -31,6 +31,11 @@ export mutation confirm(user: User, edit db: State, edit tx: Tx, id: Text, hour:
 pub fn book(edit db: State, edit tx: Tx, id: Str, offer: Offer, hour: Hour, by: Text?) {
   proved require db.board.holds(id, hour) and hour > tx.now
   claim if succeeds { db.has_call(id, hour) }
+  claim every other: Text {
+    if succeeds and other != id {
+      db.lost_to_call(other, id) == (old db).board.holds(other, hour)
+    }
+  }
 
   taken_from = db.board.rivals(id, tx.now).filter(rival => db.board.holds(rival, hour)).sorted()
 
@@ -66,11 +71,32 @@ export mutation withdraw(user: User, edit db: State, edit tx: Tx, id: Text) {
 // allows.
 export mutation cancel(user: User, edit db: State, edit tx: Tx, id: Text) {
   claim if (old db).offers.row(id) is some(row)
-      and (row.negotiator_id == user.id or user.role == Role.lawyer.rank()) {
+      and (row.negotiator_id == user.id
+        or user.role == Role.lawyer.rank()
+        or user.role == Role.admin.rank()) {
     succeeds == (row.status is :booked(begins) and begins > (old tx).now)
   }
 
   claim if succeeds { db.offers.row(id)?.status is some(:canceled(_)) }
+
+  // No other offer is edited, so none reopens or loses its mark.
+  claim every other: Text {
+    other == id or identical(db.offers.row(other), (old db).offers.row(other))
+  }
+
+  // No offer loses an hour, and one only gains the hour that it lost to this call, if it has room.
+  claim every other: Text, hour: Hour {
+    if db.board.holds(other, hour) != (old db).board.holds(other, hour) {
+      db.board.holds(other, hour) and is_owed(old db, other, hour, id, (old tx).now)
+    }
+  }
+
+  // Each of those gets it, unless that would leave it short, or another that has got it.
+  claim every other: Text, hour: Hour {
+    if succeeds and is_owed(old db, other, hour, id, (old tx).now) {
+      db.board.holds(other, hour) or db.board.cannot_give(other, hour, (old tx).now)
+    }
+  }
 
   offer = access.offer(db, user, id, :cancel)
   :booked(hour) = offer.status else fail calls.invalid(offer.status.explanation())
@@ -78,9 +104,20 @@ export mutation cancel(user: User, edit db: State, edit tx: Tx, id: Text) {
 
   // A screen that was out of date may have dropped the hour since it was booked.
   losers = offer.taken_from.filter(loser => db.was_offered(loser, hour))
-  regaining = db.board.getting_back(losers, hour, tx.now)
-  db.board = db.board.with_hour(regaining, hour)
+  db.board = db.board.after_canceling(losers, hour, tx.now)
   db.offers.put(id, Offer { ..offer, status: :canceled(hour), decided_by: tx.user_id })
   notices.tell(edit tx, db, id, :canceled)
-  for other in regaining { notices.tell(edit tx, db, other, :given_back) }
+  for loser in losers {
+    if db.board.holds(loser, hour) { notices.tell(edit tx, db, loser, :given_back) }
+  }
+}
+
+// Whether this offer lost the hour to this call, hasn't dropped it, is open and has room for it.
+spec fn is_owed(db: State, id: Text, hour: Hour, call_id: Text, now: Moment) -> Bool {
+  db.has_call(call_id, hour)
+    and db.lost_to_call(id, call_id)
+    and db.offers.row(id) is some(row)
+    and row.offered.has(hour)
+    and db.board.offers.has(id)
+    and db.board.free_hours(id, now).size < max_offer_hours
 }

@@ -333,7 +333,7 @@ fn State.leaves_others_hours(self, before: State, user_id: Str) -> Bool {
       @board.offers.has(id)
         and (@board.holds(id, hour) == before.board.holds(id, hour)
           or (before.board.holds(id, hour) and (@hours.row(hour) is none or @is_booked(hour)))
-          or (@board.holds(id, hour) and @may_get_back(id, hour, before)))
+          or (@board.holds(id, hour) and @lost_to_canceled_call(id, hour, before)))
     }
   })
 
@@ -348,8 +348,13 @@ fn State.leaves_others_hours(self, before: State, user_id: Str) -> Bool {
 
 // Whether this offer lost the hour to a call that has been canceled since `before`.
 fn State.may_get_back(self, id: Str, hour: Hour, before: State) -> Bool {
-  (call_id, call) = before.booking_at(hour) else return false
-  call.taken_from.has(id) and @offers.get(call_id)?.status == :canceled(hour)
+  claim result == @lost_to_canceled_call(id, hour, before)
+
+  before.offers.all_with_key(it => it.booked_hour, hour).keys().any(call_id => {
+    before.offers.get(call_id) is some(call)
+      and call.taken_from.has(id)
+      and @offers.get(call_id)?.status == :canceled(hour)
+  })
 }
 
 // Whether `edited` is this offer with its call canceled, and nothing else changed.

@@ -369,7 +369,7 @@ test "a call is only recorded as taking its hour from offers that had it, and on
 
 fn cancel_birch(edit current: State, regaining: [Text], hour: Int = 9) {
   force_status(edit current, "birch", :canceled(march(2, 9)))
-  current.board = current.board.with_hour(regaining, march(2, hour))
+  for id in regaining { current.board = current.board.with_hour(id, march(2, hour)) }
 }
 
 test "whoever cancels a call may give its hour to an offer that lost it, and no other hour" {

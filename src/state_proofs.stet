@@ -11,6 +11,18 @@ pub spec fn State.is_booked(self, hour: Hour) -> Bool {
   any id: Text { @has_call(id, hour) }
 }
 
+pub spec fn State.lost_to_call(self, id: Text, call_id: Text) -> Bool {
+  @offers.row(call_id) is some(call) and call.taken_from.has(id)
+}
+
+spec fn State.lost_to_canceled_call(self, id: Text, hour: Hour, before: State) -> Bool {
+  any call_id: Text {
+    before.has_call(call_id, hour)
+      and before.lost_to_call(id, call_id)
+      and @offers.row(call_id)?.status == :canceled(hour)
+  }
+}
+
 pub spec fn State.is_link_to(self, id: Text, code: Str) -> Bool {
   @links.row(id)?.hash == sha256(code)
 }
