@@ -2,7 +2,7 @@
 
 A calendar that lets contract negotiators offer customers overlapping choices of a lawyer's time, and still have an hour left for each.
 
-The lawyer posts hours. A negotiator picks a few for a customer, copies a message that has them in the customer's time zone, and later confirms the one that was chosen or withdraws the offer. Or they make the offer a private link, where the customer sees which hours are left and books one, or asks for other times, without signing in. Offers that share a free hour are *rivals*, and every offer has to have more free hours than rivals. A booking that takes one of an offer's hours also removes one of its rivals, so that stays true however the customers choose. Only the clock can break it, as hours go by, and then the app warns the negotiator on the page and by mail. Until they've added hours, a rival's customer can take the last one that theirs had, and they're mailed if that happens. NOTES.md lists the rest of the mail.
+The lawyer posts hours. A negotiator picks a few for a customer, copies a message that has them in the customer's time zone, and later confirms the one that was chosen or withdraws the offer. Or they make the offer a private link, where the customer sees which hours are left and books one, or asks for other times, without signing in. Offers that share a free hour are *rivals*, and every offer has to have more free hours than rivals. A booking that takes one of an offer's hours also removes one of its rivals, so that stays true however the customers choose. Only the clock can break it, as hours go by, and then the app warns the negotiator on the page and by mail. Until they've added hours, a rival's customer can take the last one that theirs had, and they're mailed if that happens. When a call is canceled, its hour goes back to the offers that lost it, except where that would leave one short. NOTES.md lists the rest of the mail.
 
 ## Starting it
 
@@ -22,16 +22,18 @@ Sign in at http://127.0.0.1:8081. An admin can do everything, and invites the la
 | So a customer whose offer was covered still has such an hour after any change that leaves it open | Proved |
 | No hour has two calls, and an hour that has one stays posted | Proved for every change, and tested with races and crashes |
 | A call is booked only at an hour that was posted, unbooked and still to come, that its customer was offered, and that their offer still held | Proved for every change |
-| A negotiator who confirms an hour that their offer still has gets it, and anyone who confirms a booked hour is refused. They can always withdraw their open offer, and they or the lawyer can cancel its call until it begins | Proved of those three mutations |
+| A negotiator who confirms an hour that their offer still has gets it, and anyone who confirms a booked hour is refused. They can always withdraw their open offer, and they, the lawyer or an admin can cancel its call until it begins | Proved of those three mutations |
 | Any other request that the rules allow is accepted and does what it asks, as with a new offer, a change of hours, or posting and taking back | Tested against a model |
 | An offer ends once. Its call is canceled only before it begins, and at the hour that it was booked for | Proved for every change |
+| An offer is only recorded as losing an hour to a call if it had that hour at the booking, and that record never changes | Proved for every change. That none is left out is proved of the one function that books |
+| Canceling a call gives its hour only to open offers that lost it to that call, haven't dropped it and have fewer than 24 free hours. Each of those gets it, unless it or another that has got it would then be short. The other offers lose no hour, and keep their status and their mark | Proved of that mutation. That the oldest are tried first is tested |
 | Only the lawyer or an admin posts hours or takes them back. Nobody makes an offer in another's name, or takes over an offer or its customer | Proved for every change |
-| Only its negotiator or an admin changes, confirms or withdraws an offer. The lawyer may cancel its call, and it loses an hour that's booked or taken back. While it has a link, it may also be booked in the customer's name, or marked as wanting other times | Proved for every change |
+| Only its negotiator or an admin changes, confirms or withdraws an offer. The lawyer may cancel its call, it loses an hour that's booked or taken back, and it may get back one that it lost to a call, as that's canceled. While it has a link, it may also be booked in the customer's name, or marked as wanting other times | Proved for every change |
 | Only its negotiator or an admin makes, replaces or turns off an offer's link, and one is only made for an open offer | Proved for every change |
 | Nobody else is shown a link | Proved of the one function that can read a saved link's code. What becomes of the code after that is tested |
 | Only an offer's present link shows it, books it or asks for other times. It books just that offer's free hours, edits no other offer, and takes no hour from the others but the one that's booked | Proved of the link's query and its two mutations. A link counts as present if its code has the saved hash. That a replaced or made-up code doesn't is tested, and rests on SHA-256 and 128 random bits |
 | A link shows its own offer's negotiator, status and free hours, and nobody's customer's name or note | Proved of its query. That its refusals give nothing away, and that it shows the right time zone, is tested |
-| An offer stops wanting other times when it ends, and otherwise only by gaining an hour | Proved for every change. That a new hour does end the mark, and that other negotiators don't see it, is tested |
+| An offer stops wanting other times when it ends, and otherwise only by gaining an hour | Proved for every change. That adding an hour does end the mark, and that other negotiators don't see it, is tested |
 | No negotiator learns who another's customer is | Proved of the one function that can read a customer, and of the replies and refusals of the three queries that show offers. That a mutation's refusal doesn't give it away is tested |
 | A call's mail goes to every lawyer, and an offer's to its negotiator, or to every admin if the negotiator is disabled. Those who can't sign in or know already are left out, and no other negotiator gets it | Proved of the function that chooses a mail's readers, which lists each of them once. That it's asked once for each event, and told the right facts, is only tested against a model |
 | No mail names a customer, or has their link | The compiler checks that the code that writes a mail can't call the functions that give a customer's name or a link's code. What's passed to that code is tested |
