@@ -15,34 +15,51 @@ Sign in at http://127.0.0.1:8081. An admin can do everything, and invites the la
 
 ## What's proved, and what's tested
 
-| Rule | How it's held |
+An hour is *free* if it's posted, isn't booked and hasn't begun. An offer is *covered* if it has more free hours than rivals, and otherwise it's *short*. "Every change" means anything that the server saves, including by code that's added later.
+
+| The guarantee and calls | How it's held |
 |-|-|
-| A new offer has more free hours than rivals, and nothing that anyone does takes that away from an offer. One that the clock has left short is never made shorter, and is only given new hours if it then has enough | Proved for every change |
-| The hours that are counted for an offer are posted and unbooked, and were offered to its customer. Every open offer is counted | Proved for every change |
-| So a customer whose offer was covered still has such an hour after any change that leaves it open | Proved |
+| A new offer is covered, and nothing that anyone does makes a covered offer short. Only the clock can | Proved for every change |
+| The hours that are counted for an offer are free, and were offered to its customer. Every open offer is counted | Proved for every change |
+| So after any change, a customer whose offer was covered and is still open has a free hour | Proved |
+| Nobody can make a short offer need more hours than it did, though a rival may book its last one. It only gets new hours if they cover it | Proved for every change |
 | No hour has two calls, and an hour that has one stays posted | Proved for every change, and tested with races and crashes |
-| A call is booked only at an hour that was posted, unbooked and still to come, that its customer was offered, and that their offer still held | Proved for every change |
-| A negotiator who confirms an hour that their offer still has gets it, and anyone who confirms a booked hour is refused. They can always withdraw their open offer, and they, the lawyer or an admin can cancel its call until it begins | Proved of those three mutations |
+| A call is booked only at a free hour that its customer was offered, and that their offer still had | Proved for every change |
+| A negotiator who confirms one of their offer's free hours gets it, and anyone who confirms a booked hour is refused. They can always withdraw their open offer. They, the lawyer or an admin can cancel its call until it begins | Proved of confirming, withdrawing and canceling |
 | Any other request that the rules allow is accepted and does what it asks, as with a new offer, a change of hours, or posting and taking back | Tested against a model |
-| An offer ends once. Its call is canceled only before it begins, and at the hour that it was booked for | Proved for every change |
-| An offer is only recorded as losing an hour to a call if it had that hour at the booking, and that record never changes | Proved for every change. That none is left out is proved of the one function that books |
-| Canceling a call gives its hour only to open offers that lost it to that call, haven't dropped it and have fewer than 24 free hours. Each of those gets it, unless it or another that has got it would then be short. The other offers lose no hour, and keep their status and their mark | Proved of that mutation. That the oldest are tried first is tested |
+| An offer ends once. Its call can only be canceled before it begins, and keeps its hour in the record | Proved for every change |
+| A booking records just which offers lost its hour, and that record never changes | Proved of booking. That it names no other offer, and never changes, is proved for every change |
+| Canceling a call gives its hour only to open offers that lost it to that call, haven't dropped it and have fewer than 24 free hours. Each of those gets it, unless it or another that has got it would then be short. The other offers lose no hour, and still want other times if they did | Proved of canceling. That a dropped hour is recorded as dropped, and that the oldest offers are tried first, is only tested |
+| An offer stops wanting other times when it ends, and otherwise only by gaining an hour | Proved for every change. That adding an hour does stop it is only tested |
+
+| Who may do what | How it's held |
+|-|-|
 | Only the lawyer or an admin posts hours or takes them back. Nobody makes an offer in another's name, or takes over an offer or its customer | Proved for every change |
-| Only its negotiator or an admin changes, confirms or withdraws an offer. The lawyer may cancel its call, it loses an hour that's booked or taken back, and it may get back one that it lost to a call, as that's canceled. While it has a link, it may also be booked in the customer's name, or marked as wanting other times | Proved for every change |
+| Only its negotiator or an admin changes, confirms or withdraws an offer, with these exceptions. The lawyer may cancel its call. It loses an hour that's booked or taken back, and may get one back from a canceled call. While it has a link, it may be booked in the customer's name, or marked as wanting other times | Proved for every change |
 | Only its negotiator or an admin makes, replaces or turns off an offer's link, and one is only made for an open offer | Proved for every change |
-| Nobody else is shown a link | Proved of the one function that can read a saved link's code. What becomes of the code after that is tested |
-| Only an offer's present link shows it, books it or asks for other times. It books just that offer's free hours, edits no other offer, and takes no hour from the others but the one that's booked | Proved of the link's query and its two mutations. A link counts as present if its code has the saved hash. That a replaced or made-up code doesn't is tested, and rests on SHA-256 and 128 random bits |
-| A link shows its own offer's negotiator, status and free hours, and nobody's customer's name or note | Proved of its query. That its refusals give nothing away, and that it shows the right time zone, is tested |
-| An offer stops wanting other times when it ends, and otherwise only by gaining an hour | Proved for every change. That adding an hour does end the mark, and that other negotiators don't see it, is tested |
-| No negotiator learns who another's customer is | Proved of the one function that can read a customer, and of the replies and refusals of the three queries that show offers. That a mutation's refusal doesn't give it away is tested |
+| A visitor needs an offer's present link to see it, book it or ask for other times. A link books only that offer's free hours, and the other offers lose nothing but the hour that's booked | Proved of those three requests, given that a link's code matches its saved hash. That a replaced or made-up code doesn't match is tested, and rests on SHA-256 and 128 random bits |
+| Only the lawyer or an admin sets someone else's name | Checked on every change |
+| Visitors without a link see nothing, the lawyer makes no offers, and only admins give roles | Tested |
+
+| Who sees what | How it's held |
+|-|-|
+| No negotiator learns who another's customer is | Proved of what the server sends for the calendar, an offer's screen and the list of offers. That a refused change doesn't give it away is only tested |
+| Only its negotiator or an admin is shown an offer's link | Proved of the function that fetches the link for the offer's screen. That it shows nowhere else is only tested |
+| A link shows its own offer's negotiator, status and free hours, and no other customer's name, note or time zone | Proved of what the server sends for its page. That its refusals give nothing away is only tested |
+| A link shows its own customer's time zone, but not their name or the note for the lawyer | Only tested, since the proof allows any text in the time zone's place |
+| Only the lawyer and admins see email addresses, who is disabled, or that someone else's customer wants other times | Tested |
 | A call's mail goes to every lawyer, and an offer's to its negotiator, or to every admin if the negotiator is disabled. Those who can't sign in or know already are left out, and no other negotiator gets it | Proved of the function that chooses a mail's readers, which lists each of them once. That it's asked once for each event, and told the right facts, is only tested against a model |
-| No mail names a customer, or has their link | The compiler checks that the code that writes a mail can't call the functions that give a customer's name or a link's code. What's passed to that code is tested |
-| Only staff set someone else's name | Checked on every change |
-| Only staff see email addresses or who is disabled, visitors without a link see nothing, the lawyer makes no offers, and only admins give roles | Tested |
+| No mail names a customer, or has their link | The compiler checks that the code that writes a mail doesn't call the functions that fetch a customer or a link. What's passed to that code is only tested |
 
-"Every change" includes any mutation or job that's added later. Those rules are also checked as each change is saved. Some of the proofs rest on the saved rows being valid, so a server tests the rows that another release left, and won't start if they aren't.
+The rules that are proved for every change are also checked as each change is saved. Some proofs need the saved data to be valid, so the server checks what another release left, and won't start if it isn't.
 
-The proofs take the word of Stet's libraries for who is signed in and what the time is, and that changes are saved whole and one at a time. They don't cover a call that panics, which saves nothing, or how long a reply takes. Nothing is proved about the page, or that a mail arrives, or that a query shows the right rows. A mail can arrive twice if the server stops just as the relay takes it. Page tests read back their figures and lists. src/guarantee.tests has two negotiators, the lawyer and an admin take generated steps, and compares each verdict, the posted hours, the offers, their links and the calls with a plain model's. src/mail_model.tests does the same for the mail, as people also change roles and are disabled.
+The proofs trust Stet's libraries for who is signed in, what the time is, and saving each change whole and one at a time. They don't cover:
+- The page, including how it words a time. Page tests read back its figures and lists.
+- That a signed-in person's screens are sent the right hours and offers, which is tested.
+- That a mail arrives. One is given up if the relay refuses it for good or is down for three days, and can arrive twice if the server stops just as the relay takes it.
+- How long a reply takes, or a request that panics, which saves nothing.
+
+There are two models. src/guarantee.tests has two negotiators, the lawyer and an admin take generated steps, and compares each verdict, the posted hours, the offers, their links and the calls with a plain model's. src/mail_model.tests does the same for the mail, as people also change roles and are disabled.
 
 ## Reading the code
 
