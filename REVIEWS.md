@@ -22,3 +22,29 @@ Each of these is a gap that README.md or NOTES.md names, and each was seen. Hour
 - **Scenes and Chromium:** a customer booking while the negotiator's dialog is open; an hour that comes back while hours are being changed; a booking in an outage, or after a session has ended; a second link in the same tab; a reload with unsaved typing; markup and the longest names and notes; the calendar file; and other time zones and languages.
 - **Size:** with 8,600 hours and 1,297 open offers, a booking or a canceling took under half a second. The hour picker slows first. In a week with every hour posted, a click took about 0.5 s with 48 offers of 24 hours each, 3 to 5 s with 240, and 12 to 17 s with 760 one-hour offers on top. One lawyer is unlikely to have that many, so it isn't counted as a bug.
 - **Also seen, and harmless:** a negotiator who has become a lawyer still has "Offer new times", and is only refused once they've picked the hours.
+
+## 2027-01-08, a second review, at e4678fe
+The code is as it was at 0c45894, so this looked where the review above didn't. One very small bug was found. Nothing broke the guarantee, booked an hour twice, lost saved data or showed anyone another's customer.
+
+### Bug: a time zone can't be found by its own name if that has an underscore
+- **Input.** On New offer, Ann pastes `America/New_York` or `America/Los_Angeles` into "Their time zone", and presses Enter.
+- **Right answer.** That zone is listed and chosen, as `Asia/Tokyo` is. It's the zone's standard name, the server accepts it, and "Offer new times" itself fills this field with `America/New_York`.
+- **What it did.** The list says "No matches", and the form is refused with "Choose one of the options." The search finds none of the 71 such names, among 519 zones. Typing `New York` works, and nothing wrong is saved.
+
+### For the owner to decide
+Each of these was seen.
+1. **A disabled admin can come back by an invitation that they sent earlier.** Gil, an admin, invites a spare address as an admin, and is then disabled. The invitation still works. The new account read Ann's customer and note, and disabled the first admin. People lists the invitation, but not who sent it. Should disabling someone end their invitations?
+2. **With the only lawyer disabled, calls are still booked and nobody is mailed.** Lee posts Tuesday's hours and is disabled. Bo then confirms 10:00, and no mail goes out, even to the admin. So a customer has a call that no lawyer knows of. Should the admins stand in for a lawyer, as they do for a negotiator?
+3. **A disabled negotiator's booked calls aren't flagged.** Ann books Acme and is then disabled. No admin is mailed, and Calls says just "With Ann". NOTES.md covers only her open offers.
+4. **The time zone search can suggest a wrong zone first.** The field asks for a city, but `Mumbai`, `Delhi`, `Beijing` and `San Francisco` find nothing. `India` lists 22 zones, none of them India's, and Enter takes Indianapolis. `EST` and Enter take America/Creston, which is two hours behind. The field and the message do name the zone that was taken.
+5. **The lawyer can enable a negotiator whom an admin disabled.** NOTES.md only says that the lawyer may invite or disable them.
+6. **A name can't be corrected once its invitation is accepted.** Customers see it on their link's page, where the first admin's is always "Admin".
+
+### What was tried
+- **Accounts:** invitations that are withdrawn, sent again, promoted or disabled before they're accepted; a reset link and old sessions after a disabling; a changed password; two admins demoting each other at once; and restarts with ADMIN_EMAIL set to a disabled, invited or existing address.
+- **Running it:** upgrades from the data of three earlier versions, with a page left open; a second server on one folder; and each of the store's files cut short, corrupted or removed. It either kept every booking or refused to start. It also worked over plain HTTP by a local name.
+- **A shared browser, in Chromium:** signing out or losing a session with a dialog or unsaved typing open, and then Escape, Back and a colleague's sign-in; a lawyer who is demoted while reading an offer; and a mail's link from another site.
+- **The other screens, in Chromium:** Back with a question open; two people editing one customer; a double click on a customer's time; a restart under their dialog; ten tabs at once; the table's times and sorting in Honolulu; posting a year and clearing two weeks from India; a phone in dark mode; and whether the browser knows all 519 zones.
+- **Time and size:** in a scene, a tab that was offline for eight days caught up. With 20,000 ended offers, their table opened in 0.2 s, and the server restarted in about 0.1 s.
+- **Also seen, and harmless:** typing `Asia/Tokyo` and clicking "Make the offer" at once gives "This form hasn't finished loading", and a second click works.
+- **Not tried:** Docker, backups and restoring one. `stet release` passed, but this copy of Stet lacks the tools for `--verify` and `stet deploy docker`.
