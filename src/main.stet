@@ -10,6 +10,8 @@ import server/compression
 import server/config
 import server/earlier_pages
 import server/http
+import server/members
+import server/password_reset
 import server/private_rows
 import server/saved_state
 import ./access
@@ -29,6 +31,11 @@ claim never uses private_rows.read_as except [
 
 // The rules let anyone book an offer that has a link, so only code that checks its caller may.
 claim never uses outcomes.book except [outcomes.confirm, by_link.book]
+
+// Only these record who sent an invitation, and end it when that person is disabled or demoted.
+claim never uses password_reset.invite except [people.Invitation.save]
+claim never uses members.set_role except [people.Invitation.save, people.set_role]
+claim never uses members.disable except [people.set_disabled]
 
 fn main() {
   system.private_file_modes()  // so that this machine's other users can't read what it saves

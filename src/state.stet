@@ -58,6 +58,10 @@ pub LinkIndexes is store.Indexes<Text, Link> {
 pub type State {
   // By user id. Show these to others, and not email addresses.
   pub names: store.Table<Text, UserName> = store.Table(),
+
+  // Who last sent each person's invitation, by user id. Older invitations have no row.
+  pub inviters: store.Table<Text, Text> = store.Table(),
+
   pub hours: store.Table<Hour, Posting> = store.Table(),
   pub offers: store.Table<Text, Offer, store.InMemory, OfferIndexes> = store.Table(),
   pub customers: store.Table<Text, Private<SavedCustomer>> = store.Table(),  // by the offer's id
@@ -117,12 +121,18 @@ pub State is saved_state.Stored {
       proved require if before.is_valid() { after.is_valid() }
     }
 
-    State { names, hours, offers, customers, links, board, warned_at: _ } = after
+    State { names, inviters, hours, offers, customers, links, board, warned_at: _ } = after
     is_staff = tx.role >= Role.lawyer.rank()
     is_admin = tx.role >= Role.admin.rank()
 
     only_own_name = names.all_changes(before.names, (member_id, _, _) => member_id == tx.user_id)
     tx.guard_rule("only staff can set someone else's name", only_own_name or is_staff)
+
+    names_senders = inviters.all_changes(before.inviters, (member_id, _, sender_id) => {
+      sender_id == tx.user_id or (sender_id is none and tx.members.get(member_id) is none)
+    })
+
+    tx.guard_rule("an invitation is in its sender's name until it's withdrawn", names_senders)
 
     has_same_hours = hours.all_changes(before.hours, (_, _, _) => false)
     kept_hours =

@@ -50,6 +50,10 @@ test "only staff can set someone else's name" {
   expect is_allowed("bo", Role.lawyer.rank(), current => current.names.put("ann", "Ann"))
 }
 
+test "nobody sends an invitation in someone else's name" {
+  expect who_may(current => current.inviters.put("cy", "lee")) == ["lee"]
+}
+
 test "only staff post hours or take them back" {
   posting = Posting { posted_by: "lee" }
   expect is_allowed("lee", Role.lawyer.rank(), current => current.hours.put(march(2, 15), posting))
