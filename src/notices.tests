@@ -1,14 +1,18 @@
 import tasks
 import server/scenarios {
-  Checkpoint, TestClient, checkpoint, kill, last_as_reply, set_peer, start, wait,
+  Checkpoint, TestClient, anonymous, checkpoint, kill, last_as_reply, set_peer, start, wait,
 }
-import ./account { address_of, signed_in }
+import ./account { address_of, mailed_code, signed_in }
 import ./hours
 import ./main { play }
 import ./offers
 import ./outcomes
 import ./people { id_of, invited }
-import ./team { Mail, Team, choose, mail_from, march, offer, set_disabled, set_up_team, tuesday }
+import ./reset
+import ./team {
+  Mail, Team, choose, choose_by_link, link_for, mail_from, march, offer, set_disabled, set_up_team,
+  tuesday,
+}
 
 with scenarios
 
@@ -91,6 +95,43 @@ test "every lawyer hears of a call, but not one who is only invited or has lost 
     admin.send(Server.people.set_role(pat_id, :negotiator))
     birch = offer(bo, "Birch", [16])
     expect mail_from(() => choose(bo, birch, 16)) == [("lee", booked, birch)]
+  })
+}
+
+test "the admin hears of calls while no lawyer can sign in" {
+  play(() => {
+    (bo, admin, since) = (set_up_team().bo, signed_in("admin"), checkpoint())
+    set_disabled(admin, "Lee", true)
+    pat = each("absent", "invited", "joined")
+    if pat != "absent" {
+      admin.send(Server.people.invite("Pat", address_of("Pat"), :lawyer))
+      code = mailed_code("Pat", since)
+      if pat == "joined" {
+        anonymous().send(Server.reset.set_password(code, "a-password"))
+      }
+    }
+
+    (birch, reader) = (offer(bo, "Birch", [10]), if pat == "joined" { "pat" } else { "admin" })
+    expect mail_from(() => choose(bo, birch, 10)) == [(reader, booked, birch)]
+    expect mail_from(() => bo.send(Server.outcomes.cancel(birch))) == [(reader, canceled, birch)]
+  })
+}
+
+test "an admin who stands in for both the lawyer and the negotiator is told once, if at all" {
+  play(() => {
+    (ann, admin) = (set_up_team().ann, signed_in("admin"))
+    acme = offer(ann, "Acme", [9, 10])
+    code = link_for(ann, acme)
+    _ = mail_from(() => {
+      for name in ["Lee", "Ann"] { set_disabled(admin, name, true) }
+    })
+
+    if each(true, false) {
+      expect mail_from(() => choose_by_link(code, 9))
+        == [("admin", "{booked} for a disabled colleague's offer", acme)]
+    } else {
+      expect mail_from(() => choose(admin, acme, 9)).is_empty()
+    }
   })
 }
 
