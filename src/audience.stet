@@ -29,6 +29,14 @@ pub fn readers(everyone: [Member], occasion: Occasion) -> Set<Text> {
     if member.role == Role.admin.rank() and occasion.negotiator.disabled { result.has(member.id) }
   }
 
+  // Nor is a call. The admins all hear of it, unless there's a lawyer who can.
+  claim every member in others {
+    if member.role == Role.admin.rank() and occasion.posted_by is not none {
+      result.has(member.id)
+        or everyone.any(it => roles.with_rank(it.role) is :lawyer and not it.disabled and not it.invited)
+    }
+  }
+
   // Nobody is sent a link that they can't open, or told what they know already.
   claim every id in result {
     others.any(

@@ -112,6 +112,8 @@ fn what_befell(listed: ListedOffer, before: Seen, after: Seen) -> Event? {
 }
 
 fn mail_due(before: Seen, after: Seen, actor: Str, posters: Map<Hour, Text>) -> List<Mail> {
+  has_lawyer =
+    after.people.any(it => it.role is :lawyer and not it.is_disabled and not it.is_invited)
   var due = List<Mail>()
   for listed in after.offers {
     event = what_befell(listed, before, after) else continue
@@ -122,7 +124,8 @@ fn mail_due(before: Seen, after: Seen, actor: Str, posters: Map<Hour, Text>) -> 
 
       is_stand_in = person.role is :admin and after.person(listed.negotiator).is_disabled
       is_at_call = listed.call is some(hour)
-        and (person.role is :lawyer or (person.role is :admin and posters.get(hour) == name))
+        and (person.role is :lawyer
+          or (person.role is :admin and (posters.get(hour) == name or not has_lawyer)))
       if person.name == listed.negotiator or is_stand_in or is_at_call {
         due.push((name, subject(event, is_stand_in), listed.id))
       }
@@ -273,5 +276,26 @@ test "each kind of mail goes to the right people, whoever causes it and whatever
     ]
 
     expect compare(first_offers + story) == [:take_back(9)]
+  })
+}
+
+test "a call's mail goes to the right people, however the lawyers have gone and whoever causes it" {
+  set_time_limit(5m)
+  play(() => {
+    taker: Pick = each(0..3)
+    change: Step =
+      each(Step.set_disabled(:pat, true), :set_role(:pat, :negotiator), :set_role(:pat, :admin))
+    story: List<(Pick, Step)> = [
+      (2, :set_disabled(:lee, true)),
+      (taker, :confirm(0, 0)),
+      (1, change),
+      (taker, :cancel(0)),
+      (taker, :book_by_link(0, 0)),
+      (0, :set_disabled(:bo, true)),
+      (taker, :cancel(0)),
+      (taker, :withdraw(0)),
+    ]
+
+    expect compare(first_offers + story).is_empty()
   })
 }
