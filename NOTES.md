@@ -15,7 +15,7 @@ An hour is *free* if it's posted, isn't booked and hasn't begun. Two open offers
 7. Nobody makes an offer in someone else's name, or takes one over. Only its negotiator or an admin changes, confirms or withdraws it, except that its customer may book it by its link, and anyone's canceling may give it back an hour.
 8. No negotiator learns who another's customer is.
 9. The board has every open offer and no other, with only hours that are posted, aren't booked and were offered to its customer. A call's hour stays posted.
-10. Every lawyer who can sign in is mailed of each call that someone else books or cancels.
+10. Every lawyer who can sign in is mailed of each call that someone else books or cancels. If there's none, every admin is.
 11. Nobody gets two mails about one offer for one event, and a refused change sends none.
 12. No mail names a customer, or has a customer's link.
 13. An offer has at most one link, which can't be guessed. Only its negotiator or an admin sees, makes, replaces or turns off that link.
@@ -73,7 +73,7 @@ Each mail links to its offer. It goes only to people who can then sign in, so no
 
 | When | Who is mailed |
 |-|-|
-| A call is booked or canceled | Its negotiator, everyone who then has the lawyer's role, and whoever posted the hour if they're then an admin |
+| A call is booked or canceled | Its negotiator, everyone who then has the lawyer's role, and whoever posted the hour if they're then an admin. If no lawyer can then sign in, every admin too |
 | An offer is withdrawn, or the clock leaves it short | Its negotiator |
 | An hour is taken back | The negotiator of each open offer that had it as a free hour |
 | A canceled call's hour comes back to an offer | Its negotiator |

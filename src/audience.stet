@@ -29,7 +29,7 @@ pub fn readers(everyone: [Member], occasion: Occasion) -> Set<Text> {
     if member.role == Role.admin.rank() and occasion.negotiator.disabled { result.has(member.id) }
   }
 
-  // Nor is a call. The admins all hear of it, unless there's a lawyer who can.
+  // Nor is a call, which every admin hears of unless a lawyer can sign in.
   claim every member in others {
     if member.role == Role.admin.rank() and occasion.posted_by is not none {
       result.has(member.id)
@@ -44,16 +44,19 @@ pub fn readers(everyone: [Member], occasion: Occasion) -> Set<Text> {
     )
   }
 
-  Set.of(everyone.filter(member => occasion.concerns(member)).map(member => copy member.id))
+  has_lawyer = everyone.any(member => can_sign_in(member) and roles.with_rank(member.role) is :lawyer)
+  Set.of(everyone.filter(member => occasion.concerns(member, has_lawyer)).map(member => copy member.id))
 }
 
-fn Occasion.concerns(self, member: Member) -> Bool {
-  if member.disabled or member.invited or @aware.has(member.id) { return false }
+fn can_sign_in(member: Member) -> Bool { not member.disabled and not member.invited }
+
+fn Occasion.concerns(self, member: Member, has_lawyer: Bool) -> Bool {
+  if not can_sign_in(member) or @aware.has(member.id) { return false }
   if member.id == @negotiator.id or @has_stand_in(member) { return true }
   match roles.with_rank(member.role) {
     :negotiator => false
     :lawyer => @posted_by is not none
-    :admin => @posted_by == member.id
+    :admin => @posted_by is some(poster) and (poster == member.id or not has_lawyer)
   }
 }
 
