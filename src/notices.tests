@@ -275,3 +275,69 @@ test "if an hour is taken back as its negotiator is disabled, either she or the 
       or sent == [("admin", still_open, acme), ("admin", stand_in, acme)]
   })
 }
+
+test "a call's mail that's still waiting when the last lawyer is disabled goes to the admin" {
+  play(() => {
+    Team { lee, bo, .. } = set_up_team()
+    (admin, birch) = (signed_in("admin"), offer(bo, "Birch", [10]))
+    sent = held_mail_from(() => {
+      choose(bo, birch, 10)
+      bo.send(Server.outcomes.cancel(birch))
+      take_back(lee, 10)
+      set_disabled(admin, "Lee", true)
+    })
+
+    expect sent == [("admin", booked, birch), ("admin", canceled, birch)]
+  })
+}
+
+test "whoever is disabled while a call's mail waits, a lawyer or the admin gets it, and just once" {
+  set_time_limit(3m)
+  play(() => {
+    (ann, admin, _) = (set_up_team().ann, signed_in("admin"), invited("Pat", :lawyer))
+    acme = offer(ann, "Acme", [9])
+    code = link_for(ann, acme)
+
+    // Each name is someone who is disabled, or enabled if they already are.
+    (names, readers) = each(
+      ("Lee", "ann pat"),
+      ("Lee Pat", "admin ann"),
+      ("Ann Lee", "admin pat"),
+      ("Lee Pat Ann", "admin"),
+      ("Ann Pat Lee", "admin"),
+      ("Lee Lee Pat", "ann lee"),
+    )
+
+    pause = each(0s, 10m)
+    sent = held_mail_from(() => {
+      choose_by_link(code, 9)
+      var disabled = Set<Text>()
+      for name in names.words() {
+        if disabled.has(name) { disabled.swap_remove(name) } else { disabled.add(name) }
+        set_disabled(admin, name, disabled.has(name))
+        wait(pause)
+      }
+    })
+
+    of_the_call = sent.filter(((_, subject, _)) => subject.starts_with(booked))
+    expect of_the_call.map(((reader, _, _)) => reader).join(" ") == readers
+  })
+}
+
+test "if a call is booked as the only lawyer is disabled, either he or the admin is told" {
+  play(() => {
+    (bo, admin) = (set_up_team().bo, signed_in("admin"))
+    birch = offer(bo, "Birch", [10])
+    racing = [
+      bo.new_call(Server.outcomes.confirm(birch, march(2, 10))),
+      admin.new_call(Server.people.set_disabled(id_of(admin, "Lee"), true)),
+    ]
+
+    sent = mail_from(() => {
+      statuses = simulate(only: [], () => tasks.map_index(2, i => racing[i].send().status()))
+      expect statuses == [200, 200]
+    })
+
+    expect sent == [("lee", booked, birch)] or sent == [("admin", booked, birch)]
+  })
+}
