@@ -82,4 +82,4 @@ Each mail links to its offer. It goes only to people who can then sign in, so no
 | Someone is disabled | Every admin, including the one who did it, once for each open offer of that person's |
 
 - While a negotiator is disabled, every admin gets their mail instead, and it says that the offer is a disabled colleague's. Once they're enabled again, they get their own.
-- Who gets a mail is settled when the thing happens. If it's still waiting for the relay when its reader is disabled, the negotiator's goes to the admins who don't know yet, and anyone else's is dropped.
+- Who gets a mail is settled when the thing happens. If it's still waiting for the relay when its reader is disabled, the negotiator's goes to the admins who don't know yet. A call's mail also goes to any lawyer who doesn't know yet, or to those admins if no lawyer can then sign in. Any other is dropped.

@@ -4,7 +4,8 @@ import ./roles { Role }
 
 pub data Occasion {
   negotiator: Member,
-  posted_by: Text?,   // If it's a call that was booked or canceled, whoever posted its hour.
+  is_call: Bool,  // Whether a call was booked or canceled.
+  posted_by: Text?,   // Whoever posted that call's hour.
   aware: List<Text>,  // Those who did it, or have been mailed already.
 }
 
@@ -15,7 +16,7 @@ pub fn readers(everyone: [Member], occasion: Occasion) -> Set<Text> {
 
   // No lawyer misses a call, and no negotiator misses what someone else did to their offer.
   claim every member in others {
-    if member.role == Role.lawyer.rank() and occasion.posted_by is not none {
+    if member.role == Role.lawyer.rank() and occasion.is_call {
       result.has(member.id)
     }
   }
@@ -31,7 +32,7 @@ pub fn readers(everyone: [Member], occasion: Occasion) -> Set<Text> {
 
   // Nor is a call, which every admin hears of unless a lawyer can sign in.
   claim every member in others {
-    if member.role == Role.admin.rank() and occasion.posted_by is not none {
+    if member.role == Role.admin.rank() and occasion.is_call {
       result.has(member.id)
         or everyone.any(it => roles.with_rank(it.role) is :lawyer and not it.disabled and not it.invited)
     }
@@ -55,8 +56,8 @@ fn Occasion.concerns(self, member: Member, has_lawyer: Bool) -> Bool {
   if member.id == @negotiator.id or @has_stand_in(member) { return true }
   match roles.with_rank(member.role) {
     :negotiator => false
-    :lawyer => @posted_by is not none
-    :admin => @posted_by is some(poster) and (poster == member.id or not has_lawyer)
+    :lawyer => @is_call
+    :admin => @is_call and (@posted_by == member.id or not has_lawyer)
   }
 }
 

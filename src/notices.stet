@@ -24,6 +24,8 @@ pub type News =
   | other_times
   | given_back
 
+fn News.is_call(self) -> Bool { self is :booked | :canceled }
+
 // An admin is standing in if the offer's negotiator is disabled.
 table subject_of(news: News, is_standing_in: Bool) -> Str {
   :short       | false => "Your offer needs another hour"
@@ -50,7 +52,7 @@ data Notice {
   offer_id: Text,
   news: News,
   is_standing_in: Bool = false,
-  aware: List<Text> = [],  // In the negotiator's mail, those that it mustn't be passed on to.
+  aware: List<Text> = [],  // Those who did it, and all who are being mailed of it.
 }
 
 Notice is Json { is_saved = true }
@@ -79,6 +81,7 @@ pub fn tell_all_but(doer: Text?, edit tx: Tx, db: State, offer_id: Str, news: Ne
   offer = db.offers.get(offer_id) else panic("an offer is never removed")
   occasion = Occasion {
     negotiator: member_with(tx, offer.negotiator_id),
+    is_call: news.is_call(),
     posted_by: poster_of_call(db, offer),
     aware: if doer is some(user_id) { [user_id] } else { [] },
   }
@@ -86,25 +89,45 @@ pub fn tell_all_but(doer: Text?, edit tx: Tx, db: State, offer_id: Str, news: Ne
   queue_mail(edit tx, occasion, offer_id, news)
 }
 
-// A negotiator may be disabled while their mail is waiting. It then goes to the admins.
+// Someone may be disabled while their mail is waiting. If it's their own offer's, or a call's, it
+// then goes to whoever should now hear of it and hasn't.
 fn pass_on(edit db: State, edit tx: Tx, notice: Notice, was_sent: Bool) {
-  Notice { user_id, offer_id, news, aware, .. } = notice
-  if was_sent or db.offers.get(offer_id)?.negotiator_id != user_id { return }
-  occasion = Occasion { negotiator: member_with(tx, user_id), posted_by: none, aware }
-  queue_mail(edit tx, occasion, offer_id, news)
+  if was_sent { return }
+  Notice { user_id, offer_id, news, .. } = notice
+  offer = db.offers.get(offer_id) else panic("an offer is never removed")
+
+  // An earlier release only listed who is aware in the negotiator's mail.
+  may_pass_on = offer.negotiator_id == user_id or (news.is_call() and not notice.aware.is_empty())
+  if not may_pass_on { return }
+
+  aware = db.aware.get((offer_id, news.name)) else notice.aware
+  occasion = Occasion {
+    negotiator: member_with(tx, offer.negotiator_id),
+    is_call: news.is_call(),
+    posted_by: none,
+    aware: aware.filter(other => other != user_id),
+  }
+
+  now_aware = queue_mail(edit tx, occasion, offer_id, news)
+  if news.is_call() { db.aware.put((offer_id, news.name), now_aware) }
 }
 
-fn queue_mail(edit tx: Tx, occasion: Occasion, offer_id: Str, news: News) {
+// Returns all who are then aware.
+fn queue_mail(edit tx: Tx, occasion: Occasion, offer_id: Str, news: News) -> ignorable List<Text> {
   readers = audience.readers(tx.members.list().items, occasion).into_list()
+  aware = occasion.aware + readers
   for user_id in readers {
     is_standing_in = occasion.has_stand_in(member_with(tx, user_id))
-    var notice = Notice { user_id, offer_id, news, is_standing_in }
-    if user_id == occasion.negotiator.id {
-      notice.aware = occasion.aware + readers.filter(other => other != user_id)
-    }
-
-    Notices {}.add(edit tx, user_id, notice)
+    Notices {}.add(edit tx, user_id, Notice {
+      user_id,
+      offer_id,
+      news,
+      is_standing_in,
+      aware: copy aware,
+    })
   }
+
+  aware
 }
 
 fn member_with(tx: Tx, id: Str) -> Member {

@@ -71,6 +71,10 @@ pub type State {
   // grow with the years, since an offer leaves it when it's closed.
   pub board: Board = Board {},
 
+  // Who is aware of a call's booking or canceling, by the offer's id and the news. There's only a
+  // row once someone's mail of it has been passed on, so that the next isn't passed to them again.
+  pub aware: store.Table<(Text, Text), List<Text>> = store.Table(),
+
   // When the offers were last checked for having fallen short.
   pub warned_at: Moment = Moment.epoch(),
 }
@@ -121,7 +125,7 @@ pub State is saved_state.Stored {
       proved require if before.is_valid() { after.is_valid() }
     }
 
-    State { names, inviters, hours, offers, customers, links, board, warned_at: _ } = after
+    State { names, inviters, hours, offers, customers, links, board, aware: _, warned_at: _ } = after
     is_staff = tx.role >= Role.lawyer.rank()
     is_admin = tx.role >= Role.admin.rank()
 
