@@ -1,11 +1,14 @@
-// What the page shows of an open offer whose negotiator has been disabled.
+// What the page shows of an open offer or a call whose negotiator has been disabled.
 import test_tabs { BrowserTab, css }
-import server/scenarios { becomes_true }
+import server/scenarios { becomes_true, wait }
 import ./account { signed_in }
 import ./hours
 import ./main { play }
 import ./outcomes
-import ./team { Team, choose, march, offer, open_offers, set_disabled, set_up_team }
+import ./team {
+  Team, booked_calls, choose, choose_by_link, link_for, mail_from, march, offer, open_offers,
+  set_disabled, set_up_team,
+}
 
 with scenarios, test_tabs
 
@@ -93,5 +96,54 @@ test "a refusal and the hour's dialog both say to ask someone who can add an hou
     tab = staff.open_tab("/")
     tab.click("Tue, Mar 2, {hour}:00 AM: 1 offer")
     expect tab.has_text(css("dialog .alert"), advice)
+  })
+}
+
+// Each row on Calls that has the mark.
+fn marked_calls(tab: BrowserTab) -> List<Text> { tab.texts(css(".agenda li:has(.badge) a")) }
+
+test "the admin is mailed of a disabled negotiator's calls that are to come, and staff see a mark" {
+  play(() => {
+    Team { lee, ann, bo } = set_up_team()
+    (acme, delta) = (offer(ann, "Acme", [9]), offer(ann, "Delta", [11]))
+    (echo, fir) = (offer(ann, "Echo", [12]), offer(ann, "Fir", [14]))
+    for (id, hour) in [(acme, 9), (delta, 11), (echo, 12)] { choose(ann, id, hour) }
+    ann.send(Server.outcomes.cancel(echo))
+    wait(24h + 30m)
+    expect mail_from(() => set_disabled(lee, "Ann", true)) == [
+      ("admin", "A disabled colleague's call is still booked", delta),
+      ("admin", "A disabled colleague's offer is still open", fir),
+    ]
+
+    expect booked_calls(lee) == [(9, acme), (11, delta)]
+    rival = bo.open_tab("/")
+    rival.click("Tue, Mar 2, 11:00 AM: Booked")
+    expect rival.has_text(css("dialog"), "Ann") and not rival.screen().contains("Disabled")
+    rival.visit("/calls")
+    expect not rival.screen().contains("Disabled")
+
+    staff = each(lee, signed_in("admin"))
+    (list, screen) = (staff.open_tab("/calls"), staff.open_tab("/offers/{delta}"))
+    expect list.texts(css(".agenda a, .agenda small"))
+      == ["Acme", "With Ann", "Delta", "With Ann Disabled"]
+    expect screen.is_visible("With Ann Disabled")
+
+    set_disabled(lee, "Ann", false)
+    expect becomes_true(
+      5s,
+      () => marked_calls(list).is_empty() and not screen.is_visible("Disabled"),
+    )
+  })
+}
+
+test "a call that's booked after its negotiator was disabled has the mark too" {
+  play(() => {
+    (ann, admin) = (set_up_team().ann, signed_in("admin"))
+    acme = offer(ann, "Acme", [9, 10])
+    (code, list) = (link_for(ann, acme), admin.open_tab("/calls"))
+    for name in ["Lee", "Ann"] { set_disabled(admin, name, true) }
+    choose_by_link(code, 9)
+    expect becomes_true(5s, () => marked_calls(list) == ["Acme"])
+    expect admin.open_tab("/offers/{acme}").is_visible("With Ann Disabled")
   })
 }
