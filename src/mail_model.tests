@@ -50,6 +50,10 @@ fn Seen.person(self, name: Str) -> Person {
 fn Seen.free_hours(self, id: Str) -> List<Hour> { @calendar.board.free_hours(id, @calendar.now) }
 fn Seen.is_short(self, id: Str) -> Bool { @calendar.board.spare(id, @calendar.now) < 0 }
 
+fn Seen.has_call_to_come(self, listed: ListedOffer) -> Bool {
+  listed.stage is :booked and listed.call is some(hour) and hour > @calendar.now
+}
+
 type Event =
   | booked
   | canceled
@@ -58,6 +62,7 @@ type Event =
   | lost_an_hour
   | ran_out
   | left_behind
+  | call_left_behind
   | asked
   | got_an_hour_back
 
@@ -75,6 +80,7 @@ table subject(event: Event, is_stand_in: Bool) -> Str {
   :lost_an_hour     | true  => "An hour in a disabled colleague's offer has been taken back"
   :ran_out          | true  => "A disabled colleague's offer has no hours left"
   :left_behind      | _     => "A disabled colleague's offer is still open"
+  :call_left_behind | _     => "A disabled colleague's call is still booked"
   :asked            | false => "Your customer needs other times"
   :asked            | true  => "The customer of a disabled colleague's offer needs other times"
   :got_an_hour_back | false => "An hour is back in your offer"
@@ -83,17 +89,20 @@ table subject(event: Event, is_stand_in: Bool) -> Str {
 
 fn what_befell(listed: ListedOffer, before: Seen, after: Seen) -> Event? {
   was = try before.offers.first_where(it => it.id == listed.id)
+
+  // Whatever a customer is still waiting for.
+  if after.person(listed.negotiator).is_disabled
+      and not before.person(listed.negotiator).is_disabled {
+    if listed.stage is :open { return :left_behind }
+    if after.has_call_to_come(listed) { return :call_left_behind }
+  }
+
   match (was.stage, listed.stage) {
     (:open, :booked) => return :booked
     (:booked, :canceled) => return :canceled
     (:open, :withdrawn) => return :withdrawn
     (:open, :open) => {}
     else => return none
-  }
-
-  if after.person(listed.negotiator).is_disabled
-      and not before.person(listed.negotiator).is_disabled {
-    return :left_behind
   }
 
   if listed.wants_other_times and not was.wants_other_times { return :asked }
@@ -120,10 +129,11 @@ fn mail_due(before: Seen, after: Seen, actor: Str, posters: Map<Hour, Text>) -> 
     for person in after.people {
       name = person.name.lower_ascii()
       if person.is_disabled or person.is_invited { continue }
-      if name == actor and event is not :left_behind { continue }
+      if name == actor and event is not :left_behind | :call_left_behind { continue }
 
       is_stand_in = person.role is :admin and after.person(listed.negotiator).is_disabled
-      is_at_call = listed.call is some(hour)
+      is_at_call = event is :booked | :canceled
+        and listed.call is some(hour)
         and (person.role is :lawyer
           or (person.role is :admin and (posters.get(hour) == name or not has_lawyer)))
       if person.name == listed.negotiator or is_stand_in or is_at_call {
@@ -297,5 +307,22 @@ test "a call's mail goes to the right people, however the lawyers have gone and 
     ]
 
     expect compare(first_offers + story).is_empty()
+  })
+}
+
+test "each call that's still to come is mailed of once, whoever is disabled and whenever" {
+  set_time_limit(5m)
+  play(() => {
+    leaver = each(Name.ann, :bo, :al)
+    waiting: List<(Pick, Step)> = List.filled(each(0..3), (0, :let_an_hour_pass))
+    booking: List<(Pick, Step)> = List.filled(3, (0, :confirm(0, 0)))
+    story: List<(Pick, Step)> = [
+      (3, :set_disabled(leaver, true)),
+      (2, :set_disabled(leaver, true)),
+      (2, :set_disabled(leaver, false)),
+      (3, :set_disabled(leaver, true)),
+    ]
+
+    expect compare(first_offers + booking + waiting + story).is_empty()
   })
 }
