@@ -46,6 +46,7 @@ An hour is *free* if it's posted, isn't booked and hasn't begun. Two open offers
 - When someone is disabled or given a lower role, each unaccepted invitation that they were the last to send ends, as if withdrawn. Restoring them doesn't bring it back, and accounts that were accepted stay. So does an invitation that was last sent before the app kept track of who sent it.
 - A negotiator who is made a lawyer can still change, confirm or withdraw the offers that they made.
 - A disabled negotiator's offers stay open and keep their hours, and only an admin changes them. The lawyer and admins see that the negotiator is disabled, on each such offer's screen and wherever it's listed. A lawyer who can't take back an hour that it needs is told to ask an admin. Negotiators aren't told who is disabled.
+- A disabled negotiator's calls stay booked. Until that person is enabled, the lawyer and admins see "Disabled" on each that hasn't begun, even if it was booked later, on Calls and on its offer's screen. Customers aren't told.
 - Where several of a colleague's offers are named together, the colleague is named once, with a count, as in "2 of Bo's offers". Someone who may know the customers sees those too.
 - On a phone, New offer and Change hours keep the free hours, the rivals and whether the hours can be saved in view. The week names its time zone on every screen.
 
@@ -79,7 +80,7 @@ Each mail links to its offer. It goes only to people who can then sign in, so no
 | A canceled call's hour comes back to an offer | Its negotiator |
 | A rival's customer books an offer's last free hour | Its negotiator |
 | A customer asks for other times, and their offer isn't marked already | Its negotiator |
-| Someone is disabled | Every admin, including the one who did it, once for each open offer of that person's |
+| Someone is disabled | Every admin, including the one who did it, once for each open offer of that person's, and once for each of their calls that hasn't begun |
 
 - While a negotiator is disabled, every admin gets their mail instead, and it says that the offer is a disabled colleague's. Once they're enabled again, they get their own.
 - Who gets a mail is settled when the thing happens. If it's still waiting for the relay when its reader is disabled, the negotiator's goes to the admins who don't know yet. A call's mail also goes to any lawyer who doesn't know yet, or to those admins if no lawyer can then sign in. Any other is dropped.

@@ -245,6 +245,10 @@ fn compare(steps: [(Pick, Step)]) -> List<Step> {
     is_nobodys = step is :let_an_hour_pass | :book_by_link(_, _) | :ask_by_link(_)
     actor = if is_nobodys { "" } else { taker.name }
     expect sent == mail_due(before, after, actor, posters)
+    to_mark = after.offers.filter(
+      it => after.has_call_to_come(it) and after.person(it.negotiator).is_disabled
+    )
+    expect admin.send(Server.overview.calls_left_behind()) == Set.of(to_mark.map(it => copy it.id))
     before = after
   }
 

@@ -23,28 +23,30 @@ pub type News =
   | left_behind
   | other_times
   | given_back
+  | call_left_behind
 
 fn News.is_call(self) -> Bool { self is :booked | :canceled }
 
 // An admin is standing in if the offer's negotiator is disabled.
 table subject_of(news: News, is_standing_in: Bool) -> Str {
-  :short       | false => "Your offer needs another hour"
-  :short       | true  => "A disabled colleague's offer needs another hour"
-  :booked      | false => "A contract call has been booked"
-  :booked      | true  => "A contract call has been booked for a disabled colleague's offer"
-  :withdrawn   | false => "Your offer has been withdrawn"
-  :withdrawn   | true  => "A disabled colleague's offer has been withdrawn"
-  :canceled    | false => "A contract call has been canceled"
-  :canceled    | true  => "A contract call has been canceled for a disabled colleague's offer"
-  :taken_back  | false => "An hour in your offer has been taken back"
-  :taken_back  | true  => "An hour in a disabled colleague's offer has been taken back"
-  :ran_out     | false => "Your offer has no hours left"
-  :ran_out     | true  => "A disabled colleague's offer has no hours left"
-  :left_behind | _     => "A disabled colleague's offer is still open"
-  :other_times | false => "Your customer needs other times"
-  :other_times | true  => "The customer of a disabled colleague's offer needs other times"
-  :given_back  | false => "An hour is back in your offer"
-  :given_back  | true  => "An hour is back in a disabled colleague's offer"
+  :short            | false => "Your offer needs another hour"
+  :short            | true  => "A disabled colleague's offer needs another hour"
+  :booked           | false => "A contract call has been booked"
+  :booked           | true  => "A contract call has been booked for a disabled colleague's offer"
+  :withdrawn        | false => "Your offer has been withdrawn"
+  :withdrawn        | true  => "A disabled colleague's offer has been withdrawn"
+  :canceled         | false => "A contract call has been canceled"
+  :canceled         | true  => "A contract call has been canceled for a disabled colleague's offer"
+  :taken_back       | false => "An hour in your offer has been taken back"
+  :taken_back       | true  => "An hour in a disabled colleague's offer has been taken back"
+  :ran_out          | false => "Your offer has no hours left"
+  :ran_out          | true  => "A disabled colleague's offer has no hours left"
+  :left_behind      | _     => "A disabled colleague's offer is still open"
+  :other_times      | false => "Your customer needs other times"
+  :other_times      | true  => "The customer of a disabled colleague's offer needs other times"
+  :given_back       | false => "An hour is back in your offer"
+  :given_back       | true  => "An hour is back in a disabled colleague's offer"
+  :call_left_behind | _     => "A disabled colleague's call is still booked"
 }
 
 data Notice {
@@ -71,8 +73,8 @@ pub fn add_jobs(edit router: backend.Router) {
 
 // Call this once the offer has been changed. The mail is saved with that change, or not at all.
 pub fn tell(edit tx: Tx, db: State, offer_id: Str, news: News) {
-  // Whoever disables a negotiator may not know that they have open offers.
-  doer: Text? = if news is :left_behind { none } else { tx.user_id }
+  // Whoever disables a negotiator may not know that they have open offers or calls.
+  doer: Text? = if news is :left_behind | :call_left_behind { none } else { tx.user_id }
   tell_all_but(doer, edit tx, db, offer_id, news)
 }
 

@@ -209,7 +209,8 @@ test "an admin who posted the hour of a disabled colleague's call gets one mail 
     _ = signed_in("admin").send(Server.hours.post(tuesday([15])))
     acme = offer(ann, "Acme", [15])
     _ = mail_from(() => choose(ann, acme, 15))
-    expect mail_from(() => set_disabled(lee, "Ann", true)).is_empty()
+    expect mail_from(() => set_disabled(lee, "Ann", true))
+      == [("admin", "A disabled colleague's call is still booked", acme)]
     expect mail_from(() => lee.send(Server.outcomes.cancel(acme)))
       == [("admin", "{canceled} for a disabled colleague's offer", acme)]
   })

@@ -59,9 +59,22 @@ export query left_behind(user: User) -> Set<Text> {
   left_behind_in(database.state(), database.members())
 }
 
+// The same for the offers whose calls haven't begun.
+export query calls_left_behind(user: User, now: Now) -> Set<Text> {
+  claim never uses access.customer
+
+  if not access.is_staff(user) { return Set() }
+  db = database.state()
+  with_disabled_negotiator(db, database.members(), db.calls_after(now))
+}
+
 pub fn left_behind_in(db: State, accounts: Members) -> Set<Text> {
-  Set.of(db.board.offers.keys().filter(id => {
-    saved = db.offers.get(id) else panic("the board has only saved offers")
+  with_disabled_negotiator(db, accounts, db.board.offers.keys())
+}
+
+fn with_disabled_negotiator(db: State, accounts: Members, ids: [Text]) -> Set<Text> {
+  Set.of(ids.filter(id => {
+    saved = db.offers.get(id) else panic("an offer is never removed")
     accounts.get(saved.negotiator_id)?.disabled == true
   }))
 }

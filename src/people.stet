@@ -97,7 +97,7 @@ export mutation set_role(staff: Staff, edit db: State, edit tx: Tx, id: Text, ro
 }
 
 // For someone who has left. They're signed out and can't sign in, and their rows stay. The
-// admins look after their open offers.
+// admins look after their open offers and their calls.
 export mutation set_disabled(
   staff: Staff,
   edit db: State,
@@ -114,6 +114,12 @@ export mutation set_disabled(
     for offer_id, _ in db.board.offers {
       if db.offers.get(offer_id)?.negotiator_id == id {
         notices.tell(edit tx, db, offer_id, :left_behind)
+      }
+    }
+
+    for offer_id in db.calls_after(tx.now) {
+      if db.offers.get(offer_id)?.negotiator_id == id {
+        notices.tell(edit tx, db, offer_id, :call_left_behind)
       }
     }
   } else {

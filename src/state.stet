@@ -89,6 +89,11 @@ pub fn State.booking_at(self, hour: Hour) -> (Text, Offer)? {
   @offers.find(it => it.booked_hour, hour)
 }
 
+// The ids of the offers whose calls haven't begun.
+pub fn State.calls_after(self, now: Moment) -> List<Text> {
+  @offers.all_by(it => it.booked_hour).after(now).keys()
+}
+
 fn State.is_available(self, hour: Hour) -> Bool {
   claim result == (@hours.row(hour) is not none and not @is_booked(hour))
 

@@ -3,10 +3,12 @@ import locale
 import ../../share/calendar { BookedCall }
 import ../../src/overview
 import ./layout { Shell }
+import ./offer_list { Negotiator }
 import ./times { local_day }
 
 view CallsScreen() at "/calls" in Shell {
   live calendar = await Server.overview.calendar()
+  live left_behind = await Server.overview.calls_left_behind()
 
   // A call stays listed while it's under way.
   live coming =
@@ -22,21 +24,21 @@ view CallsScreen() at "/calls" in Shell {
       <div class="card stack">
         <h2>{locale.date(day, :full)}</h2>
         <ul class="list agenda">
-          for call in calls { <CallRow call={call}/> }
+          for call in calls { <CallRow call={call} is_left_behind={@left_behind.has(call.offer.id)}/> }
         </ul>
       </div>
     }
   </main>
 }
 
-view CallRow(call: BookedCall) {
+view CallRow(call: BookedCall, is_left_behind: Bool) {
   customer = call.offer.customer else return
 
   <li>
     <strong>{locale.moment_time(call.hour)}</strong>
     <div>
       <a href="/offers/{call.offer.id}">{customer.name}</a>
-      <small>"With {call.offer.negotiator}"</small>
+      <small>"With "<Negotiator name={call.offer.negotiator} is_disabled={is_left_behind}/></small>
       if not customer.note.is_blank() { <p class="note">{customer.note}</p> }
     </div>
   </li>

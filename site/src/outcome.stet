@@ -5,9 +5,10 @@ import ../../share/hour { Hour }
 import ../../src/outcomes
 import ../../src/overview { OfferDetail }
 import ./calendar_file
+import ./offer_list { Negotiator }
 import ./times { hour_text, their_time }
 
-pub view Outcome(offer: OfferDetail, now: Hour) {
+pub view Outcome(offer: OfferDetail, now: Hour, is_left_behind: Bool) {
   live decider = offer.decided_by else "the customer"
 
   fn download(hour: Hour) {
@@ -24,6 +25,7 @@ pub view Outcome(offer: OfferDetail, now: Hour) {
         if offer.customer.zone is some(zone) {
           <p class="muted">"That's {their_time(hour, zone)}."</p>
         }
+        if is_left_behind { <p>"With "<Negotiator name={offer.negotiator} is_disabled={true}/></p> }
         if hour > now {
           <div class="row">
             <button on.click={download(hour)}>"Add to my calendar"</button>
