@@ -7,8 +7,9 @@ import ../share/hour { Hour, hour_at }
 import ./hours
 import ./main { play }
 import ./offers
+import ./outcomes
 import ./overview
-import ./team { Team, link_for, set_up_team, tab_in_zone }
+import ./team { Team, link_for, set_up_team, tab_in_zone, tuesday }
 
 with scenarios, test_tabs
 
@@ -69,5 +70,41 @@ test "a negotiator can tell apart the two hours that her clocks call 1:00 AM" {
     anns.click("Calls")
     expect anns.texts(css(".agenda strong")) == ["1:00 AM (UTC-5)"]
     expect team.lee.open_tab("/calls").texts(css(".agenda strong")) == ["6:00 AM"]
+  })
+}
+
+// Each screen has this time, and never without its offset, but for a heading of the week's rows.
+fn expect_offset(tab: BrowserTab, paths: [Text], clock: Str, offset: Str) {
+  for path in paths {
+    tab.visit(path)
+    headings = tab.texts(css(".week tbody th")).count(heading => heading.contains(clock))
+    shown = tab.screen()
+    rest = shown.replace("{clock} ({offset})", "")
+    expect rest != shown and rest.split_text(clock).list().size - 1 == headings
+  }
+}
+
+test "each screen gives the offset of a repeated time, even if it's the only one offered" {
+  set_time_limit(3m)
+  play(() => {
+    (zone, begins, clock, offset) = each(
+      ("America/New_York", "2027-11-07T05:00:00Z", "1:00 AM", "UTC-4"),
+      ("Europe/London", "2027-10-31T01:00:00Z", "1:00 AM", "UTC+0"),
+      ("America/St_Johns", "2027-11-07T05:00:00Z", "1:30 AM", "UTC-3:30"),
+      ("Australia/Lord_Howe", "2027-04-03T15:00:00Z", "1:30 AM", "UTC+10:30"),
+    )
+
+    (team, hours) = (set_up_team(), hours_from(begins, 1))
+    _ = team.lee.send(Server.hours.clear(tuesday([9, 10, 11, 12, 13, 14])))
+    acme = post_and_offer(team, hours, zone)
+    (code, tab) = (link_for(team.ann, acme), tab_in_zone("Ann", zone))
+    open: List<Text> = ["/", "/offers/{acme}", "/offers/{acme}/hours", "/choose#{code}"]
+    booked: List<Text> = ["/calls", "/offers", "/offers/{acme}", "/choose#{code}"]
+    canceled: List<Text> = ["/offers", "/offers/{acme}"]
+    expect_offset(tab, open, clock, offset)
+    team.ann.send(Server.outcomes.confirm(acme, hours[0]))
+    expect_offset(tab, booked, clock, offset)
+    team.ann.send(Server.outcomes.cancel(acme))
+    expect_offset(tab, canceled, clock, offset)
   })
 }
