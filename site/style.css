@@ -14,6 +14,7 @@
 .quoted { max-width: none; padding: 0.875rem 1rem; border-radius: 0.5rem; background: var(--muted) }
 .agenda strong { flex: none; width: 4.5rem }
 .picked { --gap: 0.375rem }
+.picked > button { max-width: 100%; height: auto; padding-block: 0.25rem; white-space: normal; text-align: start }
 .card.stack { --gap: 0.875rem }
 .choices > li { align-items: center; gap: 0.75rem }
 label [role="combobox"] { width: 100% }

@@ -73,7 +73,8 @@ test "a negotiator can tell apart the two hours that her clocks call 1:00 AM" {
   })
 }
 
-// Each screen has this time, and never without its offset, but for a heading of the week's rows.
+// Each screen fits, and has this time, never without its offset, but for a heading of the week's
+// rows.
 fn expect_offset(tab: BrowserTab, paths: [Text], clock: Str, offset: Str) {
   for path in paths {
     tab.visit(path)
@@ -81,6 +82,7 @@ fn expect_offset(tab: BrowserTab, paths: [Text], clock: Str, offset: Str) {
     shown = tab.screen()
     rest = shown.replace("{clock} ({offset})", "")
     expect rest != shown and rest.split_text(clock).list().size - 1 == headings
+    expect not tab.overflows_horizontally(css("html"))
   }
 }
 
@@ -98,6 +100,7 @@ test "each screen gives the offset of a repeated time, even if it's the only one
     _ = team.lee.send(Server.hours.clear(tuesday([9, 10, 11, 12, 13, 14])))
     acme = post_and_offer(team, hours, zone)
     (code, tab) = (link_for(team.ann, acme), tab_in_zone("Ann", zone))
+    tab.resize(360, 800)
     open: List<Text> = ["/", "/offers/{acme}", "/offers/{acme}/hours", "/choose#{code}"]
     booked: List<Text> = ["/calls", "/offers", "/offers/{acme}", "/choose#{code}"]
     canceled: List<Text> = ["/offers", "/offers/{acme}"]

@@ -1,6 +1,7 @@
 // The page. Each screen is a view with an address. To add one, write it in a file of its own and
 // import that file here.
 import calls { CallError }
+import locale
 import site
 import ./layout { Layout }
 import ./account_screen
@@ -13,6 +14,11 @@ import ./people_screen
 import ./picking_screens
 import ./reset_screens
 import ./sign_in { SignInForm }
+import ./times
+import ./week_grid
+
+// Only the week's row headings may name an hour without telling apart a time that happens twice.
+claim never uses locale.moment_time except [times.clock_time, week_grid.WeekGrid]
 
 const config = site.Config {}
 

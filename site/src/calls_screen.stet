@@ -4,7 +4,7 @@ import ../../share/calendar { BookedCall }
 import ../../src/overview
 import ./layout { Shell }
 import ./offer_list { Negotiator }
-import ./times { local_day }
+import ./times { clock_time, local_day }
 
 view CallsScreen() at "/calls" in Shell {
   live calendar = await Server.overview.calendar()
@@ -35,7 +35,7 @@ view CallRow(call: BookedCall, is_left_behind: Bool) {
   customer = call.offer.customer else return
 
   <li>
-    <strong>{locale.moment_time(call.hour)}</strong>
+    <strong>{clock_time(call.hour)}</strong>
     <div>
       <a href="/offers/{call.offer.id}">{customer.name}</a>
       <small>"With "<Negotiator name={call.offer.negotiator} is_disabled={is_left_behind}/></small>

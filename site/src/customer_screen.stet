@@ -8,7 +8,7 @@ import widgets/dialog
 import ../../share/hour { Hour }
 import ../../src/by_link { LinkedOffer }
 import ./calendar_file
-import ./times { full_time, own_zone, zone_text }
+import ./times { clock_time, full_time, own_zone, zone_text }
 
 // The link is /choose#CODE. A browser doesn't send that part, so it stays out of access logs.
 view CustomerScreen() at "/choose" {
@@ -97,7 +97,7 @@ view FreeHours(free: [Hour], zone: Str, on.pick: Hour) {
     <div class="row">
       for hour in hours key hour {
         <button aria-label={full_time(hour, zone)} on.click={on.pick(hour)}>
-          <time>{locale.moment_time(hour, zone: zone)}</time>
+          <time>{clock_time(hour, zone)}</time>
         </button>
       }
     </div>

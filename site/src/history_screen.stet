@@ -6,6 +6,7 @@ import ../../src/history { Stage }
 import ../../src/overview
 import ./layout { Shell }
 import ./offer_list { Negotiator, WantsOtherTimes }
+import ./times { dated_time }
 
 view HistoryScreen() at "/offers" in Shell {
   live me = await Server.account.me()
@@ -37,6 +38,7 @@ view HistoryScreen() at "/offers" in Shell {
             <StageBadge stage={offer.stage}/>
             if offer.wants_other_times { " "<WantsOtherTimes/> }
           }
+          "call" => if offer.call is some(hour) { {dated_time(hour)} }
           "made_at" => "{locale.moment_date(offer.made_at)}"
           else => "{@table.cell_text(offer, field)}"
         }

@@ -14,9 +14,11 @@ Clocks is Intl {
     at: Moment,
     date: DateStyle?,
     clock: TimeStyle?,
-    _: messages.Zone,
+    shown_in: messages.Zone,
   ) -> Text? {
-    Intl.format_moment(at, date, clock, :offset(1s * @rules.offset_at(at).seconds))
+    // A plain date is formatted at a fixed offset.
+    offset = shown_in.fixed_offset() else (1s * @rules.offset_at(at).seconds)
+    Intl.format_moment(at, date, clock, :offset(offset))
   }
 
   forward format,
@@ -35,7 +37,7 @@ Clocks is Intl {
 }
 
 fn wordings(hour: Moment, name: Str) -> List<Text> {
-  [hour_text(hour), full_time(hour, name), their_time(hour, name)]
+  [hour_text(hour), dated_time(hour), full_time(hour, name), their_time(hour, name)]
 }
 
 // Every hour within two days of a change of the clocks in 2027, for each change.
