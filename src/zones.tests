@@ -1,5 +1,6 @@
 import test_tabs
 import server/scenarios
+import ./account { signed_in }
 import ./main { play }
 import ./overview
 import ./team { set_up_team }
@@ -23,5 +24,19 @@ test "a zone is chosen by pasting its name, or part of it, and pressing Enter"
     expect tab.value("Their time zone") == zone.replace("_", " ")
     tab.click("Make the offer")
     expect ann.send(Server.overview.calendar()).offers[0].customer?.zone == zone
+  })
+}
+
+// Enter takes the first.
+test "each zone that can be chosen is the first that its name finds, however it's spaced"
+    with scenarios {
+  set_time_limit(3m)
+  play(() => {
+    admin = signed_in("admin")
+    for name in tzdata.names().filter(is_a_place) {
+      for search in Set.of([name, name.replace("_", " ")]) {
+        expect admin.send(Server.zones.matching(search)).first() == name
+      }
+    }
   })
 }
