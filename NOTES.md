@@ -38,6 +38,7 @@ An hour is *free* if it's posted, isn't booked and hasn't begun. Two open offers
 - There's one calendar. Everyone with the lawyer's role, such as an assistant, works on it.
 - Hours begin on the hour in UTC, so they never overlap. Each person sees them in their device's time zone, which in India is at half past.
 - A time that happens twice in the zone it's shown in is followed by its offset, as in "11:00 PM (UTC+3)", "1:00 AM (UTC+0)" or "1:30 AM (UTC-3:30)", even if only one of the two was offered. That goes wherever an hour is named, apart from the week's row headings.
+- A customer's time zone is found by any part of its name, with underscores or with spaces.
 - An hour can be posted up to 366 days ahead.
 - An offer has at most 24 free hours.
 - The lawyer can't take back an hour that has a call or that an offer needs, which includes any offer's last free hour, and is told whom to ask. Posting an hour again doesn't put it back in an offer.

@@ -11,8 +11,9 @@ const longest_search = 100
 export query matching(_: User, search: Text) -> List<Text> {
   if search.char_count() > longest_search { return [] }
 
+  words = search.replace("_", " ")
   var names = tzdata.names()
-    .filter(name => is_a_place(name) and text_search.contains(name.replace("_", " "), search))
+    .filter(name => is_a_place(name) and text_search.contains(name.replace("_", " "), words))
   names.truncate(most_shown)
   names
 }
