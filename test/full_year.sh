@@ -3,6 +3,7 @@
 # many rivals as it can have. Their negotiator is disabled, and each customer is booked the
 # first hour that's left for them. One in ten asks for other times by a link, and then books by it.
 # Before that, a call is booked and canceled, and the most offers that can lose an hour get it back.
+# Afterward the negotiator is enabled and disabled again, leaving all those calls behind.
 # It also sends the longest text that a request can hold, which mustn't keep the server busy.
 exec python3 - "$PROGRAM" <<'END'
 import datetime, json, os, re, socket, subprocess, sys, tempfile, time, urllib.error, urllib.request, uuid
@@ -95,6 +96,12 @@ def fill_and_book():
         else:
             call("outcomes/confirm", id=offer_id, hour=hour)
     assert [booked["offer"]["id"] for booked in call("overview/calendar")["calls"]] == ids
+
+    assert sorted(call("overview/calls_left_behind")) == sorted(ids)
+    call("people/set_disabled", id=ann, is_disabled=False)
+    assert call("overview/calls_left_behind") == []
+    call("people/set_disabled", id=ann, is_disabled=True)
+    wait_for_mail('to "admin@example.com": .*is still booked', 240)
 
 
 def send_long_text():
