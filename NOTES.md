@@ -1,7 +1,7 @@
 # Notes
 
 ## Open questions
-- When a canceled call's hour can't go back to all the offers that lost it, which should get it? The ticket gives it to all of them, but that can break rules 1 and 2: offers that get it become each other's rivals, and one that the clock has left short may be short even with it. Those rules win. For now the oldest offer is tried first, and one that's passed over isn't mailed.
+None.
 
 ## Rules that always hold
 An hour is *free* if it's posted, isn't booked and hasn't begun. Two open offers are *rivals* if they share a free hour. An offer is *covered* if it has more free hours than rivals, and otherwise it's *short*.
@@ -31,7 +31,7 @@ An hour is *free* if it's posted, isn't booked and hasn't begun. Two open offers
 | A visitor | Nothing | Sign in, once they've been invited |
 | Whoever has an offer's link | Its negotiator's name, its time zone, and its free hours or how it ended | Book one of those hours, or ask for other times |
 | A negotiator | The calendar, their own offers, and who made each other open offer or call, with its hours | Make offers, and change, confirm, withdraw or cancel their own |
-| The lawyer | Everything but other people's links | Post hours and take them back, cancel any call, and invite or disable negotiators |
+| The lawyer | Everything but other people's links | Post hours and take them back, cancel any call, invite or disable negotiators, and enable any negotiator, even one whom an admin disabled |
 | An admin | Everything | All of that, for anyone's offer, and give out roles |
 
 ## Other rules
@@ -57,7 +57,7 @@ An hour is *free* if it's posted, isn't booked and hasn't begun. Two open offers
 - It's free again, and as the call is canceled it goes back to the open offers that lost it to that booking, even if their other hours have changed since.
 - It doesn't go back to an offer that has dropped it, before the booking or after, or that already has 24 free hours.
 - The offers are tried oldest first. Each gets the hour only if it, and those that have got it already, are then covered. So they all get it whenever they all can.
-- An offer that's passed over says "Free again, but no longer in this offer". It doesn't get the hour later, unless someone adds it by hand.
+- An offer that's passed over says "Free again, but no longer in this offer", and its negotiator isn't mailed. It doesn't get the hour later, unless someone adds it by hand.
 - The hour of a call that was booked before the app kept track of who lost it is simply free again.
 
 ## The customer's link

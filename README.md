@@ -4,6 +4,10 @@ A calendar that lets contract negotiators offer customers overlapping choices of
 
 The lawyer posts hours. A negotiator picks a few for a customer, copies a message that has them in the customer's time zone, and later confirms the one that was chosen or withdraws the offer. Or they make the offer a private link, where the customer sees which hours are left and books one, or asks for other times, without signing in. Offers that share a free hour are *rivals*, and every offer has to have more free hours than rivals. A booking that takes one of an offer's hours also removes one of its rivals, so that stays true however the customers choose. Only the clock can break it, as hours go by, and then the app warns the negotiator on the page and by mail. Until they've added hours, a rival's customer can take the last one that theirs had, and they're mailed if that happens. When a call is canceled, its hour goes back to the offers that lost it, except where that would leave one short. NOTES.md lists the rest of the mail.
 
+It has two limits that you may meet:
+- The search for a customer's time zone knows only zones' names, so India's is found by "Kolkata", and not by "India" or "Mumbai".
+- A person's name can't be changed once they've joined.
+
 ## Starting it
 
     ADMIN_EMAIL=you@example.com ADMIN_PASSWORD=choose-a-password stet run --watch
@@ -39,6 +43,7 @@ An hour is *free* if it's posted, isn't booked and hasn't begun. An offer is *co
 | Only its negotiator or an admin makes, replaces or turns off an offer's link, and one is only made for an open offer | Proved for every change |
 | A visitor needs an offer's present link to see it, book it or ask for other times. A link books only that offer's free hours, and the other offers lose nothing but the hour that's booked | Proved of those three requests, given that a link's code matches its saved hash. That a replaced or made-up code doesn't match is tested, and rests on SHA-256 and 128 random bits |
 | Only the lawyer or an admin sets someone else's name | Checked on every change |
+| Nobody joins by an invitation whose last sender has since been disabled or demoted, unless it was sent before the app recorded senders | Tested against a model, and with races. The compiler checks that only the mutations that see to this invite, disable or give roles. That a recorded sender is whoever sent it is checked on every change |
 | Visitors without a link see nothing, the lawyer makes no offers, and only admins give roles | Tested |
 
 | Who sees what | How it's held |
@@ -48,25 +53,26 @@ An hour is *free* if it's posted, isn't booked and hasn't begun. An offer is *co
 | A link shows its own offer's negotiator, status and free hours, and no other customer's name, note or time zone | Proved of what the server sends for its page. That its refusals give nothing away is only tested |
 | A link shows its own customer's time zone, but not their name or the note for the lawyer | Only tested, since the proof allows any text in the time zone's place |
 | Only the lawyer and admins see email addresses, who is disabled, or that someone else's customer wants other times | Tested |
-| A call's mail goes to every lawyer, and an offer's to its negotiator, or to every admin if the negotiator is disabled. Those who can't sign in or know already are left out, and no other negotiator gets it | Proved of the function that chooses a mail's readers, which lists each of them once. That it's asked once for each event, and told the right facts, is only tested against a model |
+| A call's mail goes to every lawyer, or to every admin if no lawyer can sign in. An offer's goes to its negotiator, or to every admin if the negotiator is disabled. Those who can't sign in or know already are left out, and no other negotiator gets it | Proved of the function that chooses a mail's readers, which lists each of them once. That it's asked once for each event, and told the right facts, is only tested against a model. Passing on a mail whose reader is disabled while it waits is only tested |
+| The admins are mailed of each open offer and each coming call of someone who is disabled, and staff see those marked | Tested, and all but the open offers' marks against a model |
 | No mail names a customer, or has their link | The compiler checks that the code that writes a mail doesn't call the functions that fetch a customer or a link. What's passed to that code is only tested |
 
 The rules that are proved for every change are also checked as each change is saved. Some proofs need the saved data to be valid, so the server checks what another release left, and won't start if it isn't.
 
 The proofs trust Stet's libraries for who is signed in, what the time is, and saving each change whole and one at a time. They don't cover:
-- The page, including how it words a time. Page tests read back its figures and lists.
+- The page, including how it words a time. Page tests read back its figures and lists. That no two hours read the same is tested for every zone, around each change of its clocks in 2027.
 - That a signed-in person's screens are sent the right hours and offers, which is tested.
 - That a mail arrives. One is given up if the relay refuses it for good or is down for three days, and can arrive twice if the server stops just as the relay takes it.
 - How long a reply takes, or a request that panics, which saves nothing.
 
-There are two models. src/guarantee.tests has two negotiators, the lawyer and an admin take generated steps, and compares each verdict, the posted hours, the offers, their links and the calls with a plain model's. src/mail_model.tests does the same for the mail, as people also change roles and are disabled.
+There are three models. src/guarantee.tests has two negotiators, the lawyer and an admin take generated steps, and compares each verdict, the posted hours, the offers, their links and the calls with a plain model's. src/mail_model.tests does the same for the mail, as people also change roles and are disabled, and src/invitations.tests for who may join.
 
 ## Reading the code
 
 - NOTES.md has the rules, who may do what, and who is mailed.
 - share/board.stet has the guarantee's sums, which the server and the page both use. share/board_proofs.stet shows why they work.
 - src/ is the server. Start at state.stet, for the data and its rules, and access.stet. state_proofs.stet says which rows are valid, and privacy.stet proves that customers stay hidden. notices.stet sends the mail, and audience.stet says to whom. links.stet makes an offer's link, and by_link.stet is all that its holder can do.
-- site/src/ is the page, which starts in app.stet. Its tests are src/*_page.tests.
+- site/src/ is the page, which starts in app.stet. Its tests are src/*_page.tests, and times.tests for how an hour is worded.
 
 The page uses Stet's look, data table, dialogs, toasts, menus, combobox, avatars and icons. The week is a plain table and not a data table, since its cells are places in time and not records to sort. Picked hours aren't a MultiSelect, since they're chosen on the calendar and not by typing. There are no tooltips, so that a phone shows all that a desktop does, and no screen needed tabs or shortcuts.
 

@@ -48,3 +48,6 @@ Each of these was seen.
 - **Time and size:** in a scene, a tab that was offline for eight days caught up. With 20,000 ended offers, their table opened in 0.2 s, and the server restarted in about 0.1 s.
 - **Also seen, and harmless:** typing `Asia/Tokyo` and clicking "Make the offer" at once gives "This form hasn't finished loading", and a second click works.
 - **Not tried:** Docker, backups and restoring one. `stet release` passed, but this copy of Stet lacks the tools for `--verify` and `stet deploy docker`.
+
+## 2027-01-08, the owner's answers
+Both bugs above have been fixed, and so have the second review's questions 1 to 3. The owner has settled all the other questions in both reviews: those things stay as they are.
