@@ -31,6 +31,17 @@ export mutation confirm(user: User, edit db: State, edit tx: Tx, id: Text, hour:
 pub fn book(edit db: State, edit tx: Tx, id: Str, offer: Offer, hour: Hour, by: Text?) {
   proved require db.board.holds(id, hour) and hour > tx.now
   claim if succeeds { db.has_call(id, hour) }
+  claim if succeeds { db.offers.row(id) is some(row) and row.decided_by == by }
+  claim every other: Text {
+    other == id or identical(db.offers.row(other), (old db).offers.row(other))
+  }
+
+  claim every other: Text, held: Hour {
+    if other != id and held != hour {
+      db.board.holds(other, held) == (old db).board.holds(other, held)
+    }
+  }
+
   claim every other: Text {
     if succeeds and other != id {
       db.lost_to_call(other, id) == (old db).board.holds(other, hour)
