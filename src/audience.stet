@@ -4,7 +4,7 @@ import ./roles { Role }
 
 pub data Occasion {
   negotiator: Member,
-  is_call: Bool,  // Whether a call was booked or canceled.
+  is_call: Bool,      // Whether a call was booked or canceled.
   posted_by: Text?,   // Whoever posted that call's hour.
   aware: List<Text>,  // Those who did it, or have been mailed already.
 }
@@ -16,9 +16,7 @@ pub fn readers(everyone: [Member], occasion: Occasion) -> Set<Text> {
 
   // No lawyer misses a call, and no negotiator misses what someone else did to their offer.
   claim every member in others {
-    if member.role == Role.lawyer.rank() and occasion.is_call {
-      result.has(member.id)
-    }
+    if member.role == Role.lawyer.rank() and occasion.is_call { result.has(member.id) }
   }
 
   claim every member in others {
@@ -34,7 +32,9 @@ pub fn readers(everyone: [Member], occasion: Occasion) -> Set<Text> {
   claim every member in others {
     if member.role == Role.admin.rank() and occasion.is_call {
       result.has(member.id)
-        or everyone.any(it => roles.with_rank(it.role) is :lawyer and not it.disabled and not it.invited)
+        or everyone.any(
+          it => roles.with_rank(it.role) is :lawyer and not it.disabled and not it.invited
+        )
     }
   }
 
@@ -45,8 +45,11 @@ pub fn readers(everyone: [Member], occasion: Occasion) -> Set<Text> {
     )
   }
 
-  has_lawyer = everyone.any(member => can_sign_in(member) and roles.with_rank(member.role) is :lawyer)
-  Set.of(everyone.filter(member => occasion.concerns(member, has_lawyer)).map(member => copy member.id))
+  has_lawyer =
+    everyone.any(member => can_sign_in(member) and roles.with_rank(member.role) is :lawyer)
+  Set.of(
+    everyone.filter(member => occasion.concerns(member, has_lawyer)).map(member => copy member.id)
+  )
 }
 
 fn can_sign_in(member: Member) -> Bool { not member.disabled and not member.invited }

@@ -130,7 +130,8 @@ pub State is saved_state.Stored {
       proved require if before.is_valid() { after.is_valid() }
     }
 
-    State { names, inviters, hours, offers, customers, links, board, aware: _, warned_at: _ } = after
+    State { names, inviters, hours, offers, customers, links, board, aware: _, warned_at: _ } =
+      after
     is_staff = tx.role >= Role.lawyer.rank()
     is_admin = tx.role >= Role.admin.rank()
 

@@ -24,7 +24,9 @@ view CallsScreen() at "/calls" in Shell {
       <div class="card stack">
         <h2>{locale.date(day, :full)}</h2>
         <ul class="list agenda">
-          for call in calls { <CallRow call={call} is_left_behind={@left_behind.has(call.offer.id)}/> }
+          for call in calls {
+            <CallRow call={call} is_left_behind={@left_behind.has(call.offer.id)}/>
+          }
         </ul>
       </div>
     }

@@ -25,7 +25,9 @@ pub view Outcome(offer: OfferDetail, now: Hour, is_left_behind: Bool) {
         if offer.customer.zone is some(zone) {
           <p class="muted">"That's {their_time(hour, zone)}."</p>
         }
-        if is_left_behind { <p>"With "<Negotiator name={offer.negotiator} is_disabled={true}/></p> }
+        if is_left_behind {
+          <p>"With "<Negotiator name={offer.negotiator} is_disabled={true}/></p>
+        }
         if hour > now {
           <div class="row">
             <button on.click={download(hour)}>"Add to my calendar"</button>
