@@ -3,7 +3,7 @@
 # many rivals as it can have. Their negotiator is disabled, and each customer is booked the
 # first hour that's left for them. One in ten asks for other times by a link, and then books by it.
 # Before that, a call is booked and canceled, and the most offers that can lose an hour get it back.
-# Afterward the negotiator is enabled and disabled again, leaving all those calls behind.
+# Afterward the negotiator is enabled and disabled again, leaving her calls behind.
 # It also sends the longest text that a request can hold, which mustn't keep the server busy.
 exec python3 - "$PROGRAM" <<'END'
 import datetime, json, os, re, socket, subprocess, sys, tempfile, time, urllib.error, urllib.request, uuid
@@ -97,11 +97,12 @@ def fill_and_book():
             call("outcomes/confirm", id=offer_id, hour=hour)
     assert [booked["offer"]["id"] for booked in call("overview/calendar")["calls"]] == ids
 
-    assert sorted(call("overview/calls_left_behind")) == sorted(ids)
+    anns = ids[:1] + ids[2:]  # The second is the one that the admin made.
+    assert sorted(call("overview/calls_left_behind")) == sorted(anns)
     call("people/set_disabled", id=ann, is_disabled=False)
     assert call("overview/calls_left_behind") == []
     call("people/set_disabled", id=ann, is_disabled=True)
-    wait_for_mail('to "admin@example.com": .*is still booked', 240)
+    wait_for_mail('to "admin@example.com": .*is still booked', len(anns))
 
 
 def send_long_text():
