@@ -23,7 +23,7 @@ An hour is *free* if it's posted, isn't booked and hasn't begun. Two open offers
 15. Without an offer's present link, a visitor sees and changes nothing.
 16. An hour only comes back to an offer that lost it to the call that's being canceled.
 17. Canceling a call is never refused for another offer's sake.
-18. Nobody joins by an invitation whose last sender has since been disabled or demoted.
+18. Nobody joins by an invitation whose last sender has since been disabled or demoted, unless it was sent before the app kept track of senders.
 19. Two different hours of one day never read the same.
 
 | Who | May see | May do |
@@ -46,7 +46,7 @@ An hour is *free* if it's posted, isn't booked and hasn't begun. Two open offers
 - A short offer gets new hours only if they cover it. So one that needs two more can't be given just one, unless it also drops an hour that it shares.
 - The first to confirm an hour gets it, even if it's a short offer's last.
 - Taking back many hours at once skips those that are offered or booked.
-- When someone is disabled or given a lower role, each unaccepted invitation that they were the last to send ends, as if withdrawn. Restoring them doesn't bring it back, and accounts that were accepted stay. So does an invitation that was last sent before the app kept track of who sent it.
+- When someone is disabled or given a lower role, each unaccepted invitation that they were the last to send ends, as if withdrawn. Restoring them doesn't bring it back, and accounts that were accepted stay.
 - A negotiator who is made a lawyer can still change, confirm or withdraw the offers that they made.
 - A disabled negotiator's offers stay open and keep their hours, and only an admin changes them. The lawyer and admins see that the negotiator is disabled, on each such offer's screen and wherever it's listed. A lawyer who can't take back an hour that it needs is told to ask an admin. Negotiators aren't told who is disabled.
 - A disabled negotiator's calls stay booked. Until that person is enabled, the lawyer and admins see "Disabled" on each that hasn't begun, even if it was booked later, on Calls and on its offer's screen. Customers aren't told.
