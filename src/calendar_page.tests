@@ -107,6 +107,24 @@ test "a pattern keeps to the lawyer's clock when daylight saving begins" {
   })
 }
 
+test "a pattern is refused if its days are backward, or if it has no hour to post" {
+  play(() => {
+    Team { lee, .. } = set_up_team()
+    (first_day, last_day, refusal) = each(
+      ("2027-03-05", "2027-03-04", "Choose a day that's up to a year after the first."),
+      ("2027-03-06", "2027-03-07", "Choose at least one hour that's still to come."),  // a weekend
+    )
+
+    tab = lee.open_tab("/")
+    tab.click("Post hours")
+    tab.type("First day", first_day)
+    tab.type("Last day", last_day)
+    tab.click("Post them")
+    expect tab.is_visible(refusal)
+    expect lee.send(Server.overview.calendar()).posted.keys() == tuesday([9, 10, 11, 12, 13, 14])
+  })
+}
+
 test "the lawyer takes back a spare hour, and is told who needs another" {
   play(() => {
     Team { lee, ann, .. } = set_up_team()
@@ -180,6 +198,18 @@ test "an hour that's under way is neither free nor on offer" {
     tab = ann.open_tab("/")
     expect tab.is_visible("5 free hours for contract calls")
     expect tab.is_visible("Tue, Mar 2, 9:00 AM: Passed") and tab.count(css(".faces .avatar")) == 1
+  })
+}
+
+test "the dialog of an hour that went by without a call can only be closed" {
+  play(() => {
+    Team { lee, ann, .. } = set_up_team()
+    _ = offer(ann, "Acme", [9, 10])
+    wait(24h + 1m)
+    tab = lee.open_tab("/")
+    tab.click("Tue, Mar 2, 9:00 AM: Passed")
+    expect tab.texts(css("dialog p")) == ["This hour went by without a call."]
+    expect tab.texts(css("dialog button")) == ["Close"]
   })
 }
 

@@ -147,3 +147,45 @@ test "a call that's booked after its negotiator was disabled has the mark too" {
     expect admin.open_tab("/offers/{acme}").is_visible("With Ann Disabled")
   })
 }
+
+test "a call has the mark only on Calls and its offer's screen, and only until it begins" {
+  play(() => {
+    Team { lee, ann, .. } = set_up_team()
+    acme = offer(ann, "Acme", [9])
+    choose(ann, acme, 9)
+    set_disabled(lee, "Ann", true)
+    tab = lee.open_tab("/offers/{acme}")
+    expect tab.is_visible("With Ann Disabled")
+    tab.visit("/calls")
+    expect marked_calls(tab) == ["Acme"]
+    tab.visit("/offers")
+    expect marks(tab) == [false]
+    tab.visit("/")
+    tab.click("Tue, Mar 2, 9:00 AM: Acme")
+    expect tab.texts(css("dialog p")) == ["This hour is booked."] and marks(tab) == [false]
+    tab.close()
+
+    wait(24h + 1m)
+    expect lee.open_tab("/calls").texts(css(".agenda a, .agenda small")) == ["Acme", "With Ann"]
+    screen = lee.open_tab("/offers/{acme}")
+    expect screen.is_visible("Booked by Ann") and not screen.screen().contains("Disabled")
+  })
+}
+
+test "an hour's dialog names each disabled negotiator whose offer needs it" {
+  play(() => {
+    Team { lee, ann, bo } = set_up_team()
+    _ = (offer(ann, "Acme", [9, 10]), offer(bo, "Birch", [9, 10]))
+    for name in ["Ann", "Bo"] { set_disabled(lee, name, true) }
+    (staff, advice) = each(
+      (lee, "Ann and Bo are disabled, so ask an admin to add another hour first."),
+      (signed_in("admin"), "Ann and Bo are disabled, so add another hour yourself first."),
+    )
+
+    tab = staff.open_tab("/")
+    tab.click("Tue, Mar 2, 9:00 AM: 2 offers")
+    expect tab.texts(css("dialog .alert"))
+      == ["It's needed by Ann's offer to Acme and Bo's offer to Birch. {advice}"]
+    expect tab.is_disabled("Take this hour back")
+  })
+}

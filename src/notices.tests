@@ -10,8 +10,8 @@ import ./outcomes
 import ./people { id_of, invited }
 import ./reset
 import ./team {
-  Mail, Team, choose, choose_by_link, link_for, mail_from, march, offer, set_disabled, set_up_team,
-  tuesday,
+  Mail, Team, ask_by_link, choose, choose_by_link, link_for, mail_from, march, offer, set_disabled,
+  set_up_team, tuesday,
 }
 
 with scenarios
@@ -237,6 +237,38 @@ test "mail that's still waiting when its negotiator is disabled goes to the admi
     })
 
     expect sent == [("admin", "{canceled} for a disabled colleague's offer", acme)]
+  })
+}
+
+test "mail that's waiting when the server restarts is still sent, or passed on" {
+  play(() => {
+    Team { lee, ann, .. } = set_up_team()
+    acme = offer(ann, "Acme", [9, 10])
+    code = link_for(ann, acme)
+    sent = held_mail_from(() => {
+      ask_by_link(code)
+      set_disabled(lee, "Ann", true)
+      kill()
+      start([])
+    })
+
+    expect sent == [
+      ("admin", still_open, acme),
+      ("admin", "The customer of a disabled colleague's offer needs other times", acme),
+    ]
+  })
+}
+
+test "an admin's waiting mail about a colleague's offer is dropped if they're disabled too" {
+  play(() => {
+    Team { lee, ann, .. } = set_up_team()
+    (admin, _, acme) = (signed_in("admin"), invited("Al", :admin), offer(ann, "Acme", [9, 10]))
+    sent = held_mail_from(() => {
+      set_disabled(lee, "Ann", true)
+      set_disabled(admin, "Al", true)
+    })
+
+    expect sent == [("admin", still_open, acme)]
   })
 }
 

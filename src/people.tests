@@ -1,10 +1,11 @@
-import test_tabs { open_tab }
+import test_tabs { css, open_tab }
 import server/scenarios { TestClient, anonymous, checkpoint }
 import ./account { address_of, mailed_code, signed_in }
 import ./main { play }
 import ./people
 import ./reset
 import ./roles { Role }
+import ./team { Team, set_up_team }
 
 // Returns someone whom the admin has invited, and their account's id. Their address begins with
 // `mailbox`, or else with their name.
@@ -38,6 +39,36 @@ test "an admin invites a lawyer, demotes them, and disables them" with scenarios
     office.click("Change ann@example.com")
     office.click("Disable")
     expect ann.send(Server.people.list()) fails e and e.kind is :signed_out
+  })
+}
+
+test "the lawyer enables a negotiator whom the admin disabled" with scenarios, test_tabs {
+  play(() => {
+    Team { lee, ann, .. } = set_up_team()
+    team.set_disabled(signed_in("admin"), "Ann", true)
+    expect ann.send(Server.account.me()) fails e and e.kind is :signed_out
+    office = lee.open_tab("/people")
+    office.click("Change ann@example.com")
+    office.click("Enable")
+    expect signed_in("Ann").send(Server.account.me()).name == "Ann"
+  })
+}
+
+test "the lawyer invites someone and withdraws it, which ends their link"
+    with scenarios, test_tabs {
+  play(() => {
+    (office, since) = (set_up_team().lee.open_tab("/people"), checkpoint())
+    office.type("Their name", "Cy")
+    office.type("Their email", "cy@example.com")
+    office.click("Invite")
+    code = mailed_code("Cy", since)
+    expect office.has_text(css("tr", showing: "cy@example.com"), "Cy Invited")
+
+    office.click("Change cy@example.com")
+    office.click("Withdraw the invitation")
+    expect not office.screen().contains("cy@example.com")
+    expect anonymous().send(Server.reset.set_password(code, "a-password")) fails _
+    expect anonymous().send(Server.account.sign_in("cy@example.com", "a-password")) fails _
   })
 }
 

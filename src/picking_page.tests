@@ -3,6 +3,7 @@ import server/scenarios { becomes_true, wait }
 import ../share/customer { Customer }
 import ../share/status { Status }
 import ./account { signed_in }
+import ./hours
 import ./main { play }
 import ./team { Team, choose, march, offer, open_offers, set_up_team, tuesday }
 import ./overview
@@ -167,6 +168,29 @@ test "hours can be picked for an offer just when the server would let that perso
       reply = viewer.post_call(Server.offers.change_hours(acme, tuesday([11]), []))
       expect has_picker == (reply.status() == 200)
     }
+  })
+}
+
+test "the lawyer is told who can change an offer's hours" {
+  play(() => {
+    Team { lee, ann, .. } = set_up_team()
+    tab = lee.open_tab("/offers/{offer(ann, "Acme", [9, 10])}/hours")
+    expect tab.texts(css("h1")) == ["Only Ann or an admin can change this offer."]
+  })
+}
+
+test "a new offer says when the lawyer has no free hours, until one is posted" {
+  play(() => {
+    Team { lee, ann, .. } = set_up_team()
+    for hour in 9..=14 { lee.send(Server.hours.take_back(march(2, hour))) }
+    tab = ann.open_tab("/new-offer")
+    expect tab.texts(css(".verdict"))
+      == ["The lawyer has no free hours. Ask for more to be posted."]
+    expect tab.is_disabled("Make the offer")
+
+    _ = lee.send(Server.hours.post(tuesday([9])))
+    prompt = "Pick a few in the calendar. They may be in other offers too."
+    expect becomes_true(5s, () => tab.texts(css(".verdict")) == [prompt])
   })
 }
 
