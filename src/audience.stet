@@ -1,18 +1,17 @@
 // Who is mailed when something happens to an offer.
 import server/members { Member }
 import ./roles { Role }
+import ./state { Aware }
 
 pub data Occasion {
   negotiator: Member,
-  is_call: Bool,      // Whether a call was booked or canceled.
-  posted_by: Text?,   // Whoever posted that call's hour.
-  aware: List<Text>,  // Those who did it, or have been mailed already.
+  is_call: Bool,     // Whether a call was booked or canceled.
+  posted_by: Text?,  // Whoever posted that call's hour.
 }
 
 // Returns the ids of those to mail. It's a Set, so nobody is mailed twice for having two reasons.
-pub fn readers(everyone: [Member], occasion: Occasion) -> Set<Text> {
-  spec others =
-    everyone.filter(it => not it.disabled and not it.invited and not occasion.aware.has(it.id))
+pub fn readers(everyone: [Member], occasion: Occasion, aware: Aware) -> Set<Text> {
+  spec others = everyone.filter(it => not it.disabled and not it.invited and not aware.has(it.id))
 
   // No lawyer misses a call, and no negotiator misses what someone else did to their offer.
   claim every member in others {
@@ -47,15 +46,16 @@ pub fn readers(everyone: [Member], occasion: Occasion) -> Set<Text> {
 
   has_lawyer =
     everyone.any(member => can_sign_in(member) and roles.with_rank(member.role) is :lawyer)
-  Set.of(
-    everyone.filter(member => occasion.concerns(member, has_lawyer)).map(member => copy member.id)
-  )
+  to_mail = everyone.filter(member => {
+    can_sign_in(member) and not aware.has(member.id) and occasion.concerns(member, has_lawyer)
+  })
+
+  Set.of(to_mail.map(member => copy member.id))
 }
 
 fn can_sign_in(member: Member) -> Bool { not member.disabled and not member.invited }
 
 fn Occasion.concerns(self, member: Member, has_lawyer: Bool) -> Bool {
-  if not can_sign_in(member) or @aware.has(member.id) { return false }
   if member.id == @negotiator.id or @has_stand_in(member) { return true }
   match roles.with_rank(member.role) {
     :negotiator => false

@@ -108,5 +108,5 @@ export mutation ask_for_other_times(edit db: State, edit tx: Tx, code: Text) by 
   (id, saved) = access.open_offer_by_link(db, code)
   if saved.wants_other_times { return }
   db.offers.put(id, Offer { ..saved, wants_other_times: true })
-  notices.tell_all_but(none, edit tx, db, id, :other_times)
+  notices.tell(edit tx, db, id, :other_times, except: none)
 }

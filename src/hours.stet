@@ -39,7 +39,9 @@ export mutation take_back(staff: Staff, edit db: State, edit tx: Tx, hour: Hour)
   losing = db.board.offers.keys().filter(id => db.board.holds(id, hour))
   guarantee.release_hour(edit db, tx, User.of_staff(staff), hour)
   db.hours.remove(hour)
-  for id in losing { notices.tell(edit tx, db, id, :taken_back) }
+  for id in losing {
+    notices.tell(edit tx, db, id, :taken_back, except: tx.user_id)
+  }
 }
 
 pub data Cleared { taken_back: Int = 0, kept: Int = 0 }

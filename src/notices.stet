@@ -11,7 +11,7 @@ import server/saved_state { Tx }
 import ./access
 import ./audience { Occasion }
 import ./mail_settings
-import ./state { Offer, State, database }
+import ./state { Aware, State, database }
 
 pub type News =
   | short
@@ -49,12 +49,13 @@ table subject_of(news: News, is_standing_in: Bool) -> Str {
   :call_left_behind | _     => "A disabled colleague's call is still booked"
 }
 
+// One mail, which is saved until it has been sent.
 data Notice {
-  user_id: Text,
+  user_id: Text,  // Its reader.
   offer_id: Text,
   news: News,
   is_standing_in: Bool = false,
-  aware: List<Text> = [],  // Those who did it, and all who are being mailed of it.
+  aware: Aware = [],  // As of when it was queued.
 }
 
 Notice is Json { is_saved = true }
@@ -71,73 +72,45 @@ pub fn add_jobs(edit router: backend.Router) {
   router.background(() => jobs.every(database, "warn of short offers", 1h, warn_of_short_offers))
 }
 
-// Call this once the offer has been changed. The mail is saved with that change, or not at all.
-pub fn tell(edit tx: Tx, db: State, offer_id: Str, news: News) {
-  // Whoever disables a negotiator may not know that they have open offers or calls.
-  doer: Text? = if news is :left_behind | :call_left_behind { none } else { tx.user_id }
-  tell_all_but(doer, edit tx, db, offer_id, news)
+// ## Telling
+
+// Mails everyone whom the news concerns, apart from `except`, who did it and so knows already. Call
+// this once the offer has been changed. The mail is saved with that change, or not at all.
+pub fn tell(edit tx: Tx, db: State, offer_id: Str, news: News, except: Text?) {
+  aware: Aware = if except is some(user_id) { [user_id] } else { [] }
+  posted_by = if news.is_call() { poster_of_call(db, offer_id) } else { none }
+  queue_mail(edit tx, db, offer_id, news, posted_by, aware)
 }
 
-// `doer` is none for what's done by a link, whoever is signed in on that browser.
-pub fn tell_all_but(doer: Text?, edit tx: Tx, db: State, offer_id: Str, news: News) {
+// Queues a mail for each reader who isn't aware yet, and returns all who then are.
+fn queue_mail(
+  edit tx: Tx,
+  db: State,
+  offer_id: Str,
+  news: News,
+  posted_by: Text?,
+  aware: Aware,
+) -> ignorable Aware {
   offer = db.offers.get(offer_id) else panic("an offer is never removed")
-  occasion = Occasion {
-    negotiator: member_with(tx, offer.negotiator_id),
-    is_call: news.is_call(),
-    posted_by: poster_of_call(db, offer),
-    aware: if doer is some(user_id) { [user_id] } else { [] },
-  }
-
-  queue_mail(edit tx, occasion, offer_id, news)
-}
-
-// Someone may be disabled while their mail is waiting. If it's their own offer's, or a call's, it
-// then goes to whoever should now hear of it and hasn't.
-fn pass_on(edit db: State, edit tx: Tx, notice: Notice, was_sent: Bool) {
-  if was_sent { return }
-  Notice { user_id, offer_id, news, .. } = notice
-  offer = db.offers.get(offer_id) else panic("an offer is never removed")
-
-  // An earlier release only listed who is aware in the negotiator's mail.
-  may_pass_on = offer.negotiator_id == user_id or (news.is_call() and not notice.aware.is_empty())
-  if not may_pass_on { return }
-
-  aware = db.aware.get((offer_id, news.name)) else notice.aware
-  occasion = Occasion {
-    negotiator: member_with(tx, offer.negotiator_id),
-    is_call: news.is_call(),
-    posted_by: none,
-    aware: aware.filter(other => other != user_id),
-  }
-
-  now_aware = queue_mail(edit tx, occasion, offer_id, news)
-  if news.is_call() { db.aware.put((offer_id, news.name), now_aware) }
-}
-
-// Returns all who are then aware.
-fn queue_mail(edit tx: Tx, occasion: Occasion, offer_id: Str, news: News) -> ignorable List<Text> {
-  readers = audience.readers(tx.members.list().items, occasion).into_list()
-  aware = occasion.aware + readers
+  negotiator = member_with(tx, offer.negotiator_id)
+  occasion = Occasion { negotiator, is_call: news.is_call(), posted_by }
+  readers = audience.readers(tx.members.list().items, occasion, aware).into_list()
+  now_aware = aware + readers
   for user_id in readers {
     is_standing_in = occasion.has_stand_in(member_with(tx, user_id))
-    Notices {}.add(edit tx, user_id, Notice {
-      user_id,
-      offer_id,
-      news,
-      is_standing_in,
-      aware: copy aware,
-    })
+    notice = Notice { user_id, offer_id, news, is_standing_in, aware: copy now_aware }
+    Notices {}.add(edit tx, user_id, notice)
   }
 
-  aware
+  now_aware
 }
 
 fn member_with(tx: Tx, id: Str) -> Member {
   tx.members.get(id) else panic("nobody who has signed in is removed")
 }
 
-fn poster_of_call(db: State, offer: Offer) -> Text? {
-  :booked(hour) | :canceled(hour) = offer.status else return none
+fn poster_of_call(db: State, offer_id: Str) -> Text? {
+  some(:booked(hour) | :canceled(hour)) = db.offers.get(offer_id)?.status else return none
   db.hours.get(hour)?.posted_by else panic("an hour that has a call stays posted")
 }
 
@@ -145,12 +118,14 @@ fn poster_of_call(db: State, offer: Offer) -> Text? {
 fn warn_of_short_offers(edit db: State, edit tx: Tx) {
   for id, _ in db.board.offers {
     if db.board.spare(id, tx.now) < 0 and db.board.spare(id, db.warned_at) >= 0 {
-      tell(edit tx, db, id, :short)
+      tell(edit tx, db, id, :short, except: none)
     }
   }
 
   db.warned_at = tx.now
 }
+
+// ## Sending
 
 // Returns false if its reader can no longer sign in. If this fails, it's called again later.
 fn send(job: jobs.Job<Notice>) -> Bool {
@@ -175,4 +150,45 @@ fn send(job: jobs.Job<Notice>) -> Bool {
 
   jobs.require_sent(mail.try_send_smtp(mailer.relay, job.idempotency_key, message))
   true
+}
+
+// ## Passing on
+
+// A mail isn't sent if its reader was disabled while it waited. It's then dropped, or else its news
+// is told again, to whoever should now hear of it and isn't aware.
+fn pass_on(edit db: State, edit tx: Tx, notice: Notice, was_sent: Bool) {
+  if was_sent or not notice.is_passed_on(db) { return }
+
+  // Its reader never got it, so they're told after all if they're enabled in time.
+  aware = notice.latest_aware(db).filter(other => other != notice.user_id)
+
+  // Whoever posted a call's hour was only due a mail at the time, and a canceled call's hour may
+  // have been taken back since.
+  now_aware = queue_mail(edit tx, db, notice.offer_id, notice.news, posted_by: none, aware)
+  if notice.aware_key() is some(key) { db.aware.put(key, now_aware) }
+}
+
+// The negotiator's mail is passed on, and so is anyone's about a call.
+fn Notice.is_passed_on(self, db: State) -> Bool {
+  db.offers.get(@offer_id)?.negotiator_id == @user_id or (@news.is_call() and @says_who_is_aware())
+}
+
+// Each mail that's queued now lists at least its reader. An earlier release only filled in the
+// negotiator's, so passing on another that it left waiting could mail someone twice.
+fn Notice.says_who_is_aware(self) -> Bool { not @aware.is_empty() }
+
+// Another reader's mail of the same news may have been passed on since this one was queued.
+fn Notice.latest_aware(self, db: State) -> Aware {
+  key = @aware_key() else return @aware
+  db.aware.get(key) else @aware
+}
+
+// Only a call's news is passed on from several readers, so no other needs a row in `State.aware`.
+// It happens once to an offer, and these words are saved.
+fn Notice.aware_key(self) -> (Text, Text)? {
+  match @news {
+    :booked => (@offer_id, "booked")
+    :canceled => (@offer_id, "canceled")
+    else => none
+  }
 }

@@ -9,6 +9,7 @@ import ./offers
 import ./outcomes
 import ./people { id_of, invited }
 import ./reset
+import ./state { Offer }
 import ./team {
   Mail, Team, ask_by_link, choose, choose_by_link, link_for, mail_from, march, offer, set_disabled,
   set_up_team, tuesday,
@@ -373,4 +374,32 @@ test "if a call is booked as the only lawyer is disabled, either he or the admin
 
     expect sent == [("lee", booked, birch)] or sent == [("admin", booked, birch)]
   })
+}
+
+// ## What earlier releases saved
+
+fn saved_notice(reader: Str, news: Str, aware: Str) -> Notice {
+  json.decode_saved<Notice>(
+    `{"offer_id":"acme","user_id":"READER","news":"NEWS"AWARE}`
+      .replace("READER", reader)
+      .replace("NEWS", news)
+      .replace("AWARE", aware)
+  )
+}
+
+test "mail that doesn't say who is aware is only passed on if it's the negotiator's" {
+  var db = State {}
+  db.offers.insert("acme", Offer { negotiator_id: "ann", offered: Set(), made_at: Moment.epoch() })
+  unlisted = each("", `,"aware":[]`)
+  expect saved_notice("ann", "booked", unlisted).is_passed_on(db)
+  expect not saved_notice("lee", "booked", unlisted).is_passed_on(db)
+  expect saved_notice("lee", "booked", `,"aware":["lee"]`).is_passed_on(db)
+}
+
+test "a saved row of who is aware is found by the mail that it's about, and by no other" {
+  var db = State {}
+  (news, other_news) = each(("booked", "canceled"), ("canceled", "booked"))
+  db.aware.put(("acme", news), ["lee", "pat"])
+  expect saved_notice("lee", news, `,"aware":["lee"]`).latest_aware(db) == ["lee", "pat"]
+  expect saved_notice("lee", other_news, `,"aware":["lee"]`).latest_aware(db) == ["lee"]
 }

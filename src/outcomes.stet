@@ -57,8 +57,8 @@ pub fn book(edit db: State, edit tx: Tx, id: Str, offer: Offer, hour: Hour, by: 
   proof board.booking_hurts_nobody(db.board, id, hour, tx.now)
   db.board = db.board.after_booking(id, hour)
   db.offers.put(id, Offer { ..offer.ended(:booked(hour), by), taken_from })
-  notices.tell_all_but(by, edit tx, db, id, :booked)
-  for rival in stranded { notices.tell_all_but(by, edit tx, db, rival, :ran_out) }
+  notices.tell(edit tx, db, id, :booked, except: by)
+  for rival in stranded { notices.tell(edit tx, db, rival, :ran_out, except: by) }
 
   // This is why the other offers may lose the hour.
   prove db.has_call(id, hour) and db.is_booked(hour)
@@ -75,7 +75,7 @@ export mutation withdraw(user: User, edit db: State, edit tx: Tx, id: Text) {
   proof board.withdrawing_hurts_nobody(db.board, id, tx.now)
   db.board = db.board.without_offer(id)
   db.offers.put(id, offer.ended(:withdrawn, by: tx.user_id))
-  notices.tell(edit tx, db, id, :withdrawn)
+  notices.tell(edit tx, db, id, :withdrawn, except: tx.user_id)
 }
 
 // The call's hour is free again, and goes back to the offers that lost it, as far as the guarantee
@@ -117,9 +117,11 @@ export mutation cancel(user: User, edit db: State, edit tx: Tx, id: Text) {
   losers = offer.taken_from.filter(loser => db.was_offered(loser, hour))
   db.board = db.board.after_canceling(losers, hour, tx.now)
   db.offers.put(id, Offer { ..offer, status: :canceled(hour), decided_by: tx.user_id })
-  notices.tell(edit tx, db, id, :canceled)
+  notices.tell(edit tx, db, id, :canceled, except: tx.user_id)
   for loser in losers {
-    if db.board.holds(loser, hour) { notices.tell(edit tx, db, loser, :given_back) }
+    if db.board.holds(loser, hour) {
+      notices.tell(edit tx, db, loser, :given_back, except: tx.user_id)
+    }
   }
 }
 

@@ -111,15 +111,17 @@ export mutation set_disabled(
     if was_disabled { return }
 
     withdraw_all_sent_by(staff, edit db, edit tx, id)
+
+    // Whoever disables them is told too, since they may not know of these.
     for offer_id, _ in db.board.offers {
       if db.offers.get(offer_id)?.negotiator_id == id {
-        notices.tell(edit tx, db, offer_id, :left_behind)
+        notices.tell(edit tx, db, offer_id, :left_behind, except: none)
       }
     }
 
     for offer_id in db.calls_after(tx.now) {
       if db.offers.get(offer_id)?.negotiator_id == id {
-        notices.tell(edit tx, db, offer_id, :call_left_behind)
+        notices.tell(edit tx, db, offer_id, :call_left_behind, except: none)
       }
     }
   } else {

@@ -55,6 +55,10 @@ pub LinkIndexes is store.Indexes<Text, Link> {
   fn add_keys(edit self, _id: Text, link: Link) { @hash.add_unique(link.hash) }
 }
 
+// The ids of those who know of some news about an offer, and so are left out of any more mail of
+// it. They're whoever did it, and everyone whose mail of it has been queued.
+pub type Aware = List<Text>
+
 pub type State {
   // By user id. Show these to others, and not email addresses.
   pub names: store.Table<Text, UserName> = store.Table(),
@@ -71,9 +75,9 @@ pub type State {
   // grow with the years, since an offer leaves it when it's closed.
   pub board: Board = Board {},
 
-  // Who is aware of a call's booking or canceling, by the offer's id and the news. There's only a
-  // row once someone's mail of it has been passed on, so that the next isn't passed to them again.
-  pub aware: store.Table<(Text, Text), List<Text>> = store.Table(),
+  // By `Notice.aware_key`. Each mail has its own list, but that's out of date once another mail of
+  // the same booking or canceling has been passed on. Only then is there a row here.
+  pub aware: store.Table<(Text, Text), Aware> = store.Table(),
 
   // When the offers were last checked for having fallen short.
   pub warned_at: Moment = Moment.epoch(),
