@@ -2,6 +2,7 @@
 import ./board { Board }
 import ./customer { Customer }
 import ./hour { Hour }
+import ./left_behind { LeftBehind }
 
 // `customer` is none if the viewer may not know who that is, and then they aren't told what the
 // customer wants either.
@@ -49,10 +50,10 @@ fn phrases_for_one_person(offers: [OfferSummary]) -> List<Text> {
 // Says who can add an hour to the offers that need one. Returns none if their negotiators all can.
 pub fn advice_if_disabled(
   needing: [OfferSummary],
-  left_behind: Set<Text>,
+  left_behind: LeftBehind,
   is_admin: Bool,
 ) -> Text? {
-  disabled = needing.filter(offer => left_behind.has(offer.id))
+  disabled = needing.filter(offer => left_behind.open_offers.has(offer.id))
   names = Set.of(disabled.map(offer => copy offer.negotiator)).into_list()
   if names.is_empty() { return none }
 

@@ -23,7 +23,6 @@ test "each route keeps users apart" with scenarios {
     :shared("/_calls/zones/matching"),
     :shared("/_calls/overview/calendar"),
     :shared("/_calls/overview/left_behind"),
-    :shared("/_calls/overview/calls_left_behind"),
     :shared_input("/_calls/by_link/*", "code"),  // A link works for whoever has it.
   ])
 }

@@ -1,11 +1,16 @@
 // Signing in, and a user's own account. People join by invitation, in people.stet.
 import server/backend { Password, Session, User }
+import server/members { Members }
 import ./access
 import ./state { database, State }
 
 pub type UserName = state.UserName
 
 pub fn name_of(db: State, user_id: Str) -> Text { db.names.get(user_id) else "" }
+
+pub fn disabled_ids(accounts: Members) -> Set<Text> {
+  Set.of(accounts.list().items.filter(member => member.disabled).map(member => copy member.id))
+}
 
 pub data Me { name: Text, is_staff: Bool, is_admin: Bool, may_make_offers: Bool }
 

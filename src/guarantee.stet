@@ -51,7 +51,7 @@ pub fn release_hour(edit db: State, tx: Tx, user: User, hour: Hour) {
   needing = db.board.offers_needing(hour, tx.now)
   if not needing.is_empty() {
     summaries = needing.map(id => overview.summary(db, user, id))
-    left_behind = overview.left_behind_in(db, tx.members)
+    left_behind = db.left_behind_by(account.disabled_ids(tx.members), tx.now)
     advice = advice_if_disabled(summaries, left_behind, access.is_admin(user))
       else "Ask for another to be added first."
     fail calls.invalid(

@@ -61,30 +61,30 @@ type Event =
   | fell_short
   | lost_an_hour
   | ran_out
-  | left_behind
+  | offer_left_behind
   | call_left_behind
   | asked
   | got_an_hour_back
 
 table subject(event: Event, is_stand_in: Bool) -> Str {
-  :booked           | false => "A contract call has been booked"
-  :canceled         | false => "A contract call has been canceled"
-  :withdrawn        | false => "Your offer has been withdrawn"
-  :fell_short       | false => "Your offer needs another hour"
-  :lost_an_hour     | false => "An hour in your offer has been taken back"
-  :ran_out          | false => "Your offer has no hours left"
-  :booked           | true  => "A contract call has been booked for a disabled colleague's offer"
-  :canceled         | true  => "A contract call has been canceled for a disabled colleague's offer"
-  :withdrawn        | true  => "A disabled colleague's offer has been withdrawn"
-  :fell_short       | true  => "A disabled colleague's offer needs another hour"
-  :lost_an_hour     | true  => "An hour in a disabled colleague's offer has been taken back"
-  :ran_out          | true  => "A disabled colleague's offer has no hours left"
-  :left_behind      | _     => "A disabled colleague's offer is still open"
-  :call_left_behind | _     => "A disabled colleague's call is still booked"
-  :asked            | false => "Your customer needs other times"
-  :asked            | true  => "The customer of a disabled colleague's offer needs other times"
-  :got_an_hour_back | false => "An hour is back in your offer"
-  :got_an_hour_back | true  => "An hour is back in a disabled colleague's offer"
+  :booked            | false => "A contract call has been booked"
+  :canceled          | false => "A contract call has been canceled"
+  :withdrawn         | false => "Your offer has been withdrawn"
+  :fell_short        | false => "Your offer needs another hour"
+  :lost_an_hour      | false => "An hour in your offer has been taken back"
+  :ran_out           | false => "Your offer has no hours left"
+  :booked            | true  => "A contract call has been booked for a disabled colleague's offer"
+  :canceled          | true  => "A contract call has been canceled for a disabled colleague's offer"
+  :withdrawn         | true  => "A disabled colleague's offer has been withdrawn"
+  :fell_short        | true  => "A disabled colleague's offer needs another hour"
+  :lost_an_hour      | true  => "An hour in a disabled colleague's offer has been taken back"
+  :ran_out           | true  => "A disabled colleague's offer has no hours left"
+  :offer_left_behind | _     => "A disabled colleague's offer is still open"
+  :call_left_behind  | _     => "A disabled colleague's call is still booked"
+  :asked             | false => "Your customer needs other times"
+  :asked             | true  => "The customer of a disabled colleague's offer needs other times"
+  :got_an_hour_back  | false => "An hour is back in your offer"
+  :got_an_hour_back  | true  => "An hour is back in a disabled colleague's offer"
 }
 
 fn what_befell(listed: ListedOffer, before: Seen, after: Seen) -> Event? {
@@ -93,7 +93,7 @@ fn what_befell(listed: ListedOffer, before: Seen, after: Seen) -> Event? {
   // Whatever a customer is still waiting for.
   if after.person(listed.negotiator).is_disabled
       and not before.person(listed.negotiator).is_disabled {
-    if listed.stage is :open { return :left_behind }
+    if listed.stage is :open { return :offer_left_behind }
     if after.has_call_to_come(listed) { return :call_left_behind }
   }
 
@@ -129,7 +129,7 @@ fn mail_due(before: Seen, after: Seen, actor: Str, posters: Map<Hour, Text>) -> 
     for person in after.people {
       name = person.name.lower_ascii()
       if person.is_disabled or person.is_invited { continue }
-      if name == actor and event is not :left_behind | :call_left_behind { continue }
+      if name == actor and event is not :offer_left_behind | :call_left_behind { continue }
 
       is_stand_in = person.role is :admin and after.person(listed.negotiator).is_disabled
       is_at_call = event is :booked | :canceled
@@ -248,7 +248,8 @@ fn compare(steps: [(Pick, Step)]) -> List<Step> {
     to_mark = after.offers.filter(
       it => after.has_call_to_come(it) and after.person(it.negotiator).is_disabled
     )
-    expect admin.send(Server.overview.calls_left_behind()) == Set.of(to_mark.map(it => copy it.id))
+    expect admin.send(Server.overview.left_behind()).coming_calls
+      == Set.of(to_mark.map(it => copy it.id))
     before = after
   }
 

@@ -8,6 +8,7 @@ import server/jobs
 import server/mail
 import server/members { Member }
 import server/saved_state { Tx }
+import ../share/left_behind { LeftBehind }
 import ./access
 import ./audience { Occasion }
 import ./mail_settings
@@ -20,33 +21,35 @@ pub type News =
   | canceled
   | taken_back
   | ran_out
-  | left_behind
+  | offer_left_behind
   | other_times
   | given_back
   | call_left_behind
+
+pub News is Json { offer_left_behind as "left_behind" }
 
 fn News.is_call(self) -> Bool { self is :booked | :canceled }
 
 // An admin is standing in if the offer's negotiator is disabled.
 table subject_of(news: News, is_standing_in: Bool) -> Str {
-  :short            | false => "Your offer needs another hour"
-  :short            | true  => "A disabled colleague's offer needs another hour"
-  :booked           | false => "A contract call has been booked"
-  :booked           | true  => "A contract call has been booked for a disabled colleague's offer"
-  :withdrawn        | false => "Your offer has been withdrawn"
-  :withdrawn        | true  => "A disabled colleague's offer has been withdrawn"
-  :canceled         | false => "A contract call has been canceled"
-  :canceled         | true  => "A contract call has been canceled for a disabled colleague's offer"
-  :taken_back       | false => "An hour in your offer has been taken back"
-  :taken_back       | true  => "An hour in a disabled colleague's offer has been taken back"
-  :ran_out          | false => "Your offer has no hours left"
-  :ran_out          | true  => "A disabled colleague's offer has no hours left"
-  :left_behind      | _     => "A disabled colleague's offer is still open"
-  :other_times      | false => "Your customer needs other times"
-  :other_times      | true  => "The customer of a disabled colleague's offer needs other times"
-  :given_back       | false => "An hour is back in your offer"
-  :given_back       | true  => "An hour is back in a disabled colleague's offer"
-  :call_left_behind | _     => "A disabled colleague's call is still booked"
+  :short             | false => "Your offer needs another hour"
+  :short             | true  => "A disabled colleague's offer needs another hour"
+  :booked            | false => "A contract call has been booked"
+  :booked            | true  => "A contract call has been booked for a disabled colleague's offer"
+  :withdrawn         | false => "Your offer has been withdrawn"
+  :withdrawn         | true  => "A disabled colleague's offer has been withdrawn"
+  :canceled          | false => "A contract call has been canceled"
+  :canceled          | true  => "A contract call has been canceled for a disabled colleague's offer"
+  :taken_back        | false => "An hour in your offer has been taken back"
+  :taken_back        | true  => "An hour in a disabled colleague's offer has been taken back"
+  :ran_out           | false => "Your offer has no hours left"
+  :ran_out           | true  => "A disabled colleague's offer has no hours left"
+  :offer_left_behind | _     => "A disabled colleague's offer is still open"
+  :other_times       | false => "Your customer needs other times"
+  :other_times       | true  => "The customer of a disabled colleague's offer needs other times"
+  :given_back        | false => "An hour is back in your offer"
+  :given_back        | true  => "An hour is back in a disabled colleague's offer"
+  :call_left_behind  | _     => "A disabled colleague's call is still booked"
 }
 
 // One mail, which is saved until it has been sent.
@@ -80,6 +83,12 @@ pub fn tell(edit tx: Tx, db: State, offer_id: Str, news: News, except: Text?) {
   aware: Aware = if except is some(user_id) { [user_id] } else { [] }
   posted_by = if news.is_call() { poster_of_call(db, offer_id) } else { none }
   queue_mail(edit tx, db, offer_id, news, posted_by, aware)
+}
+
+// Nobody is left out, since whoever disables a negotiator may not know what they leave behind.
+pub fn tell_of_left_behind(edit tx: Tx, db: State, left: LeftBehind) {
+  for id in left.open_offers { tell(edit tx, db, id, :offer_left_behind, except: none) }
+  for id in left.coming_calls { tell(edit tx, db, id, :call_left_behind, except: none) }
 }
 
 // Queues a mail for each reader who isn't aware yet, and returns all who then are.

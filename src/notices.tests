@@ -403,3 +403,7 @@ test "a saved row of who is aware is found by the mail that it's about, and by n
   expect saved_notice("lee", news, `,"aware":["lee"]`).latest_aware(db) == ["lee", "pat"]
   expect saved_notice("lee", other_news, `,"aware":["lee"]`).latest_aware(db) == ["lee"]
 }
+
+test "mail of an open offer that's left behind is read by the name that it's saved under" {
+  expect saved_notice("admin", "left_behind", "").news == :offer_left_behind
+}

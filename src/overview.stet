@@ -1,11 +1,11 @@
 // The queries that the screens draw from.
 import calls
 import server/backend { Now, User }
-import server/members { Members }
 import server/store
 import ../share/calendar { BookedCall, Calendar, OfferSummary }
 import ../share/customer { Customer }
 import ../share/hour { Hour, hour_at }
+import ../share/left_behind { LeftBehind }
 import ../share/status { Status }
 import ./access
 import ./account
@@ -50,33 +50,13 @@ pub fn summary(db: State, user: User, id: Str) -> OfferSummary {
   }
 }
 
-// The ids of the open offers whose negotiators are disabled, which only staff are told. This isn't
-// part of the calendar, since a query that takes the State can't read the accounts.
-export query left_behind(user: User) -> Set<Text> {
+// Only staff are told of this. It isn't part of the calendar, since a query that takes the State
+// can't read the accounts.
+export query left_behind(user: User, now: Now) -> LeftBehind {
   claim never uses access.customer
 
-  if not access.is_staff(user) { return Set() }
-  left_behind_in(database.state(), database.members())
-}
-
-// The same for the offers whose calls haven't begun.
-export query calls_left_behind(user: User, now: Now) -> Set<Text> {
-  claim never uses access.customer
-
-  if not access.is_staff(user) { return Set() }
-  db = database.state()
-  with_disabled_negotiator(db, database.members(), db.calls_after(now))
-}
-
-pub fn left_behind_in(db: State, accounts: Members) -> Set<Text> {
-  with_disabled_negotiator(db, accounts, db.board.offers.keys())
-}
-
-fn with_disabled_negotiator(db: State, accounts: Members, ids: [Text]) -> Set<Text> {
-  Set.of(ids.filter(id => {
-    saved = db.offers.get(id) else panic("an offer is never removed")
-    accounts.get(saved.negotiator_id)?.disabled == true
-  }))
+  if not access.is_staff(user) { return LeftBehind {} }
+  database.state().left_behind_by(account.disabled_ids(database.members()), now)
 }
 
 pub data OfferDetail {

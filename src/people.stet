@@ -105,26 +105,15 @@ export mutation set_disabled(
   id: Text,
   is_disabled: Bool,
 ) {
-  if is_disabled {
-    was_disabled = tx.members.get(id)?.disabled == true
-    members.disable(edit tx, id, members.as_staff(staff), database)
-    if was_disabled { return }
-
-    withdraw_all_sent_by(staff, edit db, edit tx, id)
-
-    // Whoever disables them is told too, since they may not know of these.
-    for offer_id, _ in db.board.offers {
-      if db.offers.get(offer_id)?.negotiator_id == id {
-        notices.tell(edit tx, db, offer_id, :left_behind, except: none)
-      }
-    }
-
-    for offer_id in db.calls_after(tx.now) {
-      if db.offers.get(offer_id)?.negotiator_id == id {
-        notices.tell(edit tx, db, offer_id, :call_left_behind, except: none)
-      }
-    }
-  } else {
+  if not is_disabled {
     members.enable(edit tx, id, members.as_staff(staff), database)
+    return
   }
+
+  was_disabled = tx.members.get(id)?.disabled == true
+  members.disable(edit tx, id, members.as_staff(staff), database)
+  if was_disabled { return }
+
+  withdraw_all_sent_by(staff, edit db, edit tx, id)
+  notices.tell_of_left_behind(edit tx, db, db.left_behind_by(Set.of([id]), tx.now))
 }

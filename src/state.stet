@@ -10,6 +10,7 @@ import server/store
 import ../share/board { Board, a_customer_keeps_a_choice }
 import ../share/customer { CustomerName, Note }
 import ../share/hour { Hour }
+import ../share/left_behind { LeftBehind }
 import ../share/status { Status }
 import ./roles { Role }
 
@@ -34,12 +35,16 @@ pub fn Offer.ended(self, status: Status, by: Text?) -> Offer {
   Offer { ..self, status, decided_by: by, wants_other_times: false }
 }
 
-pub data OfferIndexes { booked_hour: store.Index<Hour> }
+pub data OfferIndexes {
+  booked_hour: store.Index<Hour>,
+  negotiators_call: store.Index<(Text, Hour)>,
+}
 
 pub OfferIndexes is store.Indexes<Text, Offer> {
-  // The key is unique, so the store itself refuses a second call at one hour.
   fn add_keys(edit self, _id: Text, offer: Offer) {
-    if offer.status is :booked(hour) { @booked_hour.add_unique(hour) }
+    :booked(hour) = offer.status else return
+    @booked_hour.add_unique(hour)  // So the store itself refuses a second call at one hour.
+    @negotiators_call.add((offer.negotiator_id, hour))
   }
 }
 
@@ -93,9 +98,20 @@ pub fn State.booking_at(self, hour: Hour) -> (Text, Offer)? {
   @offers.find(it => it.booked_hour, hour)
 }
 
-// The ids of the offers whose calls haven't begun.
-pub fn State.calls_after(self, now: Moment) -> List<Text> {
-  @offers.all_by(it => it.booked_hour).after(now).keys()
+// What these people leave behind if they're disabled.
+pub fn State.left_behind_by(self, user_ids: Set<Text>, now: Moment) -> LeftBehind {
+  var left = LeftBehind {}
+  for id, _ in @board.offers {
+    offer = @offers.get(id) else panic("an offer is never removed")
+    if user_ids.has(offer.negotiator_id) { left.open_offers.add(id) }
+  }
+
+  for user_id in user_ids {
+    calls = @offers.all_by(it => it.negotiators_call).under(user_id)
+    left.coming_calls.extend(calls.after((user_id, now)).keys())
+  }
+
+  left
 }
 
 fn State.is_available(self, hour: Hour) -> Bool {

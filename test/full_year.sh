@@ -72,7 +72,7 @@ def fill_and_book():
     [ann] = [person["id"] for person in call("people/list") if person["name"] == "Ann"]
     call("people/set_disabled", id=ann, is_disabled=True)
     wait_for_mail('to "admin@example.com": .*is still open', 240)
-    assert sorted(call("overview/left_behind")) == sorted(ids)
+    assert sorted(call("overview/left_behind")["open_offers"]) == sorted(ids)
     assert status_of("hours/take_back", dict(hour=hours[0])) == 400
 
     for code in codes.values():
@@ -98,9 +98,9 @@ def fill_and_book():
     assert [booked["offer"]["id"] for booked in call("overview/calendar")["calls"]] == ids
 
     anns = ids[:1] + ids[2:]  # The second is the one that the admin made.
-    assert sorted(call("overview/calls_left_behind")) == sorted(anns)
+    assert sorted(call("overview/left_behind")["coming_calls"]) == sorted(anns)
     call("people/set_disabled", id=ann, is_disabled=False)
-    assert call("overview/calls_left_behind") == []
+    assert call("overview/left_behind")["coming_calls"] == []
     call("people/set_disabled", id=ann, is_disabled=True)
     wait_for_mail('to "admin@example.com": .*is still booked', len(anns))
 

@@ -8,7 +8,7 @@ import ./times { clock_time, local_day }
 
 view CallsScreen() at "/calls" in Shell {
   live calendar = await Server.overview.calendar()
-  live left_behind = await Server.overview.calls_left_behind()
+  live left_behind = await Server.overview.left_behind()
 
   // A call stays listed while it's under way.
   live coming =
@@ -25,7 +25,7 @@ view CallsScreen() at "/calls" in Shell {
         <h2>{locale.date(day, :full)}</h2>
         <ul class="list agenda">
           for call in calls {
-            <CallRow call={call} is_left_behind={@left_behind.has(call.offer.id)}/>
+            <CallRow call={call} is_left_behind={@left_behind.coming_calls.has(call.offer.id)}/>
           }
         </ul>
       </div>

@@ -1,10 +1,11 @@
 // Says whether an open offer's customer is sure of an hour, and who its rivals are.
 import ../../share/calendar { Calendar }
+import ../../share/left_behind { LeftBehind }
 import ./offer_list { OfferList }
 import ./standing { Meter, Standing, StandingBadge }
 import ./times { hour_text }
 
-pub view Cover(id: Str, calendar: Calendar, left_behind: Set<Text>) {
+pub view Cover(id: Str, calendar: Calendar, left_behind: LeftBehind) {
   live current = Standing(calendar.board, id, calendar.now)
 
   <div class="card stack cover">

@@ -32,7 +32,7 @@ view HistoryScreen() at "/offers" in Shell {
           "customer" => <a class="row-link" href="/offers/{offer.id}">{offer.customer}</a>
           "negotiator" => <Negotiator
             name={offer.negotiator}
-            is_disabled={@left_behind.has(offer.id)}
+            is_disabled={@left_behind.open_offers.has(offer.id)}
           />
           "stage" => {
             <StageBadge stage={offer.stage}/>

@@ -2,12 +2,13 @@
 import widgets/dialog
 import ../../share/calendar { Calendar, advice_if_disabled }
 import ../../share/hour { Hour }
+import ../../share/left_behind { LeftBehind }
 import ../../src/account { Me }
 import ../../src/hours
 import ./offer_list { OfferList, in_words }
 import ./times { hour_text }
 
-pub view HourDialog(calendar: Calendar, left_behind: Set<Text>, hour: Hour, me: Me, on.close) {
+pub view HourDialog(calendar: Calendar, left_behind: LeftBehind, hour: Hour, me: Me, on.close) {
   live offers = calendar.offers_at(hour)
   live needing = calendar.offers_with(calendar.board.offers_needing(hour, calendar.now))
   live advice = advice_if_disabled(@needing, left_behind, me.is_admin)

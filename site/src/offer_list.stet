@@ -2,11 +2,12 @@
 import avatar { Avatar }
 import locale
 import ../../share/calendar { OfferSummary, phrases_for }
+import ../../share/left_behind { LeftBehind }
 
 pub fn in_words(offers: [OfferSummary]) -> Text { locale.list(phrases_for(offers)) }
 
-// `left_behind` has the ids of the open offers whose negotiators are disabled.
-pub view OfferList(offers: [OfferSummary], left_behind: Set<Text>) {
+// Only an open offer is marked here. A call is marked on Calls and on its offer's screen.
+pub view OfferList(offers: [OfferSummary], left_behind: LeftBehind) {
   <ul class="list">
     for offer in offers {
       <li>
@@ -18,7 +19,10 @@ pub view OfferList(offers: [OfferSummary], left_behind: Set<Text>) {
             "A colleague's customer"
           }
           <small>
-            <Negotiator name={offer.negotiator} is_disabled={left_behind.has(offer.id)}/>
+            <Negotiator
+              name={offer.negotiator}
+              is_disabled={left_behind.open_offers.has(offer.id)}
+            />
           </small>
         </div>
         if offer.wants_other_times { <WantsOtherTimes/> }

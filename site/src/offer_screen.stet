@@ -18,7 +18,6 @@ view OfferScreen(id: Text) at "/offers/{id}" in Shell {
   live offer = await Server.overview.offer(id)
   live calendar = await Server.overview.calendar()
   live left_behind = await Server.overview.left_behind()
-  live calls_left_behind = await Server.overview.calls_left_behind()
   live site_url = await Server.links.site_url()
   live link = @offer.link_code.map(code => "{@site_url else @origin}/choose#{code}")
   live free = @calendar.board.free_hours(id, @calendar.now)
@@ -52,7 +51,7 @@ view OfferScreen(id: Text) at "/offers/{id}" in Shell {
     <div class="with-aside">
       <div class="stack">
         if @offer.status is :open {
-          if @left_behind.has(id) {
+          if @left_behind.open_offers.has(id) {
             <div class="alert warning">{only_for_admins(@offer.negotiator)}</div>
           }
           if @offer.wants_other_times {
@@ -67,7 +66,11 @@ view OfferScreen(id: Text) at "/offers/{id}" in Shell {
             <MessageCard hours={@free} zone={@offer.customer.zone} link={@link}/>
           }
         } else {
-          <Outcome offer={@offer} now={@calendar.now} is_left_behind={@calls_left_behind.has(id)}/>
+          <Outcome
+            offer={@offer}
+            now={@calendar.now}
+            is_call_left_behind={@left_behind.coming_calls.has(id)}
+          />
         }
         if @link is not none or (@offer.may_change and @offer.status is :open) {
           <LinkCard offer_id={id} link={@link}/>

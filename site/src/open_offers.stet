@@ -1,11 +1,12 @@
 // The cards beside the calendar, which show what's left of each open offer.
 import ../../share/calendar { Calendar, OfferSummary }
+import ../../share/left_behind { LeftBehind }
 import ./offer_list { Negotiator, WantsOtherTimes }
 import ./standing { Meter, Standing, StandingBadge }
 import ./times { hour_text }
 
 // Lists the offers that the viewer may see, with the short ones first.
-pub view OpenOffers(calendar: Calendar, left_behind: Set<Text>, title: Str, on.point: Text?) {
+pub view OpenOffers(calendar: Calendar, left_behind: LeftBehind, title: Str, on.point: Text?) {
   live shown = calendar.offers
     .filter(offer => offer.customer is not none)
     .sorted_by(offer => min(0, calendar.board.spare(offer.id, calendar.now)))
@@ -19,7 +20,7 @@ pub view OpenOffers(calendar: Calendar, left_behind: Set<Text>, title: Str, on.p
       <OfferCard
         offer={offer}
         standing={Standing(calendar.board, offer.id, calendar.now)}
-        is_left_behind={left_behind.has(offer.id)}
+        is_left_behind={left_behind.open_offers.has(offer.id)}
         on.pointerenter={on.point(offer.id)}
         on.pointerleave={on.point(none)}
       />

@@ -8,7 +8,7 @@ import ./calendar_file
 import ./offer_list { Negotiator }
 import ./times { hour_text, their_time }
 
-pub view Outcome(offer: OfferDetail, now: Hour, is_left_behind: Bool) {
+pub view Outcome(offer: OfferDetail, now: Hour, is_call_left_behind: Bool) {
   live decider = offer.decided_by else "the customer"
 
   fn download(hour: Hour) {
@@ -25,7 +25,7 @@ pub view Outcome(offer: OfferDetail, now: Hour, is_left_behind: Bool) {
         if offer.customer.zone is some(zone) {
           <p class="muted">"That's {their_time(hour, zone)}."</p>
         }
-        if is_left_behind {
+        if is_call_left_behind {
           <p>"With "<Negotiator name={offer.negotiator} is_disabled={true}/></p>
         }
         if hour > now {

@@ -3,6 +3,7 @@ import editing { Draft }
 import router
 import ../../share/calendar { Calendar }
 import ../../share/customer { Customer }
+import ../../share/left_behind { LeftBehind }
 import ../../src/offers
 import ../../src/overview { OfferDetail }
 import ./customer_fields { CustomerFields }
@@ -77,10 +78,10 @@ view ChangeHoursScreen(id: Text) at "/offers/{id}/hours" in Shell {
 }
 
 // Returns none if the viewer may change this offer's hours.
-fn why_fixed(offer: OfferDetail, left_behind: Set<Text>) -> Text? {
+fn why_fixed(offer: OfferDetail, left_behind: LeftBehind) -> Text? {
   if offer.status is not :open { return offer.status.explanation() }
   if offer.may_change { return none }
-  if left_behind.has(offer.id) { return only_for_admins(offer.negotiator) }
+  if left_behind.open_offers.has(offer.id) { return only_for_admins(offer.negotiator) }
   "Only {offer.negotiator} or an admin can change this offer."
 }
 
