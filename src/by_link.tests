@@ -2,17 +2,16 @@ import server/scenarios { anonymous, wait }
 import ../share/customer { Customer }
 import ./hours
 import ./links
+import ./mailbox { booked, mail_from, other_times, ran_out, skip_mail_from }
 import ./main { play }
 import ./offers
 import ./outcomes
 import ./team {
-  Team, ask_by_link, code_of, set_disabled, booked_calls, choose, choose_by_link, link_for,
-  mail_from, march, offer, open_offers, set_up_team, tuesday,
+  Team, ask_by_link, booked_calls, choose, choose_by_link, code_of, link_for, march, offer,
+  open_offers, set_disabled, set_up_team, tuesday,
 }
 
 with scenarios
-
-const booked = "A contract call has been booked"
 
 test "any time but a free hour of the offer gets the same refusal, and sends no mail" {
   play(() => {
@@ -88,15 +87,10 @@ test "a short offer's last hour goes to whoever books it first, and its negotiat
 
     // Being signed in on the customer's browser doesn't cost anyone their mail.
     browser = each(anonymous(), ann, bo, lee)
-    expect mail_from(() => browser.send(Server.by_link.book(for_birch, march(2, 10)))) == [
-      ("ann", "Your offer has no hours left", acme),
-      ("bo", booked, birch),
-      ("lee", booked, birch),
-    ]
+    expect mail_from(() => browser.send(Server.by_link.book(for_birch, march(2, 10))))
+      == [("ann", ran_out, acme), ("bo", booked, birch), ("lee", booked, birch)]
   })
 }
-
-const other_times = "Your customer needs other times"
 
 fn shown(code: Str) -> LinkedOffer {
   anonymous().send(Server.by_link.offer(code)) else panic("the link doesn't work")
@@ -135,7 +129,7 @@ test "a disabled negotiator's link goes on working, and the admin gets their mai
     acme = offer(ann, "Acme", [9, 10])
     code = link_for(ann, acme)
     as_it_was = shown(code)
-    _ = mail_from(() => set_disabled(lee, "Ann", true))
+    skip_mail_from(() => set_disabled(lee, "Ann", true))
     expect shown(code) == as_it_was
 
     expect mail_from(() => ask_by_link(code))

@@ -5,12 +5,15 @@ import ../share/customer { Customer }
 import ./account { signed_in }
 import ./hours
 import ./links
+import ./mailbox {
+  booked, canceled, is_back, let_mail_go_by, mail_from, other_times, skip_mail_from,
+}
 import ./main { play }
 import ./offers
 import ./outcomes
 import ./team {
-  Team, booked_calls, choose, choose_by_link, code_of, link_for, mail_from, march, offer,
-  set_disabled, set_up_team, tuesday,
+  Team, booked_calls, choose, choose_by_link, code_of, link_for, march, offer, set_disabled,
+  set_up_team, tuesday,
 }
 
 with scenarios, test_tabs
@@ -130,8 +133,6 @@ test "a replaced, turned-off or made-up link says only that it doesn't work" {
   })
 }
 
-const booked = "A contract call has been booked"
-
 fn book(tab: BrowserTab, time: Str) {
   tab.click("Tuesday, March 2, 2027 at {time}")
   tab.click("Book it")
@@ -214,7 +215,7 @@ test "a negotiator who opens the link is just a visitor there, even once their s
     expect tab.screen() == customers_tab(code).screen() and not has_secrets(tab.received_text())
 
     is_disabled = each(false, true)
-    _ = mail_from(() => set_disabled(lee, "Ann", is_disabled))
+    skip_mail_from(() => set_disabled(lee, "Ann", is_disabled))
     expect tab.screen() == customers_tab(code).screen()
     readers = mail_from(() => book(tab, "10:00 AM")).map(((reader, _, _)) => reader)
     expect readers == [if is_disabled { "admin" } else { "ann" }, "lee"]
@@ -232,9 +233,8 @@ test "a customer with no times left can ask for others, and their link doesn't r
     expect times(tab) == ["10:00 AM"] and tab.texts(css("[role=status]")).join("") == ""
     choose_by_link(link_for(bo, birch), 10)
     expect comes_to_show(tab, "No times are left")
-    wait(5s)
-    expect mail_from(() => tab.click("Ask for other times"))
-      == [("ann", "Your customer needs other times", acme)]
+    let_mail_go_by()
+    expect mail_from(() => tab.click("Ask for other times")) == [("ann", other_times, acme)]
     expect tab.has_text(css("main"), "You've asked for other times.")
 
     ann.send(Server.outcomes.withdraw(acme))
@@ -253,7 +253,7 @@ test "a canceled call's hour comes back to every screen without a reload, and ca
     Team { lee, ann, bo } = set_up_team()
     (acme, birch) = (offer(ann, "Acme", [9, 10]), offer(bo, "Birch", [10, 11]))
     code = link_for(ann, acme)
-    _ = mail_from(() => choose(bo, birch, 10))
+    skip_mail_from(() => choose(bo, birch, 10))
     (tab, anns, bos) =
       (customers_tab(code), ann.open_tab("/offers/{acme}"), bo.open_tab("/offers/{birch}"))
     lees = lee.open_tab("/")
@@ -262,10 +262,8 @@ test "a canceled call's hour comes back to every screen without a reload, and ca
 
     bos.click("Cancel the call")
     expect bos.has_text(css("dialog"), "may go back to offers that lost it")
-    expect mail_from(() => bos.click("Cancel it")) == [
-      ("ann", "An hour is back in your offer", acme),
-      ("lee", "A contract call has been canceled", birch),
-    ]
+    expect mail_from(() => bos.click("Cancel it"))
+      == [("ann", is_back, acme), ("lee", canceled, birch)]
     expect times(tab) == ["9:00 AM", "10:00 AM"] and bos.is_visible("Canceled by Bo")
     expect anns.texts(css(".choices strong")) == ["Tue, Mar 2, 9:00 AM", "Tue, Mar 2, 10:00 AM"]
     expect anns.has_text(css(".quoted"), "March 2, 2027 at 9:00 AM")

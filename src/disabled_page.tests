@@ -3,11 +3,12 @@ import test_tabs { BrowserTab, css }
 import server/scenarios { becomes_true, wait }
 import ./account { signed_in }
 import ./hours
+import ./mailbox { mail_from, still_booked, still_open }
 import ./main { play }
 import ./outcomes
 import ./team {
-  Team, booked_calls, choose, choose_by_link, link_for, mail_from, march, offer, open_offers,
-  set_disabled, set_up_team,
+  Team, booked_calls, choose, choose_by_link, link_for, march, offer, open_offers, set_disabled,
+  set_up_team,
 }
 
 with scenarios, test_tabs
@@ -110,10 +111,8 @@ test "the admin is mailed of a disabled negotiator's calls that are to come, and
     for (id, hour) in [(acme, 9), (delta, 11), (echo, 12)] { choose(ann, id, hour) }
     ann.send(Server.outcomes.cancel(echo))
     wait(24h + 30m)
-    expect mail_from(() => set_disabled(lee, "Ann", true)) == [
-      ("admin", "A disabled colleague's call is still booked", delta),
-      ("admin", "A disabled colleague's offer is still open", fir),
-    ]
+    expect mail_from(() => set_disabled(lee, "Ann", true))
+      == [("admin", still_booked, delta), ("admin", still_open, fir)]
 
     expect booked_calls(lee) == [(9, acme), (11, delta)]
     rival = bo.open_tab("/")

@@ -1,24 +1,22 @@
 // A canceled call's hour goes back to the offers that lost it.
-import server/scenarios { TestClient, kill, start, wait }
+import server/scenarios { TestClient, kill, start }
 import ./account { signed_in }
 import ./hours
+import ./mailbox { Mail, canceled, is_back, let_mail_go_by, mail_from, skip_mail_from }
 import ./main { play }
 import ./offers
 import ./outcomes
 import ./overview
 import ./team {
-  Mail, Team, ask_by_link, booked_calls, choose, choose_by_link, link_for, mail_from, march, offer,
-  open_offers, set_disabled, set_up_team, tuesday,
+  Team, ask_by_link, booked_calls, choose, choose_by_link, link_for, march, offer, open_offers,
+  set_disabled, set_up_team, tuesday,
 }
 
 with scenarios
 
-const canceled = "A contract call has been canceled"
-const is_back = "An hour is back in your offer"
-
 // Cancels an offer's call, and returns the mail that just this causes.
 fn cancel(canceler: TestClient, id: Str) -> List<Mail> {
-  wait(5s)
+  let_mail_go_by()
   mail_from(() => canceler.send(Server.outcomes.cancel(id)))
 }
 
@@ -94,7 +92,7 @@ test "a disabled colleague's changed offer gets the hour back after a restart, a
     (code, birch) = (link_for(ann, acme), book_birch(bo, [10, 11]))
     change(ann, acme, [13], [9])
     ask_by_link(code)
-    _ = mail_from(() => set_disabled(lee, "Ann", true))
+    skip_mail_from(() => set_disabled(lee, "Ann", true))
     kill()
     start([])
     expect cancel(lee, birch) == [

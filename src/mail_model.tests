@@ -8,13 +8,14 @@ import ./account { address_of, signed_in }
 import ./by_link
 import ./history { ListedOffer }
 import ./hours
+import ./mailbox { Mail, mail_from }
 import ./main { play }
 import ./offers
 import ./outcomes
 import ./overview
 import ./people { Person, id_of, invited }
 import ./roles { Role }
-import ./team { Mail, Team, choose, link_for, mail_from, march, offer, set_up_team, tuesday }
+import ./team { Team, link_for, march, offer, set_up_team, tuesday }
 
 with scenarios
 

@@ -1,9 +1,11 @@
 import tasks
-import server/scenarios {
-  Checkpoint, TestClient, anonymous, checkpoint, kill, last_as_reply, set_peer, start, wait,
-}
+import server/scenarios { TestClient, anonymous, checkpoint, kill, start, wait }
 import ./account { address_of, mailed_code, signed_in }
 import ./hours
+import ./mailbox {
+  booked, canceled, held_mail_from, let_mail_go_by, mail_from, ran_out, short, skip_mail_from,
+  still_booked, still_open, taken_back,
+}
 import ./main { play }
 import ./offers
 import ./outcomes
@@ -11,45 +13,40 @@ import ./people { id_of, invited }
 import ./reset
 import ./state { Offer }
 import ./team {
-  Mail, Team, ask_by_link, choose, choose_by_link, link_for, mail_from, march, offer, set_disabled,
-  set_up_team, tuesday,
+  Team, ask_by_link, choose, choose_by_link, link_for, march, offer, set_disabled, set_up_team,
+  tuesday,
 }
 
 with scenarios
-
-fn first_lines(since: Checkpoint, name: Str) -> List<Text> {
-  since.outgoing_calls("MAIL {address_of(name)}")
-    .map(sent => Text(last_as_reply([sent]).body.lines()[0]))
-}
 
 test "a negotiator is mailed once each time that the clock leaves their offer short" {
   play(() => {
     Team { ann, bo, .. } = set_up_team()
     (acme, _) = (offer(ann, "Acme", [9]), offer(bo, "Birch", [14]))
-    since = checkpoint()
-    wait(23h)
-    expect first_lines(since, "Ann").is_empty()
-    wait(2h + 1m)
-    expect first_lines(since, "Ann") == ["Your offer needs another hour:"]
-    expect last_as_reply(since.outgoing_calls("MAIL ann@example.com"))
-      .contains("https://app.example/offers/{acme}")
+    expect mail_from(() => wait(23h)).is_empty()
+    expect mail_from(() => wait(2h + 1m)) == [("ann", short, acme)]
 
-    ann.send(Server.offers.change_hours(acme, tuesday([11]), []))
-    wait(2h)
-    expect first_lines(since, "Ann").size == 2 and first_lines(since, "Bo").is_empty()
+    sent = mail_from(() => {
+      ann.send(Server.offers.change_hours(acme, tuesday([11]), []))
+      wait(2h)
+    })
+
+    expect sent == [("ann", short, acme)]
   })
 }
 
 test "an offer that fell short while the server was down is still noticed" {
   play(() => {
-    _ = offer(set_up_team().ann, "Acme", [9])
-    since = checkpoint()
-    wait(2h)
-    kill()
-    wait(26h)
-    start([])
-    wait(1m)
-    expect first_lines(since, "Ann") == ["Your offer needs another hour:"]
+    acme = offer(set_up_team().ann, "Acme", [9])
+    sent = mail_from(() => {
+      wait(2h)
+      kill()
+      wait(26h)
+      start([])
+      wait(1m)
+    })
+
+    expect sent == [("ann", short, acme)]
   })
 }
 
@@ -57,19 +54,20 @@ test "the lawyer and the negotiator each hear what someone else has done" {
   play(() => {
     Team { lee, ann, bo } = set_up_team()
     (acme, birch) = (offer(ann, "Acme", [9]), offer(bo, "Birch", [10]))
-    since = checkpoint()
-    choose(ann, acme, 9)
-    lee.send(Server.outcomes.cancel(acme))
-    signed_in("admin").send(Server.outcomes.withdraw(birch))
-    wait(1m)
-    expect first_lines(since, "Lee") == ["A contract call has been booked:"]
-    expect first_lines(since, "Ann") == ["A contract call has been canceled:"]
-    expect first_lines(since, "Bo") == ["Your offer has been withdrawn:"]
+    sent = mail_from(() => {
+      choose(ann, acme, 9)
+      lee.send(Server.outcomes.cancel(acme))
+      signed_in("admin").send(Server.outcomes.withdraw(birch))
+      wait(1m)
+    })
+
+    expect sent == [
+      ("ann", canceled, acme),
+      ("bo", "Your offer has been withdrawn", birch),
+      ("lee", booked, acme),
+    ]
   })
 }
-
-const booked = "A contract call has been booked"
-const canceled = "A contract call has been canceled"
 
 test "the lawyer hears of a call at an hour that the admin posted, and so does the admin" {
   play(() => {
@@ -87,7 +85,7 @@ test "every lawyer hears of a call, but not one who is only invited or has lost 
     Team { ann, bo, .. } = set_up_team()
     (admin, (pat, pat_id)) = (signed_in("admin"), invited("Pat", :lawyer))
     admin.send(Server.people.invite("Kim", address_of("Kim"), :lawyer))
-    wait(1m)
+    let_mail_go_by()
     _ = pat.send(Server.hours.post(tuesday([15])))
     acme = offer(ann, "Acme", [15])
     expect mail_from(() => choose(ann, acme, 15)) == [("lee", booked, acme), ("pat", booked, acme)]
@@ -123,7 +121,7 @@ test "an admin who stands in for both the lawyer and the negotiator is told once
     (ann, admin) = (set_up_team().ann, signed_in("admin"))
     acme = offer(ann, "Acme", [9, 10])
     code = link_for(ann, acme)
-    _ = mail_from(() => {
+    skip_mail_from(() => {
       for name in ["Lee", "Ann"] { set_disabled(admin, name, true) }
     })
 
@@ -135,8 +133,6 @@ test "an admin who stands in for both the lawyer and the negotiator is told once
     }
   })
 }
-
-const taken_back = "An hour in your offer has been taken back"
 
 fn take_back(staff: TestClient, hour: Int) { staff.send(Server.hours.take_back(march(2, hour))) }
 
@@ -152,15 +148,13 @@ test "each offer that had an hour that's taken back gets a mail" {
   })
 }
 
-const short = "Your offer needs another hour"
-
 test "a negotiator is mailed when a rival books the last hour of their short offer" {
   play(() => {
     Team { ann, bo, .. } = set_up_team()
     (acme, birch) = (offer(ann, "Acme", [9, 10]), offer(bo, "Birch", [10, 11]))
     expect mail_from(() => wait(24h + 29m)) == [("ann", short, acme)]
     expect mail_from(() => choose(bo, birch, 10))
-      == [("ann", "Your offer has no hours left", acme), ("lee", booked, birch)]
+      == [("ann", ran_out, acme), ("lee", booked, birch)]
     expect mail_from(() => wait(2h)).is_empty()
   })
 }
@@ -174,8 +168,6 @@ test "a negotiator isn't mailed of a rival's call that leaves their offer an hou
     expect mail_from(() => choose(bo, birch, hour)) == [("lee", booked, birch)]
   })
 }
-
-const still_open = "A disabled colleague's offer is still open"
 
 test "the admin gets the mail about a disabled negotiator's offers" {
   play(() => {
@@ -209,21 +201,10 @@ test "an admin who posted the hour of a disabled colleague's call gets one mail 
     Team { lee, ann, .. } = set_up_team()
     _ = signed_in("admin").send(Server.hours.post(tuesday([15])))
     acme = offer(ann, "Acme", [15])
-    _ = mail_from(() => choose(ann, acme, 15))
-    expect mail_from(() => set_disabled(lee, "Ann", true))
-      == [("admin", "A disabled colleague's call is still booked", acme)]
+    skip_mail_from(() => choose(ann, acme, 15))
+    expect mail_from(() => set_disabled(lee, "Ann", true)) == [("admin", still_booked, acme)]
     expect mail_from(() => lee.send(Server.outcomes.cancel(acme)))
       == [("admin", "{canceled} for a disabled colleague's offer", acme)]
-  })
-}
-
-// Returns the mail that arrives once the relay is back, if it was down during `steps`.
-fn held_mail_from(steps: fn()) -> List<Mail> {
-  mail_from(() => {
-    set_peer("smtp", :down)
-    steps()
-    set_peer("smtp", :ok)
-    wait(15m)
   })
 }
 
@@ -231,7 +212,7 @@ test "mail that's still waiting when its negotiator is disabled goes to the admi
   play(() => {
     Team { lee, ann, .. } = set_up_team()
     acme = offer(ann, "Acme", [9])
-    _ = mail_from(() => choose(ann, acme, 9))
+    skip_mail_from(() => choose(ann, acme, 9))
     sent = held_mail_from(() => {
       lee.send(Server.outcomes.cancel(acme))
       set_disabled(lee, "Ann", true)
@@ -279,7 +260,7 @@ test "waiting mail reaches each admin once, and not the one who caused it" {
     (admin, (al, _)) = (signed_in("admin"), invited("Al", :admin))
     _ = each(lee, admin, al).send(Server.hours.post(tuesday([15])))
     acme = offer(ann, "Acme", [15])
-    _ = mail_from(() => choose(ann, acme, 15))
+    skip_mail_from(() => choose(ann, acme, 15))
     (canceler, readers) = each((lee, "admin al"), (admin, "al lee"))
     sent = held_mail_from(() => {
       canceler.send(Server.outcomes.cancel(acme))

@@ -6,13 +6,14 @@ import ../share/customer { Customer }
 import ./account { signed_in }
 import ./by_link
 import ./hours
+import ./mailbox { is_back, mail_from, other_times, skip_mail_from }
 import ./main { play }
 import ./offers
 import ./outcomes
 import ./overview
 import ./team {
-  Team, booked_calls, choose, choose_by_link, link_for, mail_from, march, offer, open_offers,
-  set_up_team, tuesday,
+  Team, booked_calls, choose, choose_by_link, link_for, march, offer, open_offers, set_up_team,
+  tuesday,
 }
 
 with scenarios
@@ -136,7 +137,7 @@ test "a customer who asks for other times twice at once causes one mail" {
         == [200, 200]
     })
 
-    expect sent == [("admin", "Your customer needs other times", acme)]
+    expect sent == [("admin", other_times, acme)]
   })
 }
 
@@ -144,13 +145,13 @@ test "a call that's canceled twice at once gives its hour back once, with one ma
   play(() => {
     Team { lee, ann, bo } = set_up_team()
     (acme, birch) = (offer(ann, "Acme", [9, 10]), offer(bo, "Birch", [9, 10]))
-    _ = mail_from(() => choose(bo, birch, 9))
+    skip_mail_from(() => choose(bo, birch, 9))
     canceling = Server.outcomes.cancel(birch)
     sent = mail_from(() => {
       _ = first_wins(lee.new_call(canceling), bo.new_call(canceling))
     })
 
-    expect sent.filter(mail => mail.0 == "ann") == [("ann", "An hour is back in your offer", acme)]
+    expect sent.filter(mail => mail.0 == "ann") == [("ann", is_back, acme)]
     expect open_offers(lee) == [[9, 10]]
   })
 }

@@ -1,7 +1,7 @@
 // What the scenes share. Each begins on Monday, March 1, 2027, just after 09:00 UTC.
 import test_tabs { BrowserTab, open_blank_tab }
 import time
-import server/scenarios { TestClient, anonymous, checkpoint, last_as_reply, wait }
+import server/scenarios { TestClient, anonymous }
 import ../share/customer { Customer, CustomerName }
 import ../share/hour { Hour }
 import ./people { id_of, invited }
@@ -81,24 +81,3 @@ pub fn booked_calls(viewer: TestClient) -> List<(Int, Text)> {
 }
 
 fn of_the_day(hour: Hour) -> Int { time.time_of_day(hour).hour }
-
-// Who got a mail, its subject, and the id of the offer that it links to.
-pub type Mail = (Text, Text, Text)
-
-// Returns all the mail that `steps` cause, in the order of their readers' names.
-pub fn mail_from(steps: fn()) -> List<Mail> {
-  since = checkpoint()
-  steps()
-  wait(5s)
-  since.outgoing_calls("MAIL")
-    .map(sent => {
-      (subject, lines) = (sent.header("subject"), last_as_reply([sent]).body.lines())
-
-      // A mail has nothing else in it, such as a customer's name.
-      expect lines.size == 3 and lines[0] == "{subject}:" and lines[1] == ""
-      offer_id = lines[2].strip_prefix("https://app.example/offers/") else panic("it has no link")
-      address = sent.text.strip_prefix("MAIL ") else panic("it isn't a mail")
-      (Text(address.cut('@').0), subject, Text(offer_id))
-    })
-    .sorted()
-}
