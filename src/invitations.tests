@@ -1,12 +1,11 @@
 // What becomes of an invitation when its sender is disabled or given a lower role.
-import tasks
 import server/scenarios { TestClient, anonymous, checkpoint, kill, start, wait }
 import ./account { address_of, mailed_code, signed_in }
 import ./main { play }
 import ./people { id_of, invited }
 import ./reset
 import ./roles { Role }
-import ./team { set_disabled, set_up_team }
+import ./team { race, set_disabled, set_up_team }
 
 with scenarios
 
@@ -79,16 +78,15 @@ test "an invitation also ends if it has been given another role, or disabled" {
 test "an invitation that's sent as its sender is disabled or demoted doesn't outlast that" {
   play(() => {
     (admin, (gil, gil_id)) = (signed_in("admin"), invited("Gil", :admin))
-    racing = [
+    statuses = race(
       gil.new_call(Server.people.invite("Spare", address_of("Spare"), :admin)),
       if each(true, false) {
         admin.new_call(Server.people.set_disabled(gil_id, true))
       } else {
         admin.new_call(Server.people.set_role(gil_id, :lawyer))
       },
-    ]
+    )
 
-    statuses = simulate(only: [], () => tasks.map_index(2, i => racing[i].send().status()))
     expect statuses[1] == 200 and not is_listed(admin, "Spare")
   })
 }

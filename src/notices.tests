@@ -1,4 +1,3 @@
-import tasks
 import server/scenarios { TestClient, anonymous, checkpoint, kill, start, wait }
 import ./account { address_of, mailed_code, signed_in }
 import ./hours
@@ -13,8 +12,8 @@ import ./people { id_of, invited }
 import ./reset
 import ./state { Offer }
 import ./team {
-  Team, ask_by_link, choose, choose_by_link, link_for, march, offer, set_disabled, set_up_team,
-  tuesday,
+  Team, ask_by_link, choose, choose_by_link, link_for, march, offer, race, set_disabled,
+  set_up_team, tuesday,
 }
 
 with scenarios
@@ -275,16 +274,9 @@ test "if an hour is taken back as its negotiator is disabled, either she or the 
   play(() => {
     Team { lee, ann, .. } = set_up_team()
     acme = offer(ann, "Acme", [9, 10])
-    racing = [
-      lee.new_call(Server.hours.take_back(march(2, 9))),
-      lee.new_call(Server.people.set_disabled(id_of(lee, "Ann"), true)),
-    ]
-
-    sent = mail_from(() => {
-      statuses = simulate(only: [], () => tasks.map_index(2, i => racing[i].send().status()))
-      expect statuses == [200, 200]
-    })
-
+    taking_back = lee.new_call(Server.hours.take_back(march(2, 9)))
+    disabling = lee.new_call(Server.people.set_disabled(id_of(lee, "Ann"), true))
+    sent = mail_from(() => { expect race(taking_back, disabling) == [200, 200] })
     stand_in = "An hour in a disabled colleague's offer has been taken back"
     expect sent == [("admin", still_open, acme), ("ann", taken_back, acme)]
       or sent == [("admin", still_open, acme), ("admin", stand_in, acme)]
@@ -343,16 +335,9 @@ test "if a call is booked as the only lawyer is disabled, either he or the admin
   play(() => {
     (bo, admin) = (set_up_team().bo, signed_in("admin"))
     birch = offer(bo, "Birch", [10])
-    racing = [
-      bo.new_call(Server.outcomes.confirm(birch, march(2, 10))),
-      admin.new_call(Server.people.set_disabled(id_of(admin, "Lee"), true)),
-    ]
-
-    sent = mail_from(() => {
-      statuses = simulate(only: [], () => tasks.map_index(2, i => racing[i].send().status()))
-      expect statuses == [200, 200]
-    })
-
+    booking = bo.new_call(Server.outcomes.confirm(birch, march(2, 10)))
+    disabling = admin.new_call(Server.people.set_disabled(id_of(admin, "Lee"), true))
+    sent = mail_from(() => { expect race(booking, disabling) == [200, 200] })
     expect sent == [("lee", booked, birch)] or sent == [("admin", booked, birch)]
   })
 }

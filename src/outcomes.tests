@@ -1,8 +1,7 @@
-import tasks
 import server/scenarios { kill, start, wait }
 import ./account { signed_in }
 import ./main { play }
-import ./team { Team, booked_calls, choose, march, offer, open_offers, set_up_team }
+import ./team { Team, booked_calls, choose, march, offer, open_offers, race, set_up_team }
 
 with scenarios
 
@@ -25,13 +24,13 @@ test "if two negotiators confirm one hour at once, one gets it and the other kee
   play(() => {
     Team { lee, ann, bo } = set_up_team()
     ids = [offer(ann, "Acme", [9, 10]), offer(bo, "Birch", [9, 10])]
-    senders = [ann, bo]
-    replies = simulate(only: [], () => {
-      tasks.map_index(2, i => senders[i].post_call(Server.outcomes.confirm(ids[i], march(2, 9))))
-    })
+    statuses = race(
+      ann.new_call(Server.outcomes.confirm(ids[0], march(2, 9))),
+      bo.new_call(Server.outcomes.confirm(ids[1], march(2, 9))),
+    )
 
-    expect replies.map(reply => reply.status()).sorted() == [200, 400]
-    winner = if replies[0].status() == 200 { ids[0] } else { ids[1] }
+    expect statuses.sorted() == [200, 400]
+    winner = if statuses[0] == 200 { ids[0] } else { ids[1] }
     expect booked_calls(lee) == [(9, winner)] and open_offers(lee) == [[10]]
   })
 }

@@ -1,6 +1,5 @@
 // Two calls that want the same hour, sent at once. An admin sends both, since a scene with nobody
 // to invite is shorter, and so runs in more orders. `stet test --for 1m` tries many more.
-import tasks
 import server/scenarios { Call, TestClient, anonymous }
 import ../share/customer { Customer }
 import ./account { signed_in }
@@ -12,8 +11,8 @@ import ./offers
 import ./outcomes
 import ./overview
 import ./team {
-  Team, booked_calls, choose, choose_by_link, link_for, march, offer, open_offers, set_up_team,
-  tuesday,
+  Team, booked_calls, choose, choose_by_link, link_for, march, offer, open_offers, race,
+  set_up_team, tuesday,
 }
 
 with scenarios
@@ -28,8 +27,7 @@ fn admin_with_hours() -> TestClient {
 
 // One of the calls has to be accepted, and the other refused.
 fn first_wins(first: Call, second: Call) -> Bool {
-  racing = [first, second]
-  statuses = simulate(only: [], () => tasks.map_index(2, i => racing[i].send().status()))
+  statuses = race(first, second)
   expect statuses.sorted() == [200, 400]
   statuses[0] == 200
 }
@@ -131,10 +129,9 @@ test "a customer who asks for other times twice at once causes one mail" {
     admin = admin_with_hours()
     acme = offer(admin, "Acme", [9])
     code = link_for(admin, acme)
-    racing = List.filled_by(2, _ => anonymous().new_call(Server.by_link.ask_for_other_times(code)))
+    asking = Server.by_link.ask_for_other_times(code)
     sent = mail_from(() => {
-      expect simulate(only: [], () => tasks.map_index(2, i => racing[i].send().status()))
-        == [200, 200]
+      expect race(anonymous().new_call(asking), anonymous().new_call(asking)) == [200, 200]
     })
 
     expect sent == [("admin", other_times, acme)]
@@ -161,13 +158,12 @@ test "an hour that's dropped as its call is canceled stays out of the offer" {
     admin = admin_with_hours()
     (acme, birch) = (offer(admin, "Acme", [9, 10]), offer(admin, "Birch", [9, 10]))
     choose(admin, birch, 9)
-    racing = [
+    statuses = race(
       admin.new_call(Server.outcomes.cancel(birch)),
       admin.new_call(Server.offers.change_hours(acme, [], [nine])),
-    ]
+    )
 
-    expect simulate(only: [], () => tasks.map_index(2, i => racing[i].send().status()))
-      == [200, 200]
+    expect statuses == [200, 200]
     expect open_offers(admin) == [[10]] and booked_calls(admin).is_empty()
   })
 }

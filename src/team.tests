@@ -1,7 +1,8 @@
 // What the scenes share. Each begins on Monday, March 1, 2027, just after 09:00 UTC.
+import tasks
 import test_tabs { BrowserTab, open_blank_tab }
 import time
-import server/scenarios { TestClient, anonymous }
+import server/scenarios { Call, TestClient, anonymous }
 import ../share/customer { Customer, CustomerName }
 import ../share/hour { Hour }
 import ./people { id_of, invited }
@@ -81,3 +82,9 @@ pub fn booked_calls(viewer: TestClient) -> List<(Int, Text)> {
 }
 
 fn of_the_day(hour: Hour) -> Int { time.time_of_day(hour).hour }
+
+// Sends both calls at once, in each order that the simulation finds, and returns their statuses.
+pub fn race(first: Call, second: Call) -> List<Int> {
+  racing = [first, second]
+  simulate(only: [], () => tasks.map_index(2, i => racing[i].send().status()))
+}
