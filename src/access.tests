@@ -5,7 +5,7 @@ import ../share/hour { Hour }
 import ./account { signed_in }
 import ./main { play }
 import ./people { id_of, invited }
-import ./team { Team, booked_calls, choose, set_up_team, tuesday }
+import ./team { Team, booked_calls, change_hours, choose, set_up_team, tuesday, withdraw }
 import ./by_link
 import ./hours
 import ./offers
@@ -118,7 +118,7 @@ test "nothing that a rival reads or is refused tells them who the customer is" w
 
     expect team.offer(bo, "Birch", [9, 10]) fails _
     birch = team.offer(bo, "Birch", [10, 11])
-    expect bo.send(Server.offers.change_hours(birch, tuesday([9]), [])) fails _
+    expect change_hours(bo, birch, [9], []) fails _
     choose(ann, ann.send(Server.overview.calendar()).offers[0].id, 9)
     expect team.offer(bo, "Birch", [9, 10]) fails _
     expect bo.send(Server.hours.post(tuesday([9]))) fails _
@@ -191,8 +191,8 @@ test "a rival can't tell that a customer wants other times" with scenarios {
       () => ann.post_call(Server.by_link.ask_for_other_times(code)),
     )
 
-    expect bo.send(Server.offers.change_hours(acme, tuesday([12]), [])) fails _
-    bo.send(Server.offers.change_hours(birch, tuesday([9]), []))
+    expect change_hours(bo, acme, [12], []) fails _
+    change_hours(bo, birch, [9], [])
 
     // two_worlds hands Bo every word in the scene, which includes the link's code.
     ann.send(Server.links.turn_off(acme))
@@ -227,7 +227,7 @@ fn set_up_users(name: Str) -> access_test.Customer {
     Server.by_link.book(team.link_for(user, linked), whole_day.pop() else panic("it has 24"))
   )
   unwanted = user.send(Server.offers.make(whole_day, Customer { name: "{name} Inc" }))
-  user.send(Server.outcomes.withdraw(unwanted))
+  withdraw(user, unwanted)
   in_paris = Customer { name: "{name} SA", zone: "Europe/Paris" }
   call_hour = team.march(3, name.size)
   _ = clerk.send(Server.hours.post([call_hour]))

@@ -5,10 +5,9 @@ import ./links
 import ./mailbox { booked, mail_from, other_times, ran_out, skip_mail_from }
 import ./main { play }
 import ./offers
-import ./outcomes
 import ./team {
-  Team, ask_by_link, booked_calls, choose, choose_by_link, code_of, link_for, march, offer,
-  open_offers, set_disabled, set_up_team, tuesday,
+  Team, ask_by_link, booked_calls, cancel, change_hours, choose, choose_by_link, code_of, link_for,
+  march, offer, open_offers, set_disabled, set_up_team, take_back, tuesday,
 }
 
 with scenarios
@@ -25,11 +24,11 @@ test "any time but a free hour of the offer gets the same refusal, and sends no 
       (link_for(ann, acme), offer(bo, "Birch", [10, 11]), offer(bo, "Cobalt", [13, 14]))
     choose(bo, birch, 10)
     choose(bo, cobalt, 14)
-    bo.send(Server.outcomes.cancel(cobalt))
-    lee.send(Server.hours.take_back(march(2, 14)))
+    cancel(bo, cobalt)
+    take_back(lee, 14)
     _ = lee.send(Server.hours.post(tuesday([14])))
-    lee.send(Server.hours.take_back(march(2, 12)))
-    ann.send(Server.offers.change_hours(acme, [], tuesday([13])))
+    take_back(lee, 12)
+    change_hours(ann, acme, [], [13])
     wait(1h)
 
     odd_times: List<Moment> = [
@@ -109,12 +108,12 @@ test "asking for other times mails once, until the offer gains an hour" {
     expect shown(first).has_asked and shown(first).free == tuesday([9, 10])
 
     // An hour that it has already is no gain.
-    ann.send(Server.offers.change_hours(acme, tuesday([9]), tuesday([9, 10])))
+    change_hours(ann, acme, [9], [9, 10])
     ann.send(Server.links.replace(acme))
     second = code_of(ann, acme) else panic("it has a link")
     expect mail_from(() => ask_by_link(second)).is_empty() and shown(second).has_asked
 
-    ann.send(Server.offers.change_hours(acme, tuesday([13]), []))
+    change_hours(ann, acme, [13], [])
     expect not shown(second).has_asked and shown(second).free == tuesday([9, 13])
     expect mail_from(() => ask_by_link(second)) == [("ann", other_times, acme)]
     choose_by_link(second, 13)
@@ -137,7 +136,7 @@ test "a disabled negotiator's link goes on working, and the admin gets their mai
     expect mail_from(() => choose_by_link(code, 9))
       == [("admin", "{booked} for a disabled colleague's offer", acme), ("lee", booked, acme)]
 
-    lee.send(Server.outcomes.cancel(acme))
+    cancel(lee, acme)
     expect shown(code).status == :canceled(march(2, 9))
     for hour in [9, 10] {
       expect choose_by_link(code, hour) fails e and e.kind is :invalid

@@ -3,7 +3,7 @@ import server/scenarios { becomes_true, wait }
 import ../share/customer { Customer }
 import ./hours
 import ./main { play }
-import ./team { Team, choose, march, offer, set_up_team, tab_in_zone, tuesday }
+import ./team { Team, choose, march, offer, set_up_team, tab_in_zone, take_back, tuesday }
 import ./overview
 import ./offers
 
@@ -218,7 +218,7 @@ test "an hour that's taken back while someone is looking at it isn't called free
     Team { lee, ann, .. } = set_up_team()
     tab = ann.open_tab("/")
     tab.click("Tue, Mar 2, 9:00 AM: Free")
-    lee.send(Server.hours.take_back(march(2, 9)))
+    take_back(lee, 9)
     wait(5s)
     expect tab.texts(css("dialog p")) == ["The lawyer has taken this hour back."]
   })

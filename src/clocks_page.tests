@@ -1,5 +1,5 @@
 // How an hour reads on a night when the clocks go back.
-import test_tabs { BrowserTab, css, open_blank_tab }
+import test_tabs { BrowserTab, css }
 import time
 import server/scenarios
 import ../share/customer { Customer }
@@ -9,7 +9,7 @@ import ./main { play }
 import ./offers
 import ./outcomes
 import ./overview
-import ./team { Team, link_for, set_up_team, tab_in_zone, tuesday }
+import ./team { Team, cancel, customers_tab, link_for, set_up_team, tab_in_zone, tuesday }
 
 with scenarios, test_tabs
 
@@ -43,9 +43,7 @@ test "a customer can tell apart the two hours that their clocks call 11:00 PM" {
       "Thu, Oct 28, 9:00 PM (Thu 11:00 PM (UTC+2) for them)",
     ]
 
-    (customers, last) =
-      (open_blank_tab(browser: "customer"), "Thursday, October 28, 2027 at 11:00 PM (UTC+2)")
-    customers.visit("/choose#{code}")
+    (customers, last) = (customers_tab(code), "Thursday, October 28, 2027 at 11:00 PM (UTC+2)")
     expect customers.texts(css("time")) == times
     customers.click(last)
     expect customers.texts(css("dialog h2")) == ["Book {last}?"]
@@ -107,7 +105,7 @@ test "each screen gives the offset of a repeated time, even if it's the only one
     expect_offset(tab, open, clock, offset)
     team.ann.send(Server.outcomes.confirm(acme, hours[0]))
     expect_offset(tab, booked, clock, offset)
-    team.ann.send(Server.outcomes.cancel(acme))
+    cancel(team.ann, acme)
     expect_offset(tab, canceled, clock, offset)
   })
 }

@@ -1,31 +1,22 @@
 // The page that a customer's link opens.
-import test_tabs { BrowserTab, css, open_blank_tab }
+import test_tabs { BrowserTab, css }
 import server/scenarios { anonymous, becomes_true, checkpoint, kill, start, stored_rows, wait }
 import ../share/customer { Customer }
 import ./account { signed_in }
-import ./hours
 import ./links
 import ./mailbox {
   booked, canceled, is_back, let_mail_go_by, mail_from, other_times, skip_mail_from,
 }
 import ./main { play }
 import ./offers
-import ./outcomes
 import ./team {
-  Team, booked_calls, choose, choose_by_link, code_of, link_for, march, offer, set_disabled,
-  set_up_team, tuesday,
+  Team, booked_calls, cancel, choose, choose_by_link, code_of, customers_tab, link_for, offer,
+  set_disabled, set_up_team, take_back, tuesday, withdraw,
 }
 
 with scenarios, test_tabs
 
 const in_paris = Customer { name: "Acme", note: "Stuck on liability", zone: "Europe/Paris" }
-
-fn customers_tab(code: Str, zone: Str = "UTC") -> BrowserTab {
-  tab = open_blank_tab(browser: "customer")
-  tab.set_time_zone(zone)
-  tab.visit("/choose#{code}")
-  tab
-}
 
 fn times(tab: BrowserTab) -> List<Text> { tab.texts(css("time")) }
 
@@ -71,7 +62,7 @@ test "hours go without a reload or a reason, as they're booked, taken back or be
     tab = customers_tab(link_for(ann, acme))
     choose(bo, birch, 10)
     expect becomes_true(5s, () => times(tab) == ["9:00 AM", "11:00 AM"])
-    lee.send(Server.hours.take_back(march(2, 11)))
+    take_back(lee, 11)
     expect becomes_true(5s, () => times(tab) == ["9:00 AM"])
     wait(2m)
     expect comes_to_show(tab, "No times are left") and times(tab).is_empty()
@@ -99,9 +90,9 @@ test "a link says how its offer ended" {
     Team { ann, .. } = set_up_team()
     (acme, apex) = (offer(ann, "Acme", [9]), offer(ann, "Apex", [10]))
     tabs = [acme, apex].map(id => customers_tab(link_for(ann, id)))
-    ann.send(Server.outcomes.withdraw(acme))
+    withdraw(ann, acme)
     choose(ann, apex, 10)
-    ann.send(Server.outcomes.cancel(apex))
+    cancel(ann, apex)
     expect comes_to_show(tabs[0], "This offer has been withdrawn")
     expect comes_to_show(tabs[1], "This call has been canceled")
     expect tabs.all(tab => tab.count(css("button, time")) == 0)
@@ -237,7 +228,7 @@ test "a customer with no times left can ask for others, and their link doesn't r
     expect mail_from(() => tab.click("Ask for other times")) == [("ann", other_times, acme)]
     expect tab.has_text(css("main"), "You've asked for other times.")
 
-    ann.send(Server.outcomes.withdraw(acme))
+    withdraw(ann, acme)
     office = ann.open_tab("/offers/{acme}")
     office.click("Offer new times")
     office.click("Tue, Mar 2, 12:00 PM: Free")
@@ -285,7 +276,7 @@ test "a customer who had no times left gets the canceled hour, and books it" {
     choose(bo, birch, 10)
     expect comes_to_show(tab, "No times are left")
     wait(10m)
-    bo.send(Server.outcomes.cancel(birch))
+    cancel(bo, birch)
     expect becomes_true(5s, () => times(tab) == ["10:00 AM"])
     book(tab, "10:00 AM")
     expect booked_calls(ann) == [(10, acme)]

@@ -2,13 +2,11 @@
 import test_tabs { BrowserTab, css }
 import server/scenarios { becomes_true, wait }
 import ./account { signed_in }
-import ./hours
 import ./mailbox { mail_from, still_booked, still_open }
 import ./main { play }
-import ./outcomes
 import ./team {
-  Team, booked_calls, choose, choose_by_link, link_for, march, offer, open_offers, set_disabled,
-  set_up_team,
+  Team, booked_calls, cancel, choose, choose_by_link, link_for, offer, open_offers, set_disabled,
+  set_up_team, take_back, withdraw,
 }
 
 with scenarios, test_tabs
@@ -22,11 +20,11 @@ test "the lawyer sees that an offer's negotiator is disabled, and is told to ask
     set_disabled(lee, "Ann", true)
     for id in ids {
       expect lee.open_tab("/offers/{id}").is_visible(only_admins)
-      expect lee.send(Server.outcomes.withdraw(id)) fails e and e.kind is :forbidden
+      expect withdraw(lee, id) fails e and e.kind is :forbidden
     }
 
     advice = "Ann is disabled, so ask an admin to add another hour first."
-    expect lee.send(Server.hours.take_back(march(2, 9))) fails e
+    expect take_back(lee, 9) fails e
       and e.message == "That would leave Ann's offer to Acme with too few hours. {advice}"
     tab = lee.open_tab("/")
     tab.click("Tue, Mar 2, 9:00 AM: 1 offer")
@@ -93,7 +91,7 @@ test "a refusal and the hour's dialog both say to ask someone who can add an hou
       (signed_in("admin"), 9, "Ann is disabled, so add another hour yourself first."),
     )
 
-    expect staff.send(Server.hours.take_back(march(2, hour))) fails e and e.message.contains(advice)
+    expect take_back(staff, hour) fails e and e.message.contains(advice)
     tab = staff.open_tab("/")
     tab.click("Tue, Mar 2, {hour}:00 AM: 1 offer")
     expect tab.has_text(css("dialog .alert"), advice)
@@ -109,7 +107,7 @@ test "the admin is mailed of a disabled negotiator's calls that are to come, and
     (acme, delta) = (offer(ann, "Acme", [9]), offer(ann, "Delta", [11]))
     (echo, fir) = (offer(ann, "Echo", [12]), offer(ann, "Fir", [14]))
     for (id, hour) in [(acme, 9), (delta, 11), (echo, 12)] { choose(ann, id, hour) }
-    ann.send(Server.outcomes.cancel(echo))
+    cancel(ann, echo)
     wait(24h + 30m)
     expect mail_from(() => set_disabled(lee, "Ann", true))
       == [("admin", still_booked, delta), ("admin", still_open, fir)]

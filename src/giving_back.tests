@@ -5,19 +5,17 @@ import ./hours
 import ./mailbox { Mail, canceled, is_back, let_mail_go_by, mail_from, skip_mail_from }
 import ./main { play }
 import ./offers
-import ./outcomes
 import ./overview
 import ./team {
-  Team, ask_by_link, booked_calls, choose, choose_by_link, link_for, march, offer, open_offers,
-  set_disabled, set_up_team, tuesday,
+  Team, ask_by_link, booked_calls, cancel, change_hours, choose, choose_by_link, link_for, march,
+  offer, open_offers, set_disabled, set_up_team, take_back, tuesday, withdraw,
 }
 
 with scenarios
 
-// Cancels an offer's call, and returns the mail that just this causes.
-fn cancel(canceler: TestClient, id: Str) -> List<Mail> {
+fn mail_from_canceling(canceler: TestClient, id: Str) -> List<Mail> {
   let_mail_go_by()
-  mail_from(() => canceler.send(Server.outcomes.cancel(id)))
+  mail_from(() => cancel(canceler, id))
 }
 
 // Bo offers Birch these hours, and confirms 10:00.
@@ -27,21 +25,17 @@ fn book_birch(bo: TestClient, hours: [Int]) -> Text {
   birch
 }
 
-fn change(negotiator: TestClient, id: Str, added: [Int], dropped: [Int]) {
-  negotiator.send(Server.offers.change_hours(id, tuesday(added), tuesday(dropped)))
-}
-
 test "each offer that gets the hour back has a mail, unless its negotiator canceled the call" {
   play(() => {
     Team { lee, ann, bo } = set_up_team()
     (acme, delta) = (offer(ann, "Acme", [9, 10, 11]), offer(ann, "Delta", [10, 11, 12]))
     birch = book_birch(bo, [9, 10, 11])
-    expect cancel(lee, birch)
+    expect mail_from_canceling(lee, birch)
       == [("ann", is_back, acme), ("ann", is_back, delta), ("bo", canceled, birch)]
     expect open_offers(lee) == [[9, 10, 11], [10, 11, 12]]
 
     choose(ann, acme, 10)
-    expect cancel(ann, acme) == [("lee", canceled, acme)]
+    expect mail_from_canceling(ann, acme) == [("lee", canceled, acme)]
     expect open_offers(lee) == [[10, 11, 12]]
   })
 }
@@ -51,10 +45,11 @@ test "an offer that dropped the hour, before the booking or after, doesn't get i
     Team { lee, ann, bo } = set_up_team()
     acme = offer(ann, "Acme", [9, 10])
     is_before = each(true, false)
-    if is_before { change(ann, acme, [], [10]) }
+    if is_before { change_hours(ann, acme, [], [10]) }
     birch = book_birch(bo, if is_before { [10] } else { [10, 11] })
-    if not is_before { change(ann, acme, [], [10]) }
-    expect cancel(bo, birch) == [("lee", canceled, birch)] and open_offers(lee) == [[9]]
+    if not is_before { change_hours(ann, acme, [], [10]) }
+    expect mail_from_canceling(bo, birch) == [("lee", canceled, birch)]
+      and open_offers(lee) == [[9]]
   })
 }
 
@@ -62,10 +57,11 @@ test "an offer that lost the hour to the lawyer doesn't get it back from a later
   play(() => {
     Team { lee, ann, bo } = set_up_team()
     _ = offer(ann, "Acme", [9, 10])
-    lee.send(Server.hours.take_back(march(2, 10)))
+    take_back(lee, 10)
     _ = lee.send(Server.hours.post(tuesday([10])))
     birch = book_birch(bo, [10])
-    expect cancel(bo, birch) == [("lee", canceled, birch)] and open_offers(lee) == [[9]]
+    expect mail_from_canceling(bo, birch) == [("lee", canceled, birch)]
+      and open_offers(lee) == [[9]]
   })
 }
 
@@ -75,8 +71,8 @@ test "an offer that has ended doesn't get the hour back" {
     acme = offer(ann, "Acme", [9, 10])
     birch = book_birch(bo, [10, 11])
     is_booked = each(true, false)
-    if is_booked { choose(ann, acme, 9) } else { ann.send(Server.outcomes.withdraw(acme)) }
-    expect cancel(bo, birch) == [("lee", canceled, birch)]
+    if is_booked { choose(ann, acme, 9) } else { withdraw(ann, acme) }
+    expect mail_from_canceling(bo, birch) == [("lee", canceled, birch)]
     expect ann.send(Server.overview.offer(acme)).status
       == if is_booked { :booked(march(2, 9)) } else { :withdrawn }
 
@@ -90,12 +86,12 @@ test "a disabled colleague's changed offer gets the hour back after a restart, a
     Team { lee, ann, bo } = set_up_team()
     acme = offer(ann, "Acme", [9, 10])
     (code, birch) = (link_for(ann, acme), book_birch(bo, [10, 11]))
-    change(ann, acme, [13], [9])
+    change_hours(ann, acme, [13], [9])
     ask_by_link(code)
     skip_mail_from(() => set_disabled(lee, "Ann", true))
     kill()
     start([])
-    expect cancel(lee, birch) == [
+    expect mail_from_canceling(lee, birch) == [
       ("admin", "An hour is back in a disabled colleague's offer", acme),
       ("bo", canceled, birch),
     ]
@@ -114,7 +110,7 @@ test "an offer that has 24 free hours doesn't get the hour back, but one that ha
     (added, kept) = each((23, tuesday([9])), (22, tuesday([9, 10])))
     ann.send(Server.offers.change_hours(acme, wednesday[..added], []))
     mail_to_ann: List<Mail> = if added == 22 { [("ann", is_back, acme)] } else { [] }
-    expect cancel(bo, birch) == mail_to_ann + [("lee", canceled, birch)]
+    expect mail_from_canceling(bo, birch) == mail_to_ann + [("lee", canceled, birch)]
 
     calendar = lee.send(Server.overview.calendar())
     expect calendar.calls.is_empty()
@@ -131,11 +127,12 @@ test "if they can't all have the hour and stay covered, the oldest get it, whoev
     birch = book_birch(bo, [9, 10, 11, 12])
 
     // The board's own order changes as an offer leaves it.
-    ann.send(Server.outcomes.withdraw(first))
-    change(ann, ids[2], [13], [9, 11, 12])
-    change(ann, ids[1], [14], [9, 11, 12])
-    change(ann, ids[0], [], [11, 12])
-    expect cancel(each(bo, lee, signed_in("admin")), birch).filter(mail => mail.0 == "ann")
+    withdraw(ann, first)
+    change_hours(ann, ids[2], [13], [9, 11, 12])
+    change_hours(ann, ids[1], [14], [9, 11, 12])
+    change_hours(ann, ids[0], [], [11, 12])
+    expect mail_from_canceling(each(bo, lee, signed_in("admin")), birch)
+        .filter(mail => mail.0 == "ann")
       == [("ann", is_back, ids[0]), ("ann", is_back, ids[1])]
     expect open_offers(lee) == [[9, 10], [10, 14], [13]] and booked_calls(lee).is_empty()
   })
@@ -146,7 +143,7 @@ test "a call that was booked by its link gives its hour back too" {
     Team { lee, ann, bo } = set_up_team()
     (acme, birch) = (offer(ann, "Acme", [9, 10]), offer(bo, "Birch", [10, 11]))
     choose_by_link(link_for(bo, birch), 10)
-    expect cancel(bo, birch) == [("ann", is_back, acme), ("lee", canceled, birch)]
+    expect mail_from_canceling(bo, birch) == [("ann", is_back, acme), ("lee", canceled, birch)]
     expect open_offers(lee) == [[9, 10]]
   })
 }

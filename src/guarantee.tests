@@ -8,10 +8,11 @@ import ./by_link
 import ./hours
 import ./links
 import ./main { play }
-import ./offers
-import ./outcomes
 import ./overview
-import ./team { Team, choose, code_of, march, offer, set_up_team, tuesday }
+import ./team {
+  Team, cancel, change_hours, choose, code_of, march, offer, set_up_team, take_back, tuesday,
+  withdraw,
+}
 
 type Person = ann | bo | lee | admin
 type Slot = Int where 9 <= it <= 15  // An hour of Tuesday. The last isn't posted at first.
@@ -255,15 +256,14 @@ fn Office.send(edit self, person: Person, step: Step) {
   client = copy @clients[Int(person)]
   match step {
     :make(a, b, c) => @ids.push(offer(client, "Acme", [a, b, c]))
-    :add(age, slot) => client.send(Server.offers.change_hours(@id(age), tuesday([slot]), []))
-    :drop(age, slot) => client.send(Server.offers.change_hours(@id(age), [], tuesday([slot])))
-    :swap(age, added, dropped) =>
-      client.send(Server.offers.change_hours(@id(age), tuesday([added]), tuesday([dropped])))
+    :add(age, slot) => change_hours(client, @id(age), [slot], [])
+    :drop(age, slot) => change_hours(client, @id(age), [], [slot])
+    :swap(age, added, dropped) => change_hours(client, @id(age), [added], [dropped])
     :confirm(age, slot) => choose(client, @id(age), slot)
-    :withdraw(age) => client.send(Server.outcomes.withdraw(@id(age)))
-    :cancel(age) => client.send(Server.outcomes.cancel(@id(age)))
+    :withdraw(age) => withdraw(client, @id(age))
+    :cancel(age) => cancel(client, @id(age))
     :post(a, b) => _ = client.send(Server.hours.post(tuesday([a, b])))
-    :take_back(slot) => client.send(Server.hours.take_back(march(2, slot)))
+    :take_back(slot) => take_back(client, slot)
     :clear(a, b, c) => _ = client.send(Server.hours.clear(tuesday([a, b, c])))
     :link(age, :turn_off) => client.send(Server.links.turn_off(@id(age)))
     :link(age, change) => {

@@ -1,7 +1,7 @@
 import server/scenarios { anonymous, wait }
 import ./main { play }
 import ./people { invited }
-import ./team { Team, choose, march, offer, open_offers, set_up_team, tuesday }
+import ./team { Team, choose, march, offer, open_offers, set_up_team, take_back, tuesday }
 import ./overview
 
 with scenarios
@@ -46,8 +46,8 @@ test "the lawyer can take back an hour that its offers can spare, but not one th
   play(() => {
     Team { lee, ann, bo } = set_up_team()
     _ = (offer(ann, "Acme", [9, 10, 11]), offer(bo, "Birch", [11, 12]))
-    lee.send(Server.hours.take_back(march(2, 9)))
-    expect lee.send(Server.hours.take_back(march(2, 10))) fails e
+    take_back(lee, 9)
+    expect take_back(lee, 10) fails e
       and e.message.starts_with("That would leave Ann's offer to Acme with too few hours.")
 
     // Posting it again doesn't put it back in the offer.
@@ -61,8 +61,8 @@ test "the lawyer can't take back an hour that has begun, or a short offer's last
     Team { lee, ann, bo } = set_up_team()
     _ = (offer(ann, "Acme", [9, 10]), offer(bo, "Birch", [10, 11]))
     wait(24h)
-    expect lee.send(Server.hours.take_back(march(2, 9))) fails e and e.message.contains("begun")
-    expect lee.send(Server.hours.take_back(march(2, 10))) fails e and e.message.contains("Acme")
+    expect take_back(lee, 9) fails e and e.message.contains("begun")
+    expect take_back(lee, 10) fails e and e.message.contains("Acme")
   })
 }
 

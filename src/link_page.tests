@@ -4,10 +4,9 @@ import server/scenarios { TestClient, becomes_true }
 import ./account { signed_in }
 import ./links
 import ./main { play }
-import ./offers
-import ./outcomes
 import ./team {
-  Team, ask_by_link, choose_by_link, tuesday, choose, code_of, link_for, offer, set_up_team,
+  Team, ask_by_link, change_hours, choose, choose_by_link, code_of, link_for, offer, set_up_team,
+  withdraw,
 }
 
 with scenarios, test_tabs
@@ -127,7 +126,7 @@ test "its negotiator and staff see that an offer wants other times, wherever it'
     rival.click("Tue, Mar 2, 10:00 AM: 2 offers")
     expect not rival.screen().contains(mark)
 
-    ann.send(Server.offers.change_hours(acme, tuesday([13]), tuesday([11])))
+    change_hours(ann, acme, [13], [11])
     expect marks(viewer, acme, apex) == [false; 5]
   })
 }
@@ -142,7 +141,7 @@ test "the mark goes however the offer ends" {
     match each(0..3) {
       0 => choose_by_link(code, 9)
       1 => choose(ann, acme, 9)
-      else => ann.send(Server.outcomes.withdraw(acme))
+      else => withdraw(ann, acme)
     }
 
     expect becomes_true(5s, () => not tab.screen().contains(mark))

@@ -1,9 +1,8 @@
 import server/scenarios { TestClient, anonymous, kill, start }
 import ./account { signed_in }
 import ./main { play }
-import ./outcomes
 import ./people { id_of }
-import ./team { Team, choose, code_of, link_for, offer, set_up_team }
+import ./team { Team, choose, code_of, link_for, offer, set_up_team, withdraw }
 
 with scenarios
 
@@ -54,7 +53,7 @@ test "once an offer has ended, its link can be replaced or turned off, but not m
     Team { ann, .. } = set_up_team()
     acme = offer(ann, "Acme", [9])
     first = link_for(ann, acme)
-    if each(true, false) { choose(ann, acme, 9) } else { ann.send(Server.outcomes.withdraw(acme)) }
+    if each(true, false) { choose(ann, acme, 9) } else { withdraw(ann, acme) }
 
     ann.send(Server.links.replace(acme))
     expect code_of(ann, acme) is some(second) and second != first

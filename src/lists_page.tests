@@ -1,8 +1,7 @@
 import test_tabs { css }
 import server/scenarios { wait }
 import ./main { play }
-import ./outcomes
-import ./team { Team, choose, offer, set_up_team }
+import ./team { Team, cancel, choose, offer, set_up_team, withdraw }
 
 with scenarios, test_tabs
 
@@ -11,7 +10,7 @@ test "the lawyer's table has every offer, newest first, and a negotiator's has t
     Team { lee, ann, bo } = set_up_team()
     choose(ann, offer(ann, "Acme", [9, 10]), 10)
     wait(1m)
-    bo.send(Server.outcomes.withdraw(offer(bo, "Birch", [9])))
+    withdraw(bo, offer(bo, "Birch", [9]))
     wait(1m)
     _ = offer(ann, "Cobalt", [9])
 
@@ -31,7 +30,7 @@ test "calls are listed in order until they're over, unless they've been canceled
     choose(bo, offer(bo, "Cobalt", [9]), 9)
     delta = offer(bo, "Delta", [13])
     choose(bo, delta, 13)
-    bo.send(Server.outcomes.cancel(delta))
+    cancel(bo, delta)
     wait(25h)
     expect lee.open_tab("/calls").texts(css(".agenda strong, .agenda a"))
       == ["10:00 AM", "Birch", "12:00 PM", "Acme"]

@@ -10,12 +10,13 @@ import ./history { ListedOffer }
 import ./hours
 import ./mailbox { Mail, mail_from }
 import ./main { play }
-import ./offers
 import ./outcomes
 import ./overview
 import ./people { Person, id_of, invited }
 import ./roles { Role }
-import ./team { Team, link_for, march, offer, set_up_team, tuesday }
+import ./team {
+  Team, cancel, change_hours, link_for, march, offer, set_up_team, take_back, tuesday, withdraw,
+}
 
 with scenarios
 
@@ -198,17 +199,17 @@ fn Office.send(edit self, taker: Name, step: Step, seen: Seen) {
   id = seen.offer_for(step)?.id else "missing"
   match step {
     :make(a, b, c) => _ = offer(client, "Acme", [a, b, c])
-    :add(_, slot) => client.send(Server.offers.change_hours(id, tuesday([slot]), []))
+    :add(_, slot) => change_hours(client, id, [slot], [])
     :confirm(_, choice) =>
       client.send(Server.outcomes.confirm(id, pick(seen.free_hours(id), choice) else march(2, 9)))
     :book_by_link(_, choice) => client.send(
       Server.by_link.book(@link_to(id), pick(seen.free_hours(id), choice) else march(2, 9))
     )
     :ask_by_link(_) => client.send(Server.by_link.ask_for_other_times(@link_to(id)))
-    :withdraw(_) => client.send(Server.outcomes.withdraw(id))
-    :cancel(_) => client.send(Server.outcomes.cancel(id))
+    :withdraw(_) => withdraw(client, id)
+    :cancel(_) => cancel(client, id)
     :post(slot) => _ = client.send(Server.hours.post(tuesday([slot])))
-    :take_back(slot) => client.send(Server.hours.take_back(march(2, slot)))
+    :take_back(slot) => take_back(client, slot)
     :clear(slot) => _ = client.send(Server.hours.clear(tuesday([slot])))
     :set_role(:admin, _) | :set_disabled(:admin, _) => {}
     :set_role(name, role) => client.send(Server.people.set_role(seen.person(name.name).id, role))

@@ -1,10 +1,9 @@
 // The sentences that name several offers.
 import test_tabs { css }
 import server/scenarios { wait }
-import ./hours
 import ./main { play }
 import ./people { invited }
-import ./team { Team, march, offer, set_up_team }
+import ./team { Team, offer, set_up_team, take_back }
 
 with scenarios, test_tabs
 
@@ -43,7 +42,7 @@ test "each warning and refusal counts a colleague's offers in the same way" {
 
     // The lawyer may know the customers.
     named = "2 of Bo's offers (Birch and Cobalt)"
-    expect lee.send(Server.hours.take_back(march(2, 9))) fails e and e.message.contains(named)
+    expect take_back(lee, 9) fails e and e.message.contains(named)
     calendar = lee.open_tab("/")
     calendar.click("Tue, Mar 2, 9:00 AM: 2 offers")
     expect calendar.has_text(css("dialog"), "It's needed by {named}.")

@@ -1,4 +1,4 @@
-import server/scenarios { TestClient, anonymous, checkpoint, kill, start, wait }
+import server/scenarios { anonymous, checkpoint, kill, start, wait }
 import ./account { address_of, mailed_code, signed_in }
 import ./hours
 import ./mailbox {
@@ -6,14 +6,13 @@ import ./mailbox {
   still_booked, still_open, taken_back,
 }
 import ./main { play }
-import ./offers
 import ./outcomes
 import ./people { id_of, invited }
 import ./reset
 import ./state { Offer }
 import ./team {
-  Team, ask_by_link, choose, choose_by_link, link_for, march, offer, race, set_disabled,
-  set_up_team, tuesday,
+  Team, ask_by_link, cancel, change_hours, choose, choose_by_link, link_for, march, offer, race,
+  set_disabled, set_up_team, take_back, tuesday, withdraw,
 }
 
 with scenarios
@@ -26,7 +25,7 @@ test "a negotiator is mailed once each time that the clock leaves their offer sh
     expect mail_from(() => wait(2h + 1m)) == [("ann", short, acme)]
 
     sent = mail_from(() => {
-      ann.send(Server.offers.change_hours(acme, tuesday([11]), []))
+      change_hours(ann, acme, [11], [])
       wait(2h)
     })
 
@@ -55,8 +54,8 @@ test "the lawyer and the negotiator each hear what someone else has done" {
     (acme, birch) = (offer(ann, "Acme", [9]), offer(bo, "Birch", [10]))
     sent = mail_from(() => {
       choose(ann, acme, 9)
-      lee.send(Server.outcomes.cancel(acme))
-      signed_in("admin").send(Server.outcomes.withdraw(birch))
+      cancel(lee, acme)
+      withdraw(signed_in("admin"), birch)
       wait(1m)
     })
 
@@ -74,7 +73,7 @@ test "the lawyer hears of a call at an hour that the admin posted, and so does t
     _ = signed_in("admin").send(Server.hours.post(tuesday([9, 10, 11, 12, 13, 14])))
     acme = offer(ann, "Acme", [9])
     expect mail_from(() => choose(ann, acme, 9)) == [("admin", booked, acme), ("lee", booked, acme)]
-    expect mail_from(() => lee.send(Server.outcomes.cancel(acme)))
+    expect mail_from(() => cancel(lee, acme))
       == [("admin", canceled, acme), ("ann", canceled, acme)]
   })
 }
@@ -111,7 +110,7 @@ test "the admin hears of calls while no lawyer can sign in" {
 
     (birch, reader) = (offer(bo, "Birch", [10]), if pat == "joined" { "pat" } else { "admin" })
     expect mail_from(() => choose(bo, birch, 10)) == [(reader, booked, birch)]
-    expect mail_from(() => bo.send(Server.outcomes.cancel(birch))) == [(reader, canceled, birch)]
+    expect mail_from(() => cancel(bo, birch)) == [(reader, canceled, birch)]
   })
 }
 
@@ -132,8 +131,6 @@ test "an admin who stands in for both the lawyer and the negotiator is told once
     }
   })
 }
-
-fn take_back(staff: TestClient, hour: Int) { staff.send(Server.hours.take_back(march(2, hour))) }
 
 test "each offer that had an hour that's taken back gets a mail" {
   play(() => {
@@ -172,7 +169,7 @@ test "the admin gets the mail about a disabled negotiator's offers" {
   play(() => {
     Team { lee, ann, .. } = set_up_team()
     (acme, delta) = (offer(ann, "Acme", [9]), offer(ann, "Delta", [13, 14]))
-    ann.send(Server.outcomes.withdraw(offer(ann, "Cobalt", [11])))
+    withdraw(ann, offer(ann, "Cobalt", [11]))
     since = checkpoint()
     expect mail_from(() => set_disabled(lee, "Ann", true))
       == [("admin", still_open, acme), ("admin", still_open, delta)]
@@ -202,7 +199,7 @@ test "an admin who posted the hour of a disabled colleague's call gets one mail 
     acme = offer(ann, "Acme", [15])
     skip_mail_from(() => choose(ann, acme, 15))
     expect mail_from(() => set_disabled(lee, "Ann", true)) == [("admin", still_booked, acme)]
-    expect mail_from(() => lee.send(Server.outcomes.cancel(acme)))
+    expect mail_from(() => cancel(lee, acme))
       == [("admin", "{canceled} for a disabled colleague's offer", acme)]
   })
 }
@@ -213,7 +210,7 @@ test "mail that's still waiting when its negotiator is disabled goes to the admi
     acme = offer(ann, "Acme", [9])
     skip_mail_from(() => choose(ann, acme, 9))
     sent = held_mail_from(() => {
-      lee.send(Server.outcomes.cancel(acme))
+      cancel(lee, acme)
       set_disabled(lee, "Ann", true)
     })
 
@@ -262,7 +259,7 @@ test "waiting mail reaches each admin once, and not the one who caused it" {
     skip_mail_from(() => choose(ann, acme, 15))
     (canceler, readers) = each((lee, "admin al"), (admin, "al lee"))
     sent = held_mail_from(() => {
-      canceler.send(Server.outcomes.cancel(acme))
+      cancel(canceler, acme)
       set_disabled(lee, "Ann", true)
     })
 
@@ -289,7 +286,7 @@ test "a call's mail that's still waiting when the last lawyer is disabled goes t
     (admin, birch) = (signed_in("admin"), offer(bo, "Birch", [10]))
     sent = held_mail_from(() => {
       choose(bo, birch, 10)
-      bo.send(Server.outcomes.cancel(birch))
+      cancel(bo, birch)
       take_back(lee, 10)
       set_disabled(admin, "Lee", true)
     })

@@ -3,8 +3,10 @@ import server/scenarios { becomes_true, wait }
 import ../share/customer { Customer }
 import ./hours
 import ./main { play }
-import ./outcomes
-import ./team { Team, booked_calls, choose, march, offer, open_offers, set_up_team, tuesday }
+import ./team {
+  Team, booked_calls, cancel, change_hours, choose, offer, open_offers, set_up_team, take_back,
+  tuesday,
+}
 import ./offers
 
 with scenarios, test_tabs
@@ -48,12 +50,12 @@ test "an offer says how it lost each hour" {
   play(() => {
     Team { lee, ann, bo } = set_up_team()
     (acme, birch) = (offer(ann, "Acme", [9, 10, 11, 12]), offer(bo, "Birch", [13, 14]))
-    lee.send(Server.hours.take_back(march(2, 10)))
-    lee.send(Server.hours.take_back(march(2, 11)))
+    take_back(lee, 10)
+    take_back(lee, 11)
     _ = lee.send(Server.hours.post(tuesday([11])))
-    bo.send(Server.offers.change_hours(birch, tuesday([11]), []))
+    change_hours(bo, birch, [11], [])
     choose(bo, birch, 11)
-    bo.send(Server.outcomes.cancel(birch))
+    cancel(bo, birch)
     wait(24h)
     expect ann.open_tab("/offers/{acme}").texts(css(".choices small")) == [
       "This hour has gone by",

@@ -2,7 +2,7 @@ import tasks
 import server/scenarios { wait }
 import ./account { signed_in }
 import ./main { play }
-import ./team { Team, choose, march, offer, open_offers, set_up_team, tuesday }
+import ./team { Team, change_hours, choose, march, offer, open_offers, set_up_team, tuesday }
 import ./overview
 import ./hours
 
@@ -75,11 +75,10 @@ test "adding an hour makes room for a rival, and then it can't be dropped" {
   play(() => {
     Team { ann, bo, .. } = set_up_team()
     acme = offer(ann, "Acme", [9])
-    ann.send(Server.offers.change_hours(acme, tuesday([10, 11]), []))
+    change_hours(ann, acme, [10, 11], [])
     _ = offer(bo, "Birch", [9, 12])
-    ann.send(Server.offers.change_hours(acme, [], tuesday([11])))
-    expect ann.send(Server.offers.change_hours(acme, [], tuesday([10]))) fails e
-      and e.message.contains("needs 1 more hour")
+    change_hours(ann, acme, [], [11])
+    expect change_hours(ann, acme, [], [10]) fails e and e.message.contains("needs 1 more hour")
     expect open_offers(ann) == [[9, 10], [9, 12]]
   })
 }
@@ -103,7 +102,7 @@ test "an offer that the clock leaves short gets no new rivals until it's mended"
     expect open_offers(ann) == [[10], [10, 11, 12]]
     expect offer(bo, "Cobalt", [10, 13, 14]) fails e
       and e.message.contains("leave Ann's offer with")
-    ann.send(Server.offers.change_hours(acme, tuesday([13, 14]), []))
+    change_hours(ann, acme, [13, 14], [])
     _ = offer(bo, "Cobalt", [10, 13, 14])
   })
 }
@@ -114,9 +113,9 @@ test "an offer whose hours have gone by is only given new ones that cover it" {
     acme = offer(ann, "Acme", [9])
     wait(24h)
     _ = offer(bo, "Birch", [12, 13])
-    expect ann.send(Server.offers.change_hours(acme, tuesday([12]), [])) fails e
+    expect change_hours(ann, acme, [12], []) fails e
       and e.message == "This offer would have 1 free hour and 1 rival, so it needs 1 more hour."
-    ann.send(Server.offers.change_hours(acme, tuesday([12, 14]), []))
+    change_hours(ann, acme, [12, 14], [])
     expect open_offers(ann) == [[12, 14], [12, 13]]
   })
 }
@@ -127,7 +126,7 @@ test "an offer can have 24 hours, and no more" {
     wednesday: List<Hour> = List.filled_by(24, hour => march(3, hour))
     _ = lee.send(Server.hours.post(wednesday))
     acme = ann.send(Server.offers.make(wednesday, Customer { name: "Acme" }))
-    expect ann.send(Server.offers.change_hours(acme, tuesday([9]), [])) fails e
+    expect change_hours(ann, acme, [9], []) fails e
       and e.message == "An offer can have up to 24 hours."
   })
 }
@@ -142,8 +141,7 @@ test "neither a rival nor the lawyer can change an offer, and an admin's edit do
     )
     for other in [lee, bo] {
       expect other.send(renaming) fails e and e.kind is :forbidden
-      expect other.send(Server.offers.change_hours(acme, tuesday([10]), [])) fails e
-        and e.kind is :forbidden
+      expect change_hours(other, acme, [10], []) fails e and e.kind is :forbidden
     }
 
     _ = signed_in("admin").send(renaming)

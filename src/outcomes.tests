@@ -1,7 +1,9 @@
 import server/scenarios { kill, start, wait }
 import ./account { signed_in }
 import ./main { play }
-import ./team { Team, booked_calls, choose, march, offer, open_offers, race, set_up_team }
+import ./team {
+  Team, booked_calls, cancel, choose, march, offer, open_offers, race, set_up_team, withdraw,
+}
 
 with scenarios
 
@@ -58,8 +60,7 @@ test "an hour can't be confirmed if it wasn't offered, or has begun" {
     expect choose(ann, acme, 9) fails e and e.message.contains("already begun")
     choose(ann, acme, 10)
     wait(1h)
-    expect ann.send(Server.outcomes.cancel(acme)) fails e
-      and e.message == "That call has already begun."
+    expect cancel(ann, acme) fails e and e.message == "That call has already begun."
   })
 }
 
@@ -67,13 +68,13 @@ test "an offer ends only once, and withdrawing one makes room for another" {
   play(() => {
     Team { ann, bo, .. } = set_up_team()
     acme = offer(ann, "Acme", [9])
-    ann.send(Server.outcomes.withdraw(acme))
+    withdraw(ann, acme)
     expect choose(ann, acme, 9) fails e and e.message == "This offer has already been withdrawn."
 
     birch = offer(bo, "Birch", [9, 10])
     choose(bo, birch, 9)
     expect choose(bo, birch, 10) fails e and e.message == "This offer has already been booked."
-    expect bo.send(Server.outcomes.withdraw(birch)) fails e and e.message.contains("been booked")
+    expect withdraw(bo, birch) fails e and e.message.contains("been booked")
   })
 }
 
@@ -82,12 +83,12 @@ test "a canceled call's hour is free again, and goes back to the offers that los
     Team { lee, ann, bo } = set_up_team()
     (acme, _) = (offer(ann, "Acme", [9, 10]), offer(bo, "Birch", [9, 10]))
     choose(ann, acme, 9)
-    lee.send(Server.outcomes.cancel(acme))
+    cancel(lee, acme)
     expect booked_calls(lee).is_empty() and open_offers(lee) == [[9, 10]]
 
     cobalt = offer(bo, "Cobalt", [9, 11])
     choose(bo, cobalt, 9)
-    expect ann.send(Server.outcomes.cancel(acme)) fails e and e.message.contains("been canceled")
+    expect cancel(ann, acme) fails e and e.message.contains("been canceled")
     expect booked_calls(lee) == [(9, cobalt)]
   })
 }
@@ -98,10 +99,10 @@ test "only its negotiator or an admin can end an offer, and a rival can't cancel
     acme = offer(ann, "Acme", [9, 10])
     for other in [lee, bo] {
       expect choose(other, acme, 9) fails e and e.kind is :forbidden
-      expect other.send(Server.outcomes.withdraw(acme)) fails e and e.kind is :forbidden
+      expect withdraw(other, acme) fails e and e.kind is :forbidden
     }
 
     choose(signed_in("admin"), acme, 9)
-    expect bo.send(Server.outcomes.cancel(acme)) fails e and e.kind is :forbidden
+    expect cancel(bo, acme) fails e and e.kind is :forbidden
   })
 }

@@ -5,10 +5,12 @@ import ../share/status { Status }
 import ./account { signed_in }
 import ./hours
 import ./main { play }
-import ./team { Team, choose, march, offer, open_offers, set_up_team, tuesday }
+import ./team {
+  Team, cancel, change_hours, choose, march, offer, open_offers, set_up_team, take_back, tuesday,
+  withdraw,
+}
 import ./overview
 import ./offers
-import ./outcomes
 
 with scenarios, test_tabs
 
@@ -105,7 +107,7 @@ test "trying an hour and thinking better of it doesn't drop it once another scre
     tab.click("Tue, Mar 2, 11:00 AM: Free")
     tab.click("Tue, Mar 2, 11:00 AM: Picked")
     tab.click("Tue, Mar 2, 12:00 PM: Free")
-    ann.send(Server.offers.change_hours(acme, tuesday([11]), []))
+    change_hours(ann, acme, [11], [])
     tab.click("Save these hours")
     expect open_offers(ann) == [[9, 11, 12]]
   })
@@ -120,11 +122,7 @@ test "a screen saves what it shows, and follows another's change unless its own 
     tile = css(`.tile[aria-label^="Tue, Mar 2, 11:00 AM"]`)
     for _ in 0..clicks_before { tab.click(tile) }
 
-    if was_offered {
-      ann.send(Server.offers.change_hours(acme, [], tuesday([11])))
-    } else {
-      ann.send(Server.offers.change_hours(acme, tuesday([11]), []))
-    }
+    if was_offered { change_hours(ann, acme, [], [11]) } else { change_hours(ann, acme, [11], []) }
 
     wait(5s)
 
@@ -145,7 +143,7 @@ test "an offer that's withdrawn while its hours are being changed promises its c
     acme = offer(ann, "Acme", [9])
     tab = ann.open_tab("/offers/{acme}/hours")
     tab.click("Tue, Mar 2, 11:00 AM: Free")
-    signed_in("admin").send(Server.outcomes.withdraw(acme))
+    withdraw(signed_in("admin"), acme)
     wait(5s)
     expect not tab.has_text(css("main"), "This customer will have an hour")
     expect tab.is_visible("This offer has already been withdrawn.")
@@ -159,9 +157,9 @@ test "hours can be picked for an offer just when the server would let that perso
     Team { lee, ann, .. } = set_up_team()
     acme = offer(ann, "Acme", [9])
     ending = each(Status.open, :withdrawn, :booked(march(2, 9)), :canceled(march(2, 9)))
-    if ending is :withdrawn { ann.send(Server.outcomes.withdraw(acme)) }
+    if ending is :withdrawn { withdraw(ann, acme) }
     if ending is :booked(_) | :canceled(_) { choose(ann, acme, 9) }
-    if ending is :canceled(_) { ann.send(Server.outcomes.cancel(acme)) }
+    if ending is :canceled(_) { cancel(ann, acme) }
 
     for viewer in [ann, lee, signed_in("admin")] {
       has_picker = viewer.open_tab("/offers/{acme}/hours").count(css(".verdict")) == 1
@@ -182,7 +180,7 @@ test "the lawyer is told who can change an offer's hours" {
 test "a new offer says when the lawyer has no free hours, until one is posted" {
   play(() => {
     Team { lee, ann, .. } = set_up_team()
-    for hour in 9..=14 { lee.send(Server.hours.take_back(march(2, hour))) }
+    for hour in 9..=14 { take_back(lee, hour) }
     tab = ann.open_tab("/new-offer")
     expect tab.texts(css(".verdict"))
       == ["The lawyer has no free hours. Ask for more to be posted."]

@@ -38,13 +38,40 @@ pub fn tab_in_zone(name: Str, zone: Str) -> BrowserTab {
   tab
 }
 
-// Offers a customer some of Tuesday's hours, and returns the offer's id.
+// Opens a link in a browser where nobody is signed in.
+pub fn customers_tab(code: Str, zone: Str = "UTC") -> BrowserTab {
+  tab = open_blank_tab(browser: "customer")
+  tab.set_time_zone(zone)
+  tab.visit("/choose#{code}")
+  tab
+}
+
+// ## Requests
+// An hour that's given as a number is one of Tuesday's.
+
+pub fn take_back(staff: TestClient, hour: Int) {
+  staff.send(Server.hours.take_back(march(2, hour)))
+}
+
+// Returns the offer's id.
 pub fn offer(negotiator: TestClient, name: CustomerName, hours: [Int]) -> Text {
   negotiator.send(Server.offers.make(tuesday(hours), Customer { name }))
 }
 
+pub fn change_hours(negotiator: TestClient, offer_id: Str, added: [Int], dropped: [Int]) {
+  negotiator.send(Server.offers.change_hours(offer_id, tuesday(added), tuesday(dropped)))
+}
+
 pub fn choose(negotiator: TestClient, offer_id: Str, hour: Int) {
   negotiator.send(Server.outcomes.confirm(offer_id, march(2, hour)))
+}
+
+pub fn withdraw(negotiator: TestClient, offer_id: Str) {
+  negotiator.send(Server.outcomes.withdraw(offer_id))
+}
+
+pub fn cancel(canceler: TestClient, offer_id: Str) {
+  canceler.send(Server.outcomes.cancel(offer_id))
 }
 
 // Makes the offer's link, and returns its code.
@@ -67,6 +94,14 @@ pub fn set_disabled(staff: TestClient, name: Str, is_disabled: Bool) {
   staff.send(Server.people.set_disabled(id_of(staff, name), is_disabled))
 }
 
+// Sends both calls at once, in each order that the simulation finds, and returns their statuses.
+pub fn race(first: Call, second: Call) -> List<Int> {
+  racing = [first, second]
+  simulate(only: [], () => tasks.map_index(2, i => racing[i].send().status()))
+}
+
+// ## What the calendar shows
+
 // Each open offer's free hours, as hours of the day, with the oldest offer first.
 pub fn open_offers(viewer: TestClient) -> List<List<Int>> {
   calendar = viewer.send(Server.overview.calendar())
@@ -82,9 +117,3 @@ pub fn booked_calls(viewer: TestClient) -> List<(Int, Text)> {
 }
 
 fn of_the_day(hour: Hour) -> Int { time.time_of_day(hour).hour }
-
-// Sends both calls at once, in each order that the simulation finds, and returns their statuses.
-pub fn race(first: Call, second: Call) -> List<Int> {
-  racing = [first, second]
-  simulate(only: [], () => tasks.map_index(2, i => racing[i].send().status()))
-}
