@@ -88,8 +88,7 @@ pub fn offer_by_link(db: State, code: Str) -> (Text, Offer)? {
   }
 
   (id, _) = try db.links.find(it => it.hash, sha256(code))
-  saved = db.offers.get(id) else panic("an offer is never removed")
-  (id, saved)
+  (id, db.offer_with(id))
 }
 
 pub fn open_offer_by_link(db: State, code: Str) -> (Text, Offer) {

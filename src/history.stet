@@ -28,7 +28,7 @@ export query list(user: User, db: State) -> List<ListedOffer> {
 // Returns none if the user may not see this offer.
 fn listed(db: State, user: User, id: Str) -> ListedOffer? {
   customer = try access.customer(db, user, id)
-  offer = db.offers.get(id) else panic("every customer has an offer")
+  offer = db.offer_with(id)
   (stage, call) = stage_and_call(offer.status)
   negotiator = account.name_of(db, offer.negotiator_id)
   ListedOffer {

@@ -100,8 +100,7 @@ fn queue_mail(
   posted_by: Text?,
   aware: Aware,
 ) -> ignorable Aware {
-  offer = db.offers.get(offer_id) else panic("an offer is never removed")
-  negotiator = member_with(tx, offer.negotiator_id)
+  negotiator = member_with(tx, db.offer_with(offer_id).negotiator_id)
   occasion = Occasion { negotiator, is_call: news.is_call(), posted_by }
   readers = audience.readers(tx.members.list().items, occasion, aware).into_list()
   now_aware = aware + readers
@@ -119,7 +118,7 @@ fn member_with(tx: Tx, id: Str) -> Member {
 }
 
 fn poster_of_call(db: State, offer_id: Str) -> Text? {
-  some(:booked(hour) | :canceled(hour)) = db.offers.get(offer_id)?.status else return none
+  :booked(hour) | :canceled(hour) = db.offer_with(offer_id).status else return none
   db.hours.get(hour)?.posted_by else panic("an hour that has a call stays posted")
 }
 
@@ -179,7 +178,7 @@ fn pass_on(edit db: State, edit tx: Tx, notice: Notice, was_sent: Bool) {
 
 // The negotiator's mail is passed on, and so is anyone's about a call.
 fn Notice.is_passed_on(self, db: State) -> Bool {
-  db.offers.get(@offer_id)?.negotiator_id == @user_id or (@news.is_call() and @says_who_is_aware())
+  db.offer_with(@offer_id).negotiator_id == @user_id or (@news.is_call() and @says_who_is_aware())
 }
 
 // Each mail that's queued now lists at least its reader. An earlier release only filled in the

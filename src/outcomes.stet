@@ -114,7 +114,7 @@ export mutation cancel(user: User, edit db: State, edit tx: Tx, id: Text) {
   if hour <= tx.now { fail calls.invalid("That call has already begun.") }
 
   // A screen that was out of date may have dropped the hour since it was booked.
-  losers = offer.taken_from.filter(loser => db.was_offered(loser, hour))
+  losers = offer.taken_from.filter(loser => db.offered_and_not_dropped(loser, hour))
   db.board = db.board.after_canceling(losers, hour, tx.now)
   db.offers.put(id, Offer { ..offer, status: :canceled(hour), decided_by: tx.user_id })
   notices.tell(edit tx, db, id, :canceled, except: tx.user_id)

@@ -39,7 +39,7 @@ fn bookings_among(
 }
 
 pub fn summary(db: State, user: User, id: Str) -> OfferSummary {
-  saved = db.offers.get(id) else panic("an offer is never removed")
+  saved = db.offer_with(id)
   OfferSummary {
     id,
     negotiator_id: saved.negotiator_id,

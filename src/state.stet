@@ -40,6 +40,11 @@ pub type State {
 
 pub State is store.Tables
 
+// For an id that came from the saved rows. One that a request gave goes to `access.offer`.
+pub fn State.offer_with(self, id: Str) -> Offer {
+  @offers.get(id) else panic("an offer is never removed")
+}
+
 // The offer whose call is at this hour, and its id.
 pub fn State.booking_at(self, hour: Hour) -> (Text, Offer)? {
   claim (result is none) == (not @is_booked(hour))
@@ -52,8 +57,7 @@ pub fn State.booking_at(self, hour: Hour) -> (Text, Offer)? {
 pub fn State.left_behind_by(self, user_ids: Set<Text>, now: Moment) -> LeftBehind {
   var left = LeftBehind {}
   for id, _ in @board.offers {
-    offer = @offers.get(id) else panic("an offer is never removed")
-    if user_ids.has(offer.negotiator_id) { left.open_offers.add(id) }
+    if user_ids.has(@offer_with(id).negotiator_id) { left.open_offers.add(id) }
   }
 
   for user_id in user_ids {
@@ -70,7 +74,7 @@ fn State.is_available(self, hour: Hour) -> Bool {
   @hours.has(hour) and @booking_at(hour) is none
 }
 
-pub fn State.was_offered(self, id: Str, hour: Hour) -> Bool {
+pub fn State.offered_and_not_dropped(self, id: Str, hour: Hour) -> Bool {
   @offers.get(id) is some(offer) and offer.offered.has(hour)
 }
 

@@ -43,7 +43,7 @@ fn State.has_its_place(self, id: Str) -> Bool {
   match @offers.get(id)?.status {
     some(:open) => @board.offers.has(id)
     some(:booked(hour)) =>
-      @was_offered(id, hour) and @hours.has(hour) and @has_no_call_but(id, hour)
+      @offered_and_not_dropped(id, hour) and @hours.has(hour) and @has_no_call_but(id, hour)
     else => true
   }
 }

@@ -26,7 +26,7 @@ fn State.books_only_free_hours(self, before: State) -> Bool {
   @offers.all_changes(before.offers, (id, old_offer, new_offer) => {
     some(:booked(hour)) = new_offer?.status else return true
     old_offer?.status == :booked(hour)
-      or (before.is_available(hour) and before.was_offered(id, hour))
+      or (before.is_available(hour) and before.offered_and_not_dropped(id, hour))
   })
 }
 

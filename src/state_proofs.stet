@@ -80,7 +80,7 @@ pub proof fn a_customer_keeps_a_free_hour(before: State, after: State, id: Text,
     hour > now
       and after.hours.row(hour) is not none
       and not after.is_booked(hour)
-      and after.was_offered(id, hour)
+      and after.offered_and_not_dropped(id, hour)
       and after.board.holds(id, hour)
   }
 

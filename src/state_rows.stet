@@ -7,7 +7,9 @@ pub type UserName = Text
 
 pub data Posting { posted_by: Text }
 
-// `offered` is all that the customer was offered, including the hours that have gone since.
+// `offered` is the hours that the customer was offered and that haven't been dropped. It keeps
+// those that have begun, or were booked or taken back. The board has the ones that the offer still
+// holds.
 pub data Offer {
   negotiator_id: Text,
   offered: Set<Hour>,

@@ -5,7 +5,7 @@ import ../../share/hour { Hour }
 import ./times { full_time, own_zone, zone_text }
 
 pub view MessageCard(hours: [Hour], zone: Text?, link: Text?) {
-  live text = invitation(hours, zone else own_zone(), link)
+  live text = message_for_customer(hours, zone else own_zone(), link)
 
   <div class="card stack">
     <div class="row">
@@ -30,7 +30,7 @@ pub view CopyButton(text: Str, ...button) {
   <button on.click={copy_text()} ...><Icon name={icons.clipboard_copy}/>"Copy"</button>
 }
 
-fn invitation(hours: [Hour], zone: Str, link: Text?) -> Text {
+fn message_for_customer(hours: [Hour], zone: Str, link: Text?) -> Text {
   lines = hours.map(hour => "• {full_time(hour, zone)}")
   which = if hours.size == 1 { "this time" } else { "one of these times" }
   closing = link.map(address => "Choose one here: {address}")
