@@ -199,7 +199,7 @@ test "a rival can't tell that a customer wants other times" with scenarios {
   })
 }
 
-// List what a lower role may use after `except`, so that a route that's added later is refused too.
+// What the lawyer may use follows `except`, so that a route that's added later is refused too.
 const only_for_admins = """
   /_calls/people/* except /_calls/people/list /_calls/people/invite /_calls/people/withdraw
   /_calls/people/set_disabled
@@ -209,8 +209,8 @@ const only_for_admins = """
 // one user's day before it sets up the next, so each has their own.
 fn day_of(name: Str) -> List<Hour> { List.filled_by(24, hour => team.march(name.size, hour)) }
 
-// This is called for each of two users, on one server. If the test can't make an export work, it
-// prints a line to add here, and a release waits for that.
+// This is called for each of two users, on one server. It has to give the test a way to make each
+// export work.
 fn set_up_users(name: Str) -> access_test.Customer {
   (user, signed_out, admin) = (invited(name).0, invited("old-{name}").0, signed_in("admin"))
   expect signed_out.post("/_calls/sign_out", "").status() == 204

@@ -4,8 +4,6 @@ import server/members { Members }
 import ./access
 import ./state { database, State }
 
-pub type UserName = state.UserName
-
 pub fn name_of(db: State, user_id: Str) -> Text { db.names.get(user_id) else "" }
 
 pub fn disabled_ids(accounts: Members) -> Set<Text> {

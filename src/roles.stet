@@ -4,7 +4,7 @@ import calls
 
 pub type Role = negotiator | lawyer | admin
 
-// The gap is for roles that you add later, since a saved rank can't change its meaning.
+// These numbers are saved with the accounts, so none can change its meaning.
 pub table Role.rank(self) -> Int {
   :negotiator => 0
   :lawyer     => 1
